@@ -1,0 +1,20 @@
+import ./profile { Corner, Profile }
+
+pub fn corners_at(positions: [(Int, Int)]) -> List<Corner> {
+  positions.map(((x, y)) => Corner { x, y })
+}
+
+pub fn profile_of(positions: [(Int, Int)]) -> Profile { Profile(corners_at(positions)) }
+
+// Its base is 400 wide. It has a ledge of 120 at a height of 200, and one of 40 at 500.
+pub fn two_steps() -> Profile {
+  profile_of([(200, 0), (200, 200), (80, 200), (80, 500), (40, 500), (0, 1000)])
+}
+
+// Makes a tower out of any corners, for tests with generated inputs. Those lean toward small
+// numbers, so they're scattered over the whole pad, on few enough levels that some share one.
+pub fn tower_through(seeds: [Corner]) -> Profile {
+  middle = seeds.first_items(12).map(seed => Corner(seed.x * 97 % 361, seed.y * 7 % 11 * 90))
+  foot = Corner(10 + seeds.sum(seed => Int(seed.x)) * 31 % 200, 0)
+  Profile([foot].list() + middle.sorted_by(corner => corner.y) + [Corner(0, 900)])
+}
