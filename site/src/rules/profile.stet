@@ -32,7 +32,9 @@ pub type Profile { pub readonly corners: List<Corner> }
   claim 2 <= @corners.size <= max_corners
   claim @corners[0].y == 0 and @corners[0].x >= min_foot
   claim @corners[@corners.size - 1].x == 0 and @corners[@corners.size - 1].y >= min_height
-  claim every i in 1..@corners.size { @corners[i - 1].y <= @corners[i].y }
+  claim every later in 0..@corners.size {
+    every earlier in 0..later { @corners[earlier].y <= @corners[later].y }
+  }
 
 pub fn Profile.new(take corners: List<Corner>) -> Profile {
   claim if succeeds { result.corners == corners }

@@ -1,0 +1,28 @@
+import ./samples { profile_of, two_steps }
+
+fn sizes_seated(smallest: BudSize, largest: BudSize) -> List<Int> {
+  find_seats(two_steps(), 0, Sizes { smallest, largest }).map(seat => Int(seat.size))
+}
+
+test "a bud is as large as its ledge and the limit allow" {
+  expect sizes_seated(5, 60) == [30, 10]
+  expect sizes_seated(5, 25) == [25, 10]
+}
+
+test "a ledge that's too narrow for the smallest bud stays bare" {
+  expect sizes_seated(10, 60) == [30, 10]
+  expect sizes_seated(11, 60) == [30]
+  expect sizes_seated(31, 60) == []
+}
+
+test "a bud stands in the middle of its ledge" {
+  seats = find_seats(two_steps(), 0, Sizes { smallest: 5, largest: 20 })
+  expect seats.map(seat => (seat.x, seat.y)) == [(14_000, 20_000), (6_000, 50_000)]
+}
+
+test "on a slope, a bud's outer edge touches the ground under it" {
+  // The slope bends at (180, 102). The base runs from 130 to 170, where the slope is 106 high.
+  sloped = profile_of([(200, 0), (200, 100), (180, 102), (100, 134), (0, 900)])
+  seats = find_seats(sloped, 50, Sizes { smallest: 10, largest: 10 })
+  expect seats.map(seat => (seat.x, seat.y)) == [(15_000, 10_600)]
+}
