@@ -1,0 +1,67 @@
+// A tower with all of its buds. The claims on Cluster are the rules that the page has to keep.
+import ./generation { count_buds, descends_from, is_symmetric, next_generation }
+import ./ledges { Grade, is_ledge_of }
+import ./profile { Profile }
+import ./seats { Seat, Sizes, find_seats }
+import ./spire { Spire, main_tower }
+
+// More than this would be too slow to redraw.
+pub const max_spires = 3000
+
+pub type GenerationCount = Int where 0 <= it <= 4
+
+pub data Growth { generations: GenerationCount, grade: Grade, sizes: Sizes, has_front_buds: Bool }
+
+// Why there are no more generations.
+pub type Ending = complete | no_seats | too_small | too_many
+
+// The first of the `generations` is the main tower, by itself.
+pub type Cluster {
+  pub readonly profile: Profile,
+  pub readonly grade: Grade,
+  pub readonly seats: List<Seat>,
+  pub readonly generations: List<List<Spire>>,
+  pub readonly ending: Ending,
+}
+  claim @generations.size >= 1 and @generations[0] == [main_tower]
+  // Every bud has one parent, is smaller than it, and has its whole base on one of its ledges.
+  claim every number in 1..@generations.size {
+    every bud in @generations[number] {
+      descends_from(bud, @generations[number - 1], @seats, @profile.corners[0].x)
+    }
+  }
+  claim every seat in @seats { is_ledge_of(seat.ledge, @profile.corners, @grade) }
+  // The left and right halves hold the same number of spires in each generation.
+  claim every spires in @generations { is_symmetric(spires) }
+
+pub fn grow(profile: Profile, growth: Growth) -> Cluster {
+  claim result.profile == profile and result.grade == growth.grade
+
+  seats = find_seats(profile, growth.grade, growth.sizes)
+  var generations: List<List<Spire>> = [[main_tower]]
+  var ending = Ending.complete, total = 1
+  for number in 0..growth.generations {
+    count = count_buds(generations[number], seats, growth.has_front_buds)
+    total += count
+
+    // A generation is grown whole or not at all, so that no part of the cluster is favored.
+    if count == 0 or total > max_spires {
+      ending = if seats.is_empty() {
+        :no_seats
+      } else if count == 0 {
+        :too_small
+      } else {
+        :too_many
+      }
+
+      break
+    }
+
+    buds = next_generation(generations[number], seats, profile.foot(), growth.has_front_buds)
+    generations.push(buds)
+  }
+
+  Cluster { profile, grade: growth.grade, seats, generations, ending }
+}
+
+pub fn Cluster.spire_count(self) -> Int { @generations.sum(spires => Int(spires.size)) }

@@ -1,0 +1,82 @@
+import ./profile { Corner }
+import ./samples { profile_of, tower_through, two_steps }
+import ./spire { per_unit }
+
+const sides_only = Growth {
+  generations: 2,
+  grade: 0,
+  sizes: Sizes { smallest: 5, largest: 60 },
+  has_front_buds: false,
+}
+
+// The x, y and scale of each spire, from left to right.
+fn places(spires: [Spire]) -> List<(Int, Int, Int)> {
+  spires.map(spire => (spire.x / per_unit, spire.y / per_unit, Int(spire.scale))).sorted()
+}
+
+fn generation_sizes(cluster: Cluster) -> List<Int> {
+  cluster.generations.map(spires => Int(spires.size))
+}
+
+test "buds stand on both sides, and bud in turn" {
+  cluster = grow(two_steps(), sides_only)
+  expect places(cluster.generations[1])
+    == [(-140, 200, 3000), (-60, 500, 1000), (60, 500, 1000), (140, 200, 3000)]
+
+  // A tenth of a tenth is too small to draw, so the upper buds' upper ledges are bare.
+  expect places(cluster.generations[2]).filter(place => place.0 > 0) == [
+    (46, 520, 300), (74, 520, 300), (98, 260, 900), (122, 350, 300), (158, 350, 300),
+    (182, 260, 900),
+  ]
+}
+
+test "front buds stand on their parent's axis" {
+  cluster = grow(two_steps(), Growth { ..sides_only, has_front_buds: true })
+  expect generation_sizes(cluster) == [1, 6, 27]
+  expect places(cluster.generations[1]).filter(place => place.0 == 0)
+    == [(0, 200, 3000), (0, 500, 1000)]
+}
+
+test "a cluster says why it stopped growing" {
+  expect grow(two_steps(), sides_only).ending == :complete
+  expect grow(profile_of([(200, 0), (0, 900)]), sides_only).ending == :no_seats
+
+  dwindling = grow(two_steps(), Growth { ..sides_only, generations: 4 })
+  expect dwindling.ending == :too_small and generation_sizes(dwindling) == [1, 4, 12, 8]
+}
+
+test "a generation that would make too many spires is left out whole" {
+  shelves = List.filled_by(20, i => (if i % 2 == 0 { 300 } else { 20 }, 50 + i / 2 * 50))
+  cluster = grow(profile_of([(20, 0)].list() + shelves + [(0, 900)]), Growth {
+    ..sides_only,
+    generations: 4,
+  })
+
+  expect cluster.ending == :too_many and generation_sizes(cluster) == [1, 20, 400]
+}
+
+test "each seat of each spire gets exactly one bud to a face" (
+  seeds: List<Corner>,
+  growth: Growth,
+) {
+  cluster = grow(tower_through(seeds), growth)
+  expect cluster.spire_count() <= 3000
+  for number in 1..cluster.generations.size {
+    // This is the plain way to grow a generation, which knows nothing of twins.
+    var expected = List<(Int, Int, Int, Int)>()
+    for position, parent in cluster.generations[number - 1] {
+      for seat in cluster.seats {
+        scale = parent.scale * seat.size / 100
+        for side in -1..=1 {
+          if scale < 150 or (side == 0 and not growth.has_front_buds) { continue }
+          x = parent.x + side * seat.x * parent.scale
+          expected.push((position, x, parent.y + seat.y * parent.scale, scale))
+        }
+      }
+    }
+
+    buds = cluster.generations[number]
+    found = buds.map(bud => (bud.origin?.parent else -1, bud.x, bud.y, Int(bud.scale)))
+    expect found.sorted() == expected.sorted()
+  }
+}
