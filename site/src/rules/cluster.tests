@@ -1,13 +1,6 @@
 import ./profile { Corner }
-import ./samples { profile_of, tower_through, two_steps }
+import ./samples { profile_of, sides_only, tower_through, two_steps }
 import ./spire { per_unit }
-
-const sides_only = Growth {
-  generations: 2,
-  grade: 0,
-  sizes: Sizes { smallest: 5, largest: 60 },
-  has_front_buds: false,
-}
 
 // The x, y and scale of each spire, from left to right.
 fn places(spires: [Spire]) -> List<(Int, Int, Int)> {

@@ -1,4 +1,13 @@
+import ./cluster { Growth }
 import ./profile { Corner, Profile }
+import ./seats { Sizes }
+
+pub const sides_only = Growth {
+  generations: 2,
+  grade: 0,
+  sizes: Sizes { smallest: 5, largest: 60 },
+  has_front_buds: false,
+}
 
 pub fn corners_at(positions: [(Int, Int)]) -> List<Corner> {
   positions.map(((x, y)) => Corner { x, y })

@@ -1,0 +1,77 @@
+// Puts a cluster's spires in order, from the one at the back to the one in front.
+import ../rules/cluster { Cluster }
+import ../rules/profile { Profile }
+import ../rules/spire { Origin, Spire, full_scale, per_unit }
+import ./lines { Point }
+
+// Carving on anything smaller would clog into a blot.
+const min_carved_scale = 0.06
+
+// One spire, as it's drawn. The main tower has a scale of 1, and is generation 0.
+pub data Layer { x: F64, y: F64, scale: F64, generation: Int }
+
+pub data Bounds { left: F64, right: F64, bottom: F64, top: F64 }
+
+// A bud is in front of its parent, and a bud on a lower ledge is in front of all that grows on a
+// higher one. Sorting by the ranks of each spire's ancestors, and then its own, gives just that.
+pub fn back_to_front(cluster: Cluster) -> List<Layer> {
+  var ranked = List<(List<Int>, Layer)>(), parents_ranks = List<List<Int>>()
+  for generation, spires in cluster.generations {
+    ranks = spires.map(spire => {
+      origin = spire.origin else return List<Int>()
+      parents_ranks[origin.parent]
+        + [rank(origin, cluster.generations[generation - 1][origin.parent])]
+    })
+
+    for i, spire in spires { ranked.push((ranks[i], layer_for(spire, generation))) }
+    parents_ranks = ranks
+  }
+
+  ranked.sort_by(entry => entry.0[..])
+  ranked.map(entry => entry.1)
+}
+
+// Of the buds on one ledge, the front one is nearest, and then the one further from the main axis.
+// Going by the axis, and not by left and right, keeps the two halves of the picture alike.
+fn rank(origin: Origin, parent: Spire) -> Int {
+  is_outer = (origin.face == :left) == (parent.x < 0)
+  on_ledge = if origin.face == :front { 2 } else if is_outer { 1 } else { 0 }
+  on_ledge - 3 * origin.seat
+}
+
+fn layer_for(spire: Spire, generation: Int) -> Layer {
+  Layer {
+    x: F64(spire.x) / F64(per_unit),
+    y: F64(spire.y) / F64(per_unit),
+    scale: F64(spire.scale) / F64(full_scale),
+    generation,
+  }
+}
+
+pub fn Layer.can_be_carved(self) -> Bool { @scale >= min_carved_scale }
+
+// Where a point of the main tower comes to be on this spire.
+pub fn Layer.place(self, point: Point) -> Point {
+  Point { x: @x + point.x * @scale, y: @y + point.y * @scale }
+}
+
+// The box round each spire.
+pub fn bounds_of(layers: [Layer], profile: Profile) -> List<Bounds> {
+  (reach, height) = (F64(profile.reach()), F64(profile.height()))
+  layers.map(layer => Bounds {
+    left: layer.x - reach * layer.scale,
+    right: layer.x + reach * layer.scale,
+    bottom: layer.y,
+    top: layer.y + height * layer.scale,
+  })
+}
+
+// How far the whole cluster goes out from the axis, and up from the ground.
+pub fn extent(layers: [Layer], profile: Profile) -> Point {
+  var furthest = Point { x: 0.0, y: 0.0 }
+  for bounds in bounds_of(layers, profile) {
+    furthest = Point { x: max(furthest.x, bounds.right), y: max(furthest.y, bounds.top) }
+  }
+
+  furthest
+}
