@@ -1,0 +1,20 @@
+svg {
+  display: block;
+  width: 100%;
+  height: 100%;
+  background: linear-gradient(#1f2a4a, #4b4468 45%, #b9707a 80%, #eba573);
+}
+
+.sun { fill: #ffe2b0; opacity: 0.13 }
+.ground { fill: #2a1a1d }
+
+.stonework { stroke: #43200f; stroke-linejoin: round }
+.carving { stroke-opacity: 0.5 }
+.lit { stop-color: var(--stone) }
+.shaded { stop-color: color-mix(in oklab, var(--stone) 70%, #5a2330) }
+
+.spire.generation-0 { fill: url(#stone-0) }
+.spire.generation-1 { fill: url(#stone-1) }
+.spire.generation-2 { fill: url(#stone-2) }
+.spire.generation-3 { fill: url(#stone-3) }
+.spire.generation-4 { fill: url(#stone-4) }
