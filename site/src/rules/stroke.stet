@@ -1,0 +1,45 @@
+// Turns the shaky trail of a pointer into a few clean corners.
+import ./profile { Corner }
+
+// A wobble smaller than this is taken for an unsteady hand, and not for a moulding.
+const wobble = 3.5
+
+// A trail that rises or falls by less than this was meant to be level.
+const level_rise = 8
+
+// The result runs upward whichever way the trail was drawn. Where the trail dips, it stays level.
+pub fn tidy(trail: [Corner]) -> List<Corner> {
+  if trail.is_empty() { return [] }
+  var rising = if runs_upward(trail) { trail.list() } else { trail.reversed() }
+  for i in 1..rising.size { rising[i].y = max(rising[i].y, rising[i - 1].y) }
+
+  simplified(rising)
+}
+
+// A level trail is read from the outside in, so that it makes a ledge and not an eave.
+fn runs_upward(trail: [Corner]) -> Bool {
+  (first, last) = (trail[0], trail[trail.size - 1])
+  rise = Int(last.y) - first.y
+  if rise.abs() < level_rise { first.x >= last.x } else { rise > 0 }
+}
+
+// The method of Ramer, Douglas and Peucker: keep the corner that strays furthest from the straight
+// way, and do the same on either side of it.
+fn simplified(corners: [Corner]) -> List<Corner> {
+  if corners.size <= 2 { return corners.list() }
+  (first, last) = (corners[0], corners[corners.size - 1])
+  furthest = corners.find_max_by(corner => distance_to_edge(corner, first, last))
+    else panic("there are corners")
+  if distance_to_edge(corners[furthest], first, last) < wobble { return [first, last] }
+
+  simplified(corners[..=furthest]) + simplified(corners[furthest..])[1..]
+}
+
+pub fn distance_to_edge(corner: Corner, from: Corner, to: Corner) -> F64 {
+  (edge_x, edge_y) = (F64(to.x - from.x), F64(to.y - from.y))
+  (x, y) = (F64(corner.x - from.x), F64(corner.y - from.y))
+  if from == to { return x.hypot(y) }
+
+  along = ((x * edge_x + y * edge_y) / (edge_x * edge_x + edge_y * edge_y)).clamp(0.0, 1.0)
+  (x - along * edge_x).hypot(y - along * edge_y)
+}
