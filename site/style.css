@@ -5,6 +5,9 @@
 :root {
   --radius: 6px;
   --font-heading: "Iowan Old Style", "Palatino Linotype", Palatino, Georgia, serif;
+  --ledge: light-dark(#2c7a3f, #7fd08f);
+  --narrow-ledge: light-dark(#c2255c, #ff8fb3);
+  --fresh: light-dark(#0099a8, #5ff5e6);
   --paper: light-dark(#faf4e8, #211b18);
 }
 
@@ -33,8 +36,9 @@
 
 .studio > main {
   display: grid;
-  grid-template: minmax(0, 1fr) / minmax(320px, 2fr) 3fr 290px;
+  grid-template: minmax(0, 1fr) / minmax(0, 5fr) minmax(0, 6fr) 290px;
 }
 
 .studio aside { display: grid; align-content: start; gap: 18px; padding: 16px; overflow-y: auto }
 .studio aside section { display: grid; grid-template-columns: minmax(0, 1fr); align-content: start; gap: 8px }
+.toolbar { --gap: 4px }

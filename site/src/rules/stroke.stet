@@ -7,6 +7,22 @@ const wobble = 3.5
 // A trail that rises or falls by less than this was meant to be level.
 const level_rise = 8
 
+// A trail that gets no further than this from its start is only a click.
+const shortest_stroke = 12
+
+// Somewhere that the pointer has been, on either side of the axis, and perhaps off the pad.
+pub data Spot { x: Int, y: Int }
+
+// A trail may be drawn on either half. Whatever strays onto the other half stops at the axis.
+pub fn read_trail(trail: [Spot]) -> List<Corner>? {
+  side = if trail.sum(spot => spot.x) < 0 { -1 } else { 1 }
+  corners = trail.map(spot => Corner(spot.x * side, spot.y))
+  start = try corners.first()
+  if corners.all(corner => distance(corner, start) < F64(shortest_stroke)) { return none }
+
+  tidy(corners)
+}
+
 // The result runs upward whichever way the trail was drawn. Where the trail dips, it stays level.
 pub fn tidy(trail: [Corner]) -> List<Corner> {
   if trail.is_empty() { return [] }
@@ -34,6 +50,8 @@ fn simplified(corners: [Corner]) -> List<Corner> {
 
   simplified(corners[..=furthest]) + simplified(corners[furthest..])[1..]
 }
+
+pub fn distance(from: Corner, to: Corner) -> F64 { F64(to.x - from.x).hypot(F64(to.y - from.y)) }
 
 pub fn distance_to_edge(corner: Corner, from: Corner, to: Corner) -> F64 {
   (edge_x, edge_y) = (F64(to.x - from.x), F64(to.y - from.y))

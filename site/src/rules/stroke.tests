@@ -19,3 +19,12 @@ test "a trail that comes back to its start keeps its turn" {
 test "no scribble comes out turning downward" (trail: List<Corner>) {
   expect tidy(trail).is_sorted_by(corner => corner.y)
 }
+
+test "a trail on the left half is mirrored, and stops at the axis" {
+  expect read_trail([Spot { x: -200, y: -30 }, Spot { x: 20, y: 600 }])
+    == corners_at([(200, 0), (0, 600)])
+}
+
+test "a click isn't a stroke" {
+  expect read_trail([Spot { x: 200, y: 300 }, Spot { x: 205, y: 305 }]) is none
+}

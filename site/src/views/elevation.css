@@ -10,6 +10,7 @@ svg {
 
 .stonework { stroke: #43200f; stroke-linejoin: round }
 .carving { stroke-opacity: 0.5 }
+.fresh { stroke: #5ff5e6; stroke-linecap: round }
 .lit { stop-color: var(--stone) }
 .shaded { stop-color: color-mix(in oklab, var(--stone) 70%, #5a2330) }
 

@@ -1,6 +1,6 @@
 // The front view of the whole cluster.
 import ../drawing/layers { extent }
-import ../drawing/lines { path_data }
+import ../drawing/lines { path_data, point_at }
 import ../drawing/tower
 import ../studio
 
@@ -30,7 +30,12 @@ pub view Elevation() {
 
 // Each spire is painted over those behind it.
 view Stonework() {
+  live fresh = (studio.pending?.stretch() else []).map(point_at)
+  live has_fresh = not @fresh.is_empty()
+  live is_carved = studio.design.settings.is_carved
+
   <defs>
+    <path id="fresh" d={path_data([@fresh, @fresh.map(point => point.mirrored())])} fill="none"/>
     <path id="outline" d={path_data([tower.outline(studio.design.profile)])}/>
     <path id="carving" d={path_data(tower.carving(studio.design.profile))} fill="none"/>
     for generation in 0..=4 {
@@ -43,14 +48,18 @@ view Stonework() {
   <g class="stonework">
     for i, layer in studio.layers key i {
       // Smaller spires have finer lines, but not in proportion, or they'd vanish.
+      line_width = (1.8 / layer.scale.pow(0.62)).round_to(2)
       <g
         class="spire generation-{layer.generation}"
         transform="translate({layer.x} {layer.y}) scale({layer.scale})"
-        stroke-width={(1.8 / layer.scale.pow(0.62)).round_to(2)}
+        stroke-width={line_width}
       >
         <use href="#outline"/>
-        if studio.design.settings.is_carved and layer.can_be_carved() {
-          <use href="#carving" class="carving"/>
+        if layer.can_be_carved() {
+          if @is_carved { <use href="#carving" class="carving"/> }
+          if @has_fresh {
+            <use href="#fresh" class="fresh" stroke-width={3.0 * line_width}/>
+          }
         }
       </g>
     }

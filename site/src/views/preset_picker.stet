@@ -15,7 +15,7 @@ view PresetButton(preset: Preset) {
   <button
     aria-pressed={studio.design.profile == @profile}
     data-tip={preset.about}
-    on.click={studio.start_from(preset)}
+    on.click={studio.make(:whole(preset.design()))}
   >
     <svg viewBox="-360 -1000 720 1000" aria-hidden="true">
       <path transform="scale(1 -1)" d={path_data([tower.outline(@profile)])}/>

@@ -1,0 +1,75 @@
+import test_tabs { css }
+import ../steps {
+  begin_drawing, draw, open_two_steps, path_of, point_on_pad, profile_on, two_steps_path,
+}
+
+with test_tabs
+
+const wider_wall: List<(Int, Int)> = [(120, 312), (120, 488)]
+
+test "one stroke from the ground to the axis draws a whole tower, which is mirrored" {
+  tab = open_two_steps()
+  expect profile_on(tab) == two_steps_path
+  expect path_of(tab, "#outline")
+    == "{two_steps_path}L-40 500L-80 500L-80 200L-200 200L-200 0L200 0"
+  expect tab.texts(css("#pad .size")) == ["30%", "10%"]
+  expect (tab.count(css(".ledge")), tab.count(css(".ledge.bare"))) == (2, 0)
+}
+
+test "a wider foot makes the buds' bases too wide for the upper ledge" {
+  tab = open_two_steps()
+  draw(tab, [(240, 0), (200, 100)])
+  expect tab.texts(css("#pad .size")) == ["25%"]
+  expect path_of(tab, ".ledge.bare") == "M80 500L40 500"
+}
+
+test "a correction reaches the buds while it's still being drawn" {
+  tab = open_two_steps()
+  begin_drawing(tab, wider_wall)
+  expect path_of(tab, "#outline").contains("L80 300L120 312L120 488")
+  expect path_of(tab, "#fresh") == "M120 312L120 488M-120 312L-120 488"
+  expect tab.count(css(".generation-1 > .fresh")) == 6
+  tab.pointer_up()
+  expect tab.count(css(".fresh")) == 0
+}
+
+test "a stroke is undone and redone as one step, and a mere click isn't a step" {
+  tab = open_two_steps()
+  draw(tab, wider_wall)
+  widened = profile_on(tab)
+  draw(tab, [(300, 700), (302, 703)])
+  expect profile_on(tab) == widened and widened != two_steps_path
+  tab.click("Undo")
+  expect profile_on(tab) == two_steps_path
+  tab.press("ctrl+shift+z")
+  expect profile_on(tab) == widened and tab.is_disabled("Redo")
+}
+
+test "Escape or Undo drops a stroke that's under way, and nothing more" {
+  tab = open_two_steps()
+  begin_drawing(tab, wider_wall)
+  tab.press(each("escape", "ctrl+z"))
+  point_on_pad(tab, 200, 700)
+  tab.pointer_up()
+  expect profile_on(tab) == two_steps_path
+}
+
+test "a second finger doesn't draw, and a touch that's interrupted leaves no mark" {
+  tab = open_two_steps()
+  tab.finger_down(css("#pad"), 120.0, -312.0)
+  tab.finger_move(css("#pad"), 120.0, -488.0)
+  under_way = profile_on(tab)
+  tab.finger_down(css("#pad"), 300.0, -700.0, finger: 2)
+  tab.finger_move(css("#pad"), 300.0, -900.0, finger: 2)
+  tab.finger_up(finger: 2)
+  expect profile_on(tab) == under_way and under_way != two_steps_path
+  tab.cancel_touch()
+  expect profile_on(tab) == two_steps_path
+}
+
+test "a stroke that would leave no tower is explained, and changes nothing" {
+  tab = open_two_steps()
+  draw(tab, [(200, 0), (0, 50)])
+  expect tab.is_visible("That would leave almost no tower. End the line higher up.")
+  expect profile_on(tab) == two_steps_path
+}

@@ -1,0 +1,18 @@
+path { fill: none; stroke-linejoin: round; stroke-linecap: round; vector-effect: non-scaling-stroke }
+
+.grid { stroke: var(--border); opacity: 0.55 }
+.ground { stroke: var(--muted-foreground) }
+.axis { stroke: var(--muted-foreground); stroke-dasharray: 10 4 1 4 }
+
+.mirror { fill: #c8693c14; stroke: #c8693c66 }
+.half { fill: #c8693c33 }
+#profile { stroke: var(--foreground); stroke-width: 1.75 }
+.bud { fill: color-mix(in srgb, var(--ledge) 7%, transparent); stroke: var(--ledge); stroke-opacity: 0.4 }
+
+.ledge { stroke: var(--ledge); stroke-width: 4 }
+.ledge.bare { stroke: var(--narrow-ledge); stroke-dasharray: 0 6 }
+.fresh { stroke: var(--fresh); stroke-width: 2.5 }
+
+text { font-size: 23px; text-anchor: middle }
+.size { fill: var(--ledge); font-weight: 600; stroke: var(--card); stroke-width: 7; paint-order: stroke }
+.side { fill: var(--muted-foreground); font-style: italic }

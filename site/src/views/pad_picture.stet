@@ -1,0 +1,54 @@
+// What the drawing pad shows: the profile, its mirror image, and what becomes of each ledge.
+import ../drawing/lines { Point, path_data, point_at }
+import ../drawing/tower
+import ../rules/ledges { Ledge, find_ledges }
+import ../rules/profile { max_height, max_reach }
+import ../studio
+
+pub view PadPicture() {
+  live profile = studio.design.profile
+  live half = @profile.corners.map(point_at)
+  live outline = path_data([tower.outline(@profile)])
+
+  <g transform="scale(1 -1)">
+    <Grid/>
+    <path class="mirror" d={@outline}/>
+    <path class="half" d={path_data([@half + [Point { x: 0.0, y: 0.0 }]])}/>
+    <path class="axis" d="M0 0V{max_height}"/>
+    for i, seat in studio.cluster.seats key i {
+      <path
+        class="bud"
+        d={@outline}
+        transform="scale(0.01) translate({seat.x} {seat.y}) scale({seat.size})"
+      />
+    }
+    <path id="profile" d={path_data([@half])}/>
+    for i, ledge in find_ledges(@profile, studio.cluster.grade) key i {
+      <path
+        class="ledge"
+        class.bare={not studio.cluster.seats.any(seat => seat.ledge == ledge)}
+        d={path_data([@half[ledge.first..=ledge.last].list()])}
+      />
+    }
+    if studio.pending is some(change) {
+      <path class="fresh" d={path_data([change.stretch().map(point_at)])}/>
+    }
+  </g>
+  for i, seat in studio.cluster.seats key i { <SizeLabel ledge={seat.ledge} size={seat.size}/> }
+  <text class="side" x={-max_reach / 2} y="29">"mirrored"</text>
+  <text class="side" x={max_reach / 2} y="29">"draw on this side"</text>
+}
+
+view Grid() {
+  <g class="grid">
+    for x in -max_reach..=max_reach by 40 { <path d="M{x} 0V{max_height}"/> }
+    for y in 40..=max_height by 40 { <path d="M{-max_reach} {y}H{max_reach}"/> }
+  </g>
+  <path class="ground" d="M{-max_reach} 0H{max_reach}"/>
+}
+
+view SizeLabel(ledge: Ledge, size: Int) {
+  <text class="size" x={min(ledge.outer.x + 36, max_reach + 10)} y={24 - ledge.outer.y}>
+    "{size}%"
+  </text>
+}
