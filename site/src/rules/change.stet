@@ -1,21 +1,29 @@
 // A change that someone is in the middle of making. It's kept apart from the design until they let
 // go, so that it can be shown as it goes, dropped at any moment, and undone in one step.
+import ./corner_edits { add_corner, move_corner, remove_corner }
 import ./design { Design }
 import ./profile { Corner }
 import ./redraw { redraw }
 import ./stroke { Spot, read_trail }
 
-pub type Change = stroke(trail: List<Spot>) | whole(Design)
+pub type Change =
+  | stroke(trail: List<Spot>)
+  | move_corner(index: Int, to: Corner)
+  | add_corner(index: Int, at: Corner)
+  | remove_corner(index: Int)
+  | whole(Design)
 
 // This fails with a Flaw if the change wouldn't leave a tower.
 pub fn Change.applied_to(self, design: Design) -> Design {
-  match self {
-    :stroke(trail) => {
-      stroke = read_trail(trail) else return design
-      Design { ..design, profile: redraw(design.profile, stroke) }
-    }
-    :whole(other) => other
+  profile = match self {
+    :stroke(trail) => redraw(design.profile, read_trail(trail) else return design)
+    :move_corner(index, to) => move_corner(design.profile, index, to)
+    :add_corner(index, at) => add_corner(design.profile, index, at)
+    :remove_corner(index) => remove_corner(design.profile, index)
+    :whole(other) => return other
   }
+
+  Design { ..design, profile }
 }
 
 // The part of the outline that the change is working on, to point out on every spire.

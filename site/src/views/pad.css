@@ -6,10 +6,12 @@
 }
 
 header { display: flex; align-items: center; justify-content: space-between }
+.tools { --gap: 4px }
 .hint { min-height: 2lh; margin: 0; font-size: 0.85rem }
 
 .sheet { overflow: hidden; border: 1px solid var(--border); border-radius: var(--radius); background: var(--card) }
-#pad { display: block; width: 100%; height: 100%; cursor: crosshair; touch-action: none; user-select: none }
+#pad { display: block; width: 100%; height: 100%; cursor: crosshair; touch-action: none; user-select: none; outline: none }
+.sheet:has(:focus-visible) { outline: 2px solid var(--ring) }
 
 .legend { display: flex; flex-wrap: wrap; gap: 0 16px; margin: 0; padding: 0; list-style: none; font-size: 0.8rem }
 .legend li { display: flex; align-items: center; gap: 6px; margin: 0 }

@@ -1,6 +1,7 @@
 // The drawing pad, where the profile is redrawn.
+import icons { Icon }
+import ../hand { Tool }
 import ../rules/stroke { Spot }
-import ../studio
 import ./pad_picture { PadPicture }
 
 // The part of the plane that the pad shows, in the profile's units.
@@ -8,44 +9,28 @@ const pad_width = 800.0
 const pad_height = 1080.0
 const pad_top = 1040.0
 
+table hint(tool: Tool) -> Str {
+  :pencil  => "Draw over any stretch to replace it. Go out, then back in, to make a ledge. End on the center line for a new tip."
+  :corners => "Drag a corner, or an edge to add one. By keyboard, Page Up and Down pick, arrows move, Enter adds and Delete removes."
+}
+
 pub view Pad() {
-  // The pointer that's drawing. Any others, such as a resting palm, are ignored.
-  var pointer: Int? = none
-
-  fn press(event: PointerEvent) {
-    if event.button != 0 or @pointer is not none { return }
-    @pointer = event.id
-    studio.preview(:stroke([spot_under(event)]))
-  }
-
-  fn drag(event: PointerEvent) {
-    if @pointer != event.id { return }
-    if studio.pending is some(:stroke(trail)) {
-      studio.preview(:stroke(trail + [spot_under(event)]))
-    }
-  }
-
-  fn release(event: PointerEvent, is_finished: Bool) {
-    if @pointer != event.id { return }
-    @pointer = none
-    if is_finished { studio.commit() } else { studio.cancel() }
-  }
-
   <section class="drawing-board">
-    <header><h2>"The outline"</h2></header>
-    <p class="muted hint">
-      "Draw over any stretch to replace it. Go out, then back in, to make a ledge. End on the center line for a new tip."
-    </p>
+    <header><h2>"The outline"</h2><Tools/></header>
+    <p id="pad-hint" class="muted hint">{hint(hand.tool)}</p>
     <div class="sheet">
       <svg
         id="pad"
         viewBox="{0.0 - pad_width / 2.0} {0.0 - pad_top} {pad_width} {pad_height}"
         role="application"
         aria-label="Drawing pad"
+        aria-describedby="pad-hint"
+        tabindex="0"
         on.pointerdown={press(event)}
-        on.pointermove={drag(event)}
-        on.pointerup={release(event, is_finished: true)}
-        on.pointercancel={release(event, is_finished: false)}
+        on.pointermove={hand.drag(event.id, spot_under(event))}
+        on.pointerup={hand.release(event.id, is_finished: true)}
+        on.pointercancel={hand.release(event.id, is_finished: false)}
+        on.keydown={if hand.tool == :corners { press_key(event) }}
       >
         <PadPicture/>
       </svg>
@@ -57,10 +42,58 @@ pub view Pad() {
   </section>
 }
 
+view Tools() {
+  <div class="row tools">
+    if hand.tool == :corners {
+      <button
+        class="ghost icon small"
+        aria-label="Remove corner"
+        data-tip="Remove the picked corner"
+        disabled={not hand.can_remove}
+        on.click={hand.remove_picked()}
+      >
+        <Icon name={icons.trash_2}/>
+      </button>
+    }
+    <div class="segmented" role="group" aria-label="Tool">
+      for tool in Tool.all {
+        <button aria-pressed={hand.tool == tool} on.click={hand.choose(tool)}>{tool.label}</button>
+      }
+    </div>
+  </div>
+}
+
+fn press(event: PointerEvent) {
+  if event.button != 0 { return }
+  reach_in_pixels = if event.touch { 20.0 } else { 10.0 }
+  hand.press(event.id, spot_under(event), reach_in_pixels * units_per_pixel(event))
+}
+
+fn press_key(event: KeyEvent) {
+  if event.ctrl or event.alt or event.meta { return }
+  step = if event.shift { 20 } else { 4 }
+  match event.key {
+    "PageUp" => hand.pick_along(1)
+    "PageDown" => hand.pick_along(-1)
+    "ArrowLeft" => hand.nudge(-step, 0)
+    "ArrowRight" => hand.nudge(step, 0)
+    "ArrowUp" => hand.nudge(0, step)
+    "ArrowDown" => hand.nudge(0, -step)
+    "Enter" => hand.split_edge()
+    "Delete" | "Backspace" => hand.remove_picked()
+    else => return
+  }
+
+  event.prevent_default()
+}
+
 // The picture is centered in the pad, as large as it fits.
+fn units_per_pixel(event: PointerEvent) -> F64 {
+  max(pad_width / event.width, pad_height / event.height)
+}
+
 fn spot_under(event: PointerEvent) -> Spot {
-  units_per_pixel = max(pad_width / event.width, pad_height / event.height)
-  x = (event.x - event.width / 2.0) * units_per_pixel
-  y = pad_top - pad_height / 2.0 - (event.y - event.height / 2.0) * units_per_pixel
+  x = (event.x - event.width / 2.0) * units_per_pixel(event)
+  y = pad_top - pad_height / 2.0 - (event.y - event.height / 2.0) * units_per_pixel(event)
   Spot { x: x.round().to_int_clamped(-9999, 9999), y: y.round().to_int_clamped(-9999, 9999) }
 }

@@ -1,6 +1,7 @@
 // What the drawing pad shows: the profile, its mirror image, and what becomes of each ledge.
 import ../drawing/lines { Point, path_data, point_at }
 import ../drawing/tower
+import ../hand
 import ../rules/ledges { Ledge, find_ledges }
 import ../rules/profile { max_height, max_reach }
 import ../studio
@@ -30,6 +31,7 @@ pub view PadPicture() {
         d={path_data([@half[ledge.first..=ledge.last].list()])}
       />
     }
+    if hand.tool == :corners { <Handles/> }
     if studio.pending is some(change) {
       <path class="fresh" d={path_data([change.stretch().map(point_at)])}/>
     }
@@ -37,6 +39,19 @@ pub view PadPicture() {
   for i, seat in studio.cluster.seats key i { <SizeLabel ledge={seat.ledge} size={seat.size}/> }
   <text class="side" x={-max_reach / 2} y="29">"mirrored"</text>
   <text class="side" x={max_reach / 2} y="29">"draw on this side"</text>
+}
+
+view Handles() {
+  for i, corner in studio.design.profile.corners key i {
+    is_picked = hand.picked == i
+    <circle
+      class="handle"
+      class.picked={is_picked}
+      cx={corner.x}
+      cy={corner.y}
+      r={if is_picked { 10 } else { 5 }}
+    />
+  }
 }
 
 view Grid() {

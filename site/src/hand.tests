@@ -1,0 +1,55 @@
+import test_tabs { BrowserTab, css }
+import ./steps { begin_drawing, draw, open_two_steps, profile_on, two_steps_path }
+
+with test_tabs
+
+fn open_corners() -> BrowserTab {
+  tab = open_two_steps()
+  tab.click("Corners")
+  tab
+}
+
+test "a corner follows a drag on either half, and its ledge's bud grows" {
+  tab = open_corners()
+  side = each(1, -1)
+  draw(tab, [(205 * side, 195), (245 * side, 195)])
+  expect profile_on(tab) == "M200 0L240 200L80 200L80 500L40 500L0 1000"
+  expect tab.texts(css("#pad .size")) == ["40%", "10%"]
+}
+
+test "dragging an edge adds a corner, which the button removes" {
+  tab = open_corners()
+  expect tab.is_disabled("Remove corner")
+  draw(tab, [(80, 350), (120, 360)])
+  expect profile_on(tab) == "M200 0L200 200L80 200L120 360L80 500L40 500L0 1000"
+  tab.click("Remove corner")
+  expect profile_on(tab) == two_steps_path
+}
+
+test "the keys pick, move, add and remove corners, but can't remove the foot" {
+  tab = open_corners()
+  tab.focus(css("#pad"))
+  for key in ["pageup", "delete", "shift+left", "enter", "up", "pageup", "delete"] {
+    tab.press(key)
+  }
+
+  expect profile_on(tab) == "M180 0L190 104L80 200L80 500L40 500L0 1000"
+}
+
+test "keys do nothing in the middle of a drag" {
+  tab = open_corners()
+  begin_drawing(tab, [(20, 750), (60, 750)])
+  tab.press("delete")
+  tab.pointer_up()
+  expect profile_on(tab) == "M200 0L200 200L80 200L80 500L40 500L60 750L0 1000"
+}
+
+test "a picked corner is let go when the tower no longer has it" {
+  tab = open_corners()
+  tab.click("Sekhari")
+  draw(tab, [(166, 592)])
+  expect tab.count(css(".handle.picked")) == 1
+  tab.click("Undo")
+  tab.press_in(css("#pad"), "left")
+  expect tab.count(css(".handle.picked")) == 0 and profile_on(tab) == two_steps_path
+}
