@@ -32,11 +32,11 @@
 
 .studio hgroup { display: flex; flex-flow: row wrap; align-items: baseline; gap: 0 16px }
 .studio h1 { font-size: 1.5rem }
-.studio main h2 { font-size: 1.05rem }
+.studio main h2 { margin: 0; font-size: 1.05rem }
 
 .studio > main {
   display: grid;
-  grid-template: minmax(0, 1fr) / minmax(0, 5fr) minmax(0, 6fr) 290px;
+  grid-template: minmax(0, 1fr) / minmax(0, 5fr) minmax(0, 6fr) 310px;
 }
 
 .studio aside { display: grid; align-content: start; gap: 18px; padding: 16px; overflow-y: auto }

@@ -3,6 +3,8 @@ import widgets/shortcuts { Command }
 import widgets/toasts
 import widgets/tooltips
 import ./studio
+import ./views/census_table { CensusTable }
+import ./views/controls { Controls }
 import ./views/pad { Pad }
 import ./views/toolbar { Toolbar }
 import ./views/elevation { Elevation }
@@ -44,6 +46,8 @@ view Page() {
       <section class="stage" aria-label="Elevation"><Elevation/></section>
       <aside>
         <section><h2>"Start from"</h2><PresetPicker/></section>
+        <Controls/>
+        <CensusTable/>
       </aside>
     </main>
     <toasts.ToastList/>

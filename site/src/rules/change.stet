@@ -1,7 +1,7 @@
 // A change that someone is in the middle of making. It's kept apart from the design until they let
 // go, so that it can be shown as it goes, dropped at any moment, and undone in one step.
 import ./corner_edits { add_corner, move_corner, remove_corner }
-import ./design { Design }
+import ./design { Design, Settings }
 import ./profile { Corner }
 import ./redraw { redraw }
 import ./stroke { Spot, read_trail }
@@ -11,6 +11,7 @@ pub type Change =
   | move_corner(index: Int, to: Corner)
   | add_corner(index: Int, at: Corner)
   | remove_corner(index: Int)
+  | settings(Settings)
   | whole(Design)
 
 // This fails with a Flaw if the change wouldn't leave a tower.
@@ -20,6 +21,7 @@ pub fn Change.applied_to(self, design: Design) -> Design {
     :move_corner(index, to) => move_corner(design.profile, index, to)
     :add_corner(index, at) => add_corner(design.profile, index, at)
     :remove_corner(index) => remove_corner(design.profile, index)
+    :settings(settings) => return Design { ..design, settings }
     :whole(other) => return other
   }
 

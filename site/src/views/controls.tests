@@ -1,0 +1,65 @@
+import test_tabs { BrowserTab, css }
+import ../steps { draw, open_two_steps }
+
+with test_tabs
+
+fn rows(tab: BrowserTab) -> List<Text> { tab.texts(css(".census tbody tr")) }
+
+// The buds are 30% and 10% of their parent, and nothing under 1.5% is drawn. So the second
+// generation lacks 10% of 10%, and the third has only 30% of 30% of 30%.
+test "the census counts each generation's spires, which are the ones that are drawn" {
+  tab = open_two_steps()
+  expect rows(tab) == ["Tower 0 1 0", "1 2 2 2", "2 12 3 12", "3 13 1 13"]
+  expect tab.texts(css(".census h2")) == ["61 spires"] and tab.count(css(".spire")) == 61
+
+  tab.click("Buds on the front too")
+  expect rows(tab) == ["Tower 0 1 0", "1 2 0 2", "2 6 0 6", "3 4 0 4"]
+  expect tab.texts(css(".census h2")) == ["25 spires"] and tab.count(css(".spire")) == 25
+}
+
+test "each bud is drawn at its seat and its size" {
+  tab = open_two_steps()
+  tab.type("Generations", "1")
+  tab.type("Largest bud", "20")
+  tab.click("Buds on the front too")
+  drawn =
+    List.filled_by(5, i => tab.attribute(css(".spire:nth-child({i + 1})"), "transform") else "")
+  expect drawn == [
+    "translate(0 0) scale(1)",
+    "translate(-60 500) scale(0.1)",
+    "translate(60 500) scale(0.1)",
+    "translate(-140 200) scale(0.2)",
+    "translate(140 200) scale(0.2)",
+  ]
+}
+
+test "a cluster that's cut short by the buds' sizes says why, and Undo puts the thumbs back" {
+  tab = open_two_steps()
+  tab.type("Smallest bud", "31")
+  expect tab.texts(css(".amount")) == ["3", "31–40%", "30°"]
+  expect tab.is_visible("No ledge is wide enough for a bud. Draw one, or narrow the foot.")
+
+  tab.click("Undo")
+  expect tab.value("Smallest bud") == "10"
+  tab.type("Largest bud", "12")
+  expect tab.texts(css(".amount")) == ["3", "10–12%", "30°"]
+  expect tab.is_visible("The next generation would be too small to draw.")
+}
+
+test "a slope of 37° buds once it's allowed to, and Undo puts the slider back" {
+  tab = open_two_steps()
+  draw(tab, [(200, 0), (200, 200), (80, 290), (0, 900)])
+  tab.type("Steepest ledge", "36")
+  expect tab.texts(css("#pad .size")) == []
+  tab.type("Steepest ledge", "37")
+  expect tab.texts(css("#pad .size")) == ["30%"]
+  tab.click("Undo")
+  expect tab.value("Steepest ledge") == "36"
+}
+
+test "carving is on the larger spires, until it's switched off" {
+  tab = open_two_steps()
+  expect tab.count(css(".carving")) == 1 + 6 + 9
+  tab.click("Courses and ribs")
+  expect tab.count(css(".carving")) == 0
+}
