@@ -55,6 +55,21 @@ pub fn Layer.place(self, point: Point) -> Point {
   Point { x: @x + point.x * @scale, y: @y + point.y * @scale }
 }
 
+// The opposite of `place`.
+pub fn Layer.unplace(self, point: Point) -> Point {
+  Point { x: (point.x - @x) / @scale, y: (point.y - @y) / @scale }
+}
+
+pub fn Bounds.around(a: Point, b: Point) -> Bounds {
+  Bounds { left: min(a.x, b.x), right: max(a.x, b.x), bottom: min(a.y, b.y), top: max(a.y, b.y) }
+}
+
+// Boxes that only meet count too, even if rounding has left them a hair apart.
+pub fn Bounds.touches(self, other: Bounds) -> Bool {
+  hair = 0.000001
+  @left <= other.right + hair and other.left <= @right + hair and @bottom <= other.top + hair and other.bottom <= @top + hair
+}
+
 // The box round each spire.
 pub fn bounds_of(layers: [Layer], profile: Profile) -> List<Bounds> {
   (reach, height) = (F64(profile.reach()), F64(profile.height()))

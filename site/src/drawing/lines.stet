@@ -10,6 +10,18 @@ pub fn point_at(corner: Corner) -> Point { Point { x: F64(corner.x), y: F64(corn
 
 pub fn Point.mirrored(self) -> Point { Point { x: 0.0 - @x, y: @y } }
 
+// The point that's this share of the way to another.
+pub fn Point.toward(self, other: Point, share: F64) -> Point {
+  Point { x: @x + (other.x - @x) * share, y: @y + (other.y - @y) * share }
+}
+
+pub fn length(line: [Point]) -> F64 {
+  var total = 0.0
+  for i in 1..line.size { total += (line[i].x - line[i - 1].x).hypot(line[i].y - line[i - 1].y) }
+
+  total
+}
+
 // The `d` attribute of an SVG path.
 pub fn path_data(lines: [Line]) -> Text {
   var text = ""

@@ -1,0 +1,73 @@
+// A pen can't paint over anything, so this cuts away each line that a nearer spire hides.
+import ../rules/profile { Profile }
+import ./layers { Bounds, Layer, bounds_of }
+import ./lines { Line, Point, length }
+import ./silhouette { Silhouette, Span, uncovered }
+import ./tower
+
+// A line that's shorter than this would only be a dot, of under 0.1 mm on any of the papers.
+const shortest_line = 0.2
+
+// A spire that's in front of the one being drawn.
+data Cover { layer: Layer, bounds: Bounds }
+
+// The lines that can be seen, for each generation. The layers go from back to front.
+pub fn visible_lines(layers: [Layer], profile: Profile, is_carved: Bool) -> List<List<Line>> {
+  silhouette = Silhouette(profile)
+  plain: List<Line> = [tower.outline(profile)]
+  carved = plain + tower.carving(profile)
+  bounds = bounds_of(layers, profile)
+
+  var by_generation = List<List<Line>>()
+  for i, layer in layers {
+    // A bud comes after its parent, so the generations first appear in order.
+    if layer.generation == by_generation.size { by_generation.push([]) }
+    covers = covers_of(i, layers, bounds)
+    for line in if is_carved and layer.can_be_carved() { carved } else { plain } {
+      placed = line.map(point => layer.place(point))
+      by_generation[layer.generation].append(visible_parts(placed, covers, silhouette))
+    }
+  }
+
+  by_generation
+}
+
+fn covers_of(index: Int, layers: [Layer], bounds: [Bounds]) -> List<Cover> {
+  var covers = List<Cover>()
+  for i in index + 1..layers.size {
+    if bounds[i].touches(bounds[index]) {
+      covers.push(Cover { layer: layers[i], bounds: bounds[i] })
+    }
+  }
+
+  covers
+}
+
+// Pieces that meet are kept as one line, so that the pen is lifted only where something is hidden.
+fn visible_parts(line: [Point], covers: [Cover], silhouette: Silhouette) -> List<Line> {
+  var parts = List<Line>(), is_pen_down = false
+  for i in 1..line.size {
+    (from, to) = (line[i - 1], line[i])
+    spans = visible_spans(from, to, covers, silhouette)
+    for span in spans {
+      if not is_pen_down or span.start > 0.0 { parts.push([from.toward(to, span.start)]) }
+      parts[parts.size - 1].push(from.toward(to, span.end))
+    }
+
+    is_pen_down = spans.last()?.end == 1.0
+  }
+
+  parts.retain(part => length(part) >= shortest_line)
+  parts
+}
+
+fn visible_spans(from: Point, to: Point, covers: [Cover], silhouette: Silhouette) -> List<Span> {
+  edge = Bounds.around(from, to)
+  var covered = List<Span>()
+  for cover in covers {
+    if not cover.bounds.touches(edge) { continue }
+    silhouette.add_covered(cover.layer.unplace(from), cover.layer.unplace(to), edit covered)
+  }
+
+  uncovered(covered)
+}

@@ -1,0 +1,76 @@
+// Finds the parts of a straight edge that a spire covers.
+//
+// A profile never turns downward, so a spire's silhouette is a stack of level bands. Each is convex,
+// and so covers at most one span of any edge.
+import ../rules/profile { Profile }
+import ./lines { Point, point_at }
+
+// A line that lies right on a silhouette's rim counts as covered, as a ledge is by a bud's base.
+// Otherwise the pen would draw it twice.
+const rim = 0.000001
+
+// `reach` is half its width at the bottom, and `flare` is what that gains for each unit of height.
+data Band { bottom: F64, top: F64, reach: F64, flare: F64 }
+
+// Part of an edge, where 0 is the edge's start and 1 is its end.
+pub data Span { start: F64, end: F64 }
+
+pub type Silhouette { bands: List<Band> }
+
+pub fn Silhouette.new(profile: Profile) -> Silhouette {
+  var bands = List<Band>()
+  for i in 1..profile.corners.size {
+    (low, high) = (point_at(profile.corners[i - 1]), point_at(profile.corners[i]))
+    if low.y == high.y { continue }
+    flare = (high.x - low.x) / (high.y - low.y)
+    bands.push(Band { bottom: low.y, top: high.y, reach: low.x, flare })
+  }
+
+  Silhouette { bands }
+}
+
+// Adds the spans that the silhouette covers, of an edge that's given in the profile's own units.
+pub fn Silhouette.add_covered(self, from: Point, to: Point, edit spans: List<Span>) {
+  (low, high) = (min(from.y, to.y) - rim, max(from.y, to.y) + rim)
+  for i in @bands.partition_point(band => band.top < low)..@bands.size {
+    if @bands[i].bottom > high { break }
+    span = @bands[i].covered(from, to)
+    if span.start < span.end { spans.push(span) }
+  }
+}
+
+fn Band.covered(self, from: Point, to: Point) -> Span {
+  (from_reach, to_reach) = (@reach_at(from.y), @reach_at(to.y))
+  var span = Span { start: 0.0, end: 1.0 }
+  span.keep_inside(from.y - @bottom, to.y - @bottom)
+  span.keep_inside(@top - from.y, @top - to.y)
+  span.keep_inside(from_reach - from.x, to_reach - to.x)
+  span.keep_inside(from_reach + from.x, to_reach + to.x)
+  span
+}
+
+fn Band.reach_at(self, y: F64) -> F64 { @reach + (y - @bottom) * @flare }
+
+// Trims the span to one side of a band, given how far inside that side the edge's two ends are.
+fn Span.keep_inside(edit self, start_depth: F64, end_depth: F64) {
+  (at_start, at_end) = (start_depth + rim, end_depth + rim)
+  if at_start < 0.0 and at_end < 0.0 {
+    @end = 0.0
+  } else if at_start < 0.0 {
+    @start = max(@start, at_start / (at_start - at_end))
+  } else if at_end < 0.0 {
+    @end = min(@end, at_start / (at_start - at_end))
+  }
+}
+
+// What's left of an edge, in order, once these spans are taken out.
+pub fn uncovered(covered: [Span]) -> List<Span> {
+  var gaps = List<Span>(), reached = 0.0
+  for span in covered.sorted_by(span => span.start) {
+    if span.start > reached { gaps.push(Span { start: reached, end: span.start }) }
+    reached = max(reached, span.end)
+  }
+
+  if reached < 1.0 { gaps.push(Span { start: reached, end: 1.0 }) }
+  gaps
+}
