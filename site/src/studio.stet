@@ -1,7 +1,8 @@
 // The page's state: the design that's being worked on, and what follows from it.
 import extra/undo { History }
 import widgets/toasts
-import ./drawing/layers { back_to_front }
+import ./drawing/hidden_lines { visible_lines }
+import ./drawing/layers { back_to_front, extent }
 import ./rules/change { Change }
 import ./rules/cluster { grow }
 import ./rules/design { Design }
@@ -20,6 +21,8 @@ pub live design = match @pending {
 
 pub live cluster = grow(@design.profile, @design.settings.growth())
 pub live layers = back_to_front(@cluster)
+pub live size = extent(@layers, @design.profile)
+pub live pen_lines = visible_lines(@layers, @design.profile, @design.settings.is_carved)
 pub live can_undo = @history.can_undo()
 pub live can_redo = @history.can_redo()
 

@@ -67,7 +67,10 @@ pub fn Bounds.around(a: Point, b: Point) -> Bounds {
 // Boxes that only meet count too, even if rounding has left them a hair apart.
 pub fn Bounds.touches(self, other: Bounds) -> Bool {
   hair = 0.000001
-  @left <= other.right + hair and other.left <= @right + hair and @bottom <= other.top + hair and other.bottom <= @top + hair
+  @left <= other.right + hair
+    and other.left <= @right + hair
+    and @bottom <= other.top + hair
+    and other.bottom <= @top + hair
 }
 
 // The box round each spire.

@@ -17,7 +17,9 @@ pub fn Point.toward(self, other: Point, share: F64) -> Point {
 
 pub fn length(line: [Point]) -> F64 {
   var total = 0.0
-  for i in 1..line.size { total += (line[i].x - line[i - 1].x).hypot(line[i].y - line[i - 1].y) }
+  for i in 1..line.size {
+    total += (line[i].x - line[i - 1].x).hypot(line[i].y - line[i - 1].y)
+  }
 
   total
 }

@@ -1,7 +1,7 @@
 // Finds the parts of a straight edge that a spire covers.
 //
-// A profile never turns downward, so a spire's silhouette is a stack of level bands. Each is convex,
-// and so covers at most one span of any edge.
+// A profile never turns downward, so a spire's silhouette is a stack of level bands. Each is
+// convex, and so covers at most one span of any edge.
 import ../rules/profile { Profile }
 import ./lines { Point, point_at }
 

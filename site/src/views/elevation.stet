@@ -1,5 +1,4 @@
 // The front view of the whole cluster.
-import ../drawing/layers { extent }
 import ../drawing/lines { path_data, point_at }
 import ../drawing/tower
 import ../studio
@@ -7,11 +6,9 @@ import ../studio
 const margin = 40.0
 
 pub view Elevation() {
-  live size = extent(studio.layers, studio.design.profile)
-
   // The frame has a least size, so that it holds still while most corrections are drawn.
-  live reach = max(@size.x, 340.0) + margin
-  live top = max(@size.y, 860.0) + margin
+  live reach = max(studio.size.x, 340.0) + margin
+  live top = max(studio.size.y, 860.0) + margin
 
   <svg
     id="elevation"

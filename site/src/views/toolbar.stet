@@ -1,7 +1,10 @@
 import icons { Icon }
 import ../studio
+import ./plot_dialog { PlotDialog }
 
 pub view Toolbar() {
+  var is_plotting = false
+
   <div class="row toolbar">
     <button
       class="ghost icon"
@@ -21,5 +24,9 @@ pub view Toolbar() {
     >
       <Icon name={icons.redo_2}/>
     </button>
+    <button class="primary" on.click={@is_plotting = true}>
+      <Icon name={icons.pen_tool}/>"Plot"
+    </button>
   </div>
+  if @is_plotting { <PlotDialog on.close={@is_plotting = false}/> }
 }

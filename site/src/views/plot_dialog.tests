@@ -1,0 +1,55 @@
+import test_tabs { BrowserTab, css }
+import ../steps { draw, open_two_steps, path_of }
+
+with test_tabs
+
+// A block that's 300 wide and 445 tall, with a bud of a fifth of that on each half of its roof.
+// That makes 534 in all, which is drawn at half a millimeter to the unit on A4.
+fn open_block() -> BrowserTab {
+  tab = open_two_steps()
+  draw(tab, [(150, 0), (150, 445), (0, 445)])
+  tab.type("Generations", "1")
+  tab.type("Largest bud", "20")
+  tab.click("Buds on the front too")
+  tab.click("Courses and ribs")
+  tab.click("Plot")
+  tab
+}
+
+fn values_of(attribute: Str, svg: Str) -> List<Text> {
+  svg.split_text(" {attribute}=\"").list()[1..].map(rest => "{rest.cut('"').0}")
+}
+
+test "the file has each line that can be seen, in millimeters, and none under the buds" {
+  tab = open_block()
+  expect tab.texts(css("#plot-totals")) == ["5 strokes, 1.0 m of line"]
+  previewed = path_of(tab, "dialog path:first-child") + path_of(tab, "dialog path:last-child")
+  tab.click("Download SVG")
+
+  svg = tab.downloads()[0].text()
+  expect values_of("d", svg) == [
+    "M180 282L180 59.5L157.5 59.5",
+    "M127.5 59.5L105 59.5L82.5 59.5",
+    "M52.5 59.5L30 59.5L30 282L180 282",
+    "M82.5 59.5L82.5 15L67.5 15L52.5 15L52.5 59.5L82.5 59.5",
+    "M157.5 59.5L157.5 15L142.5 15L127.5 15L127.5 59.5L157.5 59.5",
+  ]
+  expect values_of("d", svg).join("") == previewed
+  expect svg.contains(`width="210mm" height="297mm" viewBox="0 0 210 297"`)
+  expect values_of("inkscape:label", svg) == ["1 Tower", "2 Generation 1"]
+  expect values_of("fill", svg) == ["none"] and values_of("stroke", svg) == ["#1f1a17", "#1f1a17"]
+}
+
+test "the paper and the colors reach the file, and are kept when the dialog is canceled" {
+  tab = open_block()
+  tab.type("Paper", "A3")
+  tab.click("A color for each generation")
+  tab.click("Cancel")
+  expect tab.downloads().is_empty()
+
+  tab.click("Plot")
+  expect tab.texts(css("#plot-totals")) == ["5 strokes, 1.4 m of line"]
+  tab.click("Download SVG")
+  svg = tab.downloads()[0].text()
+  expect values_of("width", svg) == ["297mm"] and values_of("stroke", svg) == ["#1f1a17", "#b4381f"]
+}
