@@ -42,3 +42,12 @@
 .studio aside { display: grid; align-content: start; gap: 18px; padding: 16px; overflow-y: auto }
 .studio aside section { display: grid; grid-template-columns: minmax(0, 1fr); align-content: start; gap: 8px }
 .toolbar { --gap: 4px }
+
+/* A printout is one sheet, with only the elevation on it. */
+@media print {
+  @page { margin: 12mm }
+  .studio { display: block; height: auto; background: none }
+  .studio > main { display: block }
+  .studio > header, .studio aside, .studio main > .drawing-board { display: none }
+  .stage { height: 99vh }
+}

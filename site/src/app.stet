@@ -7,7 +7,7 @@ import ./views/census_table { CensusTable }
 import ./views/controls { Controls }
 import ./views/pad { Pad }
 import ./views/toolbar { Toolbar }
-import ./views/elevation { Elevation }
+import ./views/stage { Stage }
 import ./views/preset_picker { PresetPicker }
 
 const config = site.Config { base: "./" }
@@ -43,7 +43,7 @@ view Page() {
     </header>
     <main>
       <Pad/>
-      <section class="stage" aria-label="Elevation"><Elevation/></section>
+      <Stage/>
       <aside>
         <section><h2>"Start from"</h2><PresetPicker/></section>
         <Controls/>

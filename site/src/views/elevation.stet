@@ -4,14 +4,21 @@ import ../drawing/tower
 import ../studio
 
 const margin = 40.0
+const pen_width = 0.9
 
-pub view Elevation() {
+pub table Finish | label: Str {
+  stone          | "Stone"
+  ink            | "Ink"
+}
+
+pub view Elevation(finish: Finish) {
   // The frame has a least size, so that it holds still while most corrections are drawn.
   live reach = max(studio.size.x, 340.0) + margin
   live top = max(studio.size.y, 860.0) + margin
 
   <svg
     id="elevation"
+    class={finish.name}
     viewBox="{0.0 - @reach} {0.0 - @top} {2.0 * @reach} {@top + margin}"
     preserveAspectRatio="xMidYMax"
     role="img"
@@ -20,13 +27,25 @@ pub view Elevation() {
     <g transform="scale(1 -1)">
       <circle class="sun" cy="600" r="330"/>
       <rect class="ground" x="-5000" y="-2000" width="10000" height="2000"/>
-      <Stonework/>
+      // Cutting lines is too slow to follow a pointer, and unshaded stone looks the same.
+      if finish == :ink and studio.pending is none {
+        <Penwork/>
+      } else {
+        <Stonework finish={finish}/>
+      }
     </g>
   </svg>
 }
 
+// The very lines that a plotter would draw.
+view Penwork() {
+  <g class="penwork" stroke-width={pen_width}>
+    for generation, lines in studio.pen_lines key generation { <path d={path_data(lines)}/> }
+  </g>
+}
+
 // Each spire is painted over those behind it.
-view Stonework() {
+view Stonework(finish: Finish) {
   live fresh = (studio.pending?.stretch() else []).map(point_at)
   live has_fresh = not @fresh.is_empty()
   live is_carved = studio.design.settings.is_carved
@@ -44,8 +63,7 @@ view Stonework() {
   </defs>
   <g class="stonework">
     for i, layer in studio.layers key i {
-      // Smaller spires have finer lines, but not in proportion, or they'd vanish.
-      line_width = (1.8 / layer.scale.pow(0.62)).round_to(2)
+      line_width = (line_width_for(finish, layer.scale) / layer.scale).round_to(2)
       <g
         class="spire generation-{layer.generation}"
         transform="translate({layer.x} {layer.y}) scale({layer.scale})"
@@ -61,4 +79,9 @@ view Stonework() {
       </g>
     }
   </g>
+}
+
+// In stone, smaller spires have finer lines, though not in proportion, or they'd vanish.
+fn line_width_for(finish: Finish, scale: F64) -> F64 {
+  if finish == :ink { pen_width } else { 1.8 * scale.pow(0.38) }
 }

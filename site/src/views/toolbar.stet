@@ -24,6 +24,7 @@ pub view Toolbar() {
     >
       <Icon name={icons.redo_2}/>
     </button>
+    <button class="ghost" on.click={Window.print()}><Icon name={icons.printer}/>"Print"</button>
     <button class="primary" on.click={@is_plotting = true}>
       <Icon name={icons.pen_tool}/>"Plot"
     </button>

@@ -1,0 +1,9 @@
+.stage { position: relative; container-type: size; outline: 1px solid var(--border) }
+.stage :global(.zoomable-buttons) { inset: 12px auto auto 12px }
+.finishes { position: absolute; top: 12px; right: 12px; background: var(--paper) }
+
+@media print {
+  .finishes, .stage :global(.zoomable-buttons) { display: none }
+  .stage :global(.zoomable-frame) { background: none; outline: none }
+  .stage :global(.zoomable-picture) { scale: none !important; translate: none !important }
+}
