@@ -1,6 +1,9 @@
 // The page's state: the design that's being worked on, and what follows from it.
+import router
+import storage
 import extra/undo { History }
 import widgets/toasts
+import ./rules/code { decode, encode }
 import ./drawing/hidden_lines { visible_lines }
 import ./drawing/layers { back_to_front, extent }
 import ./rules/change { Change }
@@ -8,7 +11,9 @@ import ./rules/cluster { grow }
 import ./rules/design { Design }
 import ./rules/presets { Preset }
 
-var settled = Preset.sekhari.design()
+live saved = storage.slot("tower", "", on.outside_change: follow_other_tab())
+
+var settled = saved_design()
 var history = History<Design>.new(max_steps: 200)
 
 pub var pending: Change? = none
@@ -41,6 +46,7 @@ pub fn commit() {
   if changed == @settled { return }
   @history.record(@settled)
   @settled = changed
+  save()
 }
 
 pub fn make(take change: Change) {
@@ -50,11 +56,43 @@ pub fn make(take change: Change) {
 
 // In the middle of a change, this takes back only that.
 pub fn undo() {
-  if @pending is none { @history.undo(edit @settled) }
+  if @pending is none and @history.undo(edit @settled) { save() }
   cancel()
 }
 
 pub fn redo() {
   cancel()
-  @history.redo(edit @settled)
+  if @history.redo(edit @settled) { save() }
+}
+
+fn saved_design() -> Design { decode(@saved.value) else Preset.sekhari.design() }
+
+fn save() {
+  @saved.set(encode(@settled))
+
+  // Otherwise a reload would bring back the tower as it was in the link.
+  if router.query("tower") is not none { router.replace("?") }
+}
+
+// The history goes, or Undo would erase the other tab's work.
+fn follow_other_tab() {
+  cancel()
+  @history.clear()
+  @settled = saved_design()
+}
+
+// A tower from a link isn't saved until it's changed, so a look at it costs nobody their own.
+task open_link {
+  code = router.query("tower") else return
+  linked = decode(code) else {
+    toasts.show("That link doesn't hold a whole tower. It may have been cut short.", kind: :warning)
+    return
+  }
+
+  if @saved.found is not none and linked != @settled {
+    @history.record(@settled)
+    toasts.show("This tower came from a link. Undo brings back your own.")
+  }
+
+  @settled = linked
 }

@@ -1,6 +1,20 @@
+import browser
 import icons { Icon }
+import widgets/toasts
+import ../rules/code { encode }
 import ../studio
 import ./plot_dialog { PlotDialog }
+
+action copy_link() {
+  skip if running
+
+  link = "{window.location.origin}{window.location.pathname}?tower={encode(studio.design)}"
+  if await Clipboard.write(link) {
+    toasts.show("Copied a link to this tower.", kind: :success)
+  } else {
+    toasts.show("This browser wouldn't copy the link.", kind: :error)
+  }
+}
 
 pub view Toolbar() {
   var is_plotting = false
@@ -24,6 +38,7 @@ pub view Toolbar() {
     >
       <Icon name={icons.redo_2}/>
     </button>
+    <button class="ghost" on.click={copy_link()}><Icon name={icons.link}/>"Copy link"</button>
     <button class="ghost" on.click={Window.print()}><Icon name={icons.printer}/>"Print"</button>
     <button class="primary" on.click={@is_plotting = true}>
       <Icon name={icons.pen_tool}/>"Plot"

@@ -1,0 +1,61 @@
+import test_tabs { css, open_blank_tab, open_tab }
+import ./steps { begin_drawing, draw, open_two_steps, point_on_pad, profile_on, two_steps_path }
+
+with test_tabs
+
+const cone_link = "/?tower=1.3.10.40.30.1.1.200.0.0.900"
+const cone_path = "M200 0L0 900"
+
+test "the tower and its settings outlast a reload, and so does an Undo" {
+  tab = open_two_steps()
+  tab.type("Generations", "2")
+  tab.click("Lotus")
+  tab.click("Undo")
+  tab.reload()
+  expect profile_on(tab) == two_steps_path and tab.value("Generations") == "2"
+}
+
+test "a copied link shows a friend the same tower" {
+  tab = open_two_steps()
+  tab.click("Copy link")
+  link = tab.copied() else ""
+  expect link.starts_with("http") and tab.is_visible("Copied a link to this tower.")
+  friend = open_tab("/?{link.cut('?').1 else ""}", browser: "friend")
+  expect profile_on(friend) == two_steps_path
+}
+
+test "looking at a link doesn't cost someone their own tower" {
+  tab = open_two_steps()
+  tab.visit(cone_link)
+  expect profile_on(tab) == cone_path
+  if each(true, false) { tab.click("Undo") } else { tab.visit("/") }
+  expect profile_on(tab) == two_steps_path
+}
+
+test "changes to a linked tower outlast a reload" {
+  tab = open_tab(cone_link)
+  draw(tab, [(100, 0), (0, 500)])
+  tab.reload()
+  expect profile_on(tab) == "M100 0L0 500"
+}
+
+test "a broken link is explained, and a damaged save gives the first tower" {
+  tab = open_blank_tab()
+  tab.store(:local, "tower", `"1.2.3"`)
+  tab.visit("/?tower=1.3.10.9000000000000000001")
+  expect tab.is_visible("That link doesn't hold a whole tower. It may have been cut short.")
+  expect tab.texts(css(".presets [aria-pressed=true]")) == ["Sekhari"]
+}
+
+test "a tab follows another's change, even in the middle of a drag" {
+  tab = open_two_steps()
+  other = open_tab("/")
+  tab.click("Corners")
+  tab.click("Sekhari")
+  begin_drawing(tab, [(166, 592), (200, 592)])
+  other.click("Bare")
+  point_on_pad(tab, 220, 592)
+  tab.pointer_up()
+  expect profile_on(tab) == profile_on(other) and tab.is_disabled("Undo")
+  expect tab.texts(css(".presets [aria-pressed=true]")) == ["Bare"]
+}
