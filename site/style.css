@@ -43,6 +43,22 @@
 .studio aside section { display: grid; grid-template-columns: minmax(0, 1fr); align-content: start; gap: 8px }
 .toolbar { --gap: 4px }
 
+/* On smaller screens the settings go below, and the pad and the elevation stay in view together. */
+@media screen and (max-width: 1000px) {
+  .studio { display: block; height: auto }
+  .studio hgroup p { display: none }
+  .studio > main { grid-template: clamp(340px, 100dvh - 60px, 720px) auto / repeat(2, minmax(0, 1fr)) }
+  .studio aside { grid-column: 1 / -1; grid-template-columns: repeat(auto-fit, minmax(250px, 1fr)); gap: 24px }
+}
+
+@media screen and (max-width: 600px) {
+  .studio > header { padding: 6px 12px; gap: 4px }
+  .studio h1 { font-size: 1.1rem }
+  .toolbar .word { display: none }
+  .toolbar { --gap: 0px }
+  .studio > main { grid-template: 34svh max(62svh, 400px) auto / minmax(0, 1fr) }
+}
+
 /* A printout is one sheet, with only the elevation on it. */
 @media print {
   @page { margin: 12mm }

@@ -11,3 +11,24 @@ test "every tower to start from has buds, but for the bare one" {
     expect (tab.count(css(".spire")) == 1) == (preset == :bare)
   }
 }
+
+test "on a phone or a tablet, the pad and the elevation are both in view" {
+  tab = open_tab("/")
+  tab.resize(each(390, 820), 800)
+  (pad, stage) = (tab.bounding_box(css("#pad")), tab.bounding_box(css(".stage")))
+  expect pad.y + pad.height <= 800.0 and stage.y + stage.height <= 800.0
+  expect not pad.overlaps(stage) and not tab.overflows_horizontally(css("html"))
+}
+
+test "the page goes on working when nothing can be saved" {
+  tab = open_tab("/")
+  tab.set_storage_full(true)
+  tab.click("Bare")
+  expect tab.texts(css(".census h2")) == ["1 spire"]
+}
+
+test "nothing that someone clicks or types breaks the page" {
+  set_time_limit(120s)
+  tab = open_tab("/")
+  tab.run_random_steps(60)
+}

@@ -20,29 +20,33 @@ pub view Toolbar() {
   var is_plotting = false
 
   <div class="row toolbar">
-    <button
-      class="ghost icon"
-      aria-label="Undo"
-      data-tip="Undo"
-      disabled={not studio.can_undo}
-      on.click={studio.undo()}
-    >
+    <IconButton label="Undo" disabled={not studio.can_undo} on.click={studio.undo()}>
       <Icon name={icons.undo_2}/>
-    </button>
-    <button
-      class="ghost icon"
-      aria-label="Redo"
-      data-tip="Redo"
-      disabled={not studio.can_redo}
-      on.click={studio.redo()}
-    >
+    </IconButton>
+    <IconButton label="Redo" disabled={not studio.can_redo} on.click={studio.redo()}>
       <Icon name={icons.redo_2}/>
-    </button>
-    <button class="ghost" on.click={copy_link()}><Icon name={icons.link}/>"Copy link"</button>
-    <button class="ghost" on.click={Window.print()}><Icon name={icons.printer}/>"Print"</button>
-    <button class="primary" on.click={@is_plotting = true}>
-      <Icon name={icons.pen_tool}/>"Plot"
-    </button>
+    </IconButton>
+    <WordButton label="Copy link" class="ghost" on.click={copy_link()}>
+      <Icon name={icons.link}/>
+    </WordButton>
+    <WordButton label="Print" class="ghost" on.click={Window.print()}>
+      <Icon name={icons.printer}/>
+    </WordButton>
+    <WordButton label="Plot" class="primary" on.click={@is_plotting = true}>
+      <Icon name={icons.pen_tool}/>
+    </WordButton>
   </div>
   if @is_plotting { <PlotDialog on.close={@is_plotting = false}/> }
+}
+
+view IconButton(label: Str, children: view(), ...button) {
+  <button class="ghost icon" aria-label={label} data-tip={label} ...>children()</button>
+}
+
+// A phone has room for only its icon.
+view WordButton(label: Str, children: view(), ...button) {
+  <button aria-label={label} ...>
+    children()
+    <span class="word">{label}</span>
+  </button>
 }
