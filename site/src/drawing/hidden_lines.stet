@@ -2,7 +2,7 @@
 import ../rules/profile { Profile }
 import ./layers { Bounds, Layer, bounds_of }
 import ./lines { Line, Point, length }
-import ./silhouette { Silhouette, Span, uncovered }
+import ./silhouette { Silhouette, Span, whole_edge }
 import ./tower
 
 // A line that's shorter than this would only be a dot, of under 0.1 mm on any of the papers.
@@ -22,10 +22,10 @@ pub fn visible_lines(layers: [Layer], profile: Profile, is_carved: Bool) -> List
   for i, layer in layers {
     // A bud comes after its parent, so the generations first appear in order.
     if layer.generation == by_generation.size { by_generation.push([]) }
-    covers = covers_of(i, layers, bounds)
+    var covers = covers_of(i, layers, bounds)
     for line in if is_carved and layer.can_be_carved() { carved } else { plain } {
       placed = line.map(point => layer.place(point))
-      by_generation[layer.generation].append(visible_parts(placed, covers, silhouette))
+      by_generation[layer.generation].append(visible_parts(placed, edit covers, silhouette))
     }
   }
 
@@ -44,11 +44,11 @@ fn covers_of(index: Int, layers: [Layer], bounds: [Bounds]) -> List<Cover> {
 }
 
 // Pieces that meet are kept as one line, so that the pen is lifted only where something is hidden.
-fn visible_parts(line: [Point], covers: [Cover], silhouette: Silhouette) -> List<Line> {
+fn visible_parts(line: [Point], edit covers: [Cover], silhouette: Silhouette) -> List<Line> {
   var parts = List<Line>(), is_pen_down = false
   for i in 1..line.size {
     (from, to) = (line[i - 1], line[i])
-    spans = visible_spans(from, to, covers, silhouette)
+    spans = visible_spans(from, to, edit covers, silhouette)
     for span in spans {
       if not is_pen_down or span.start > 0.0 { parts.push([from.toward(to, span.start)]) }
       parts[parts.size - 1].push(from.toward(to, span.end))
@@ -61,13 +61,25 @@ fn visible_parts(line: [Point], covers: [Cover], silhouette: Silhouette) -> List
   parts
 }
 
-fn visible_spans(from: Point, to: Point, covers: [Cover], silhouette: Silhouette) -> List<Span> {
+// In a crowded cluster an edge may have a thousand covers. Those that hide it will probably hide
+// the next edge too, so they're moved to the head of the list, and the search stops once nothing is
+// left.
+fn visible_spans(
+  from: Point,
+  to: Point,
+  edit covers: [Cover],
+  silhouette: Silhouette,
+) -> List<Span> {
   edge = Bounds.around(from, to)
-  var covered = List<Span>()
-  for cover in covers {
-    if not cover.bounds.touches(edge) { continue }
-    silhouette.add_covered(cover.layer.unplace(from), cover.layer.unplace(to), edit covered)
+  var visible: List<Span> = [whole_edge], promoted = 0
+  for i in 0..covers.size {
+    if not covers[i].bounds.touches(edge) { continue }
+    (start, end) = (covers[i].layer.unplace(from), covers[i].layer.unplace(to))
+    if not silhouette.hide(start, end, edit visible) { continue }
+    covers.swap(i, promoted)
+    promoted += 1
+    if visible.is_empty() { break }
   }
 
-  uncovered(covered)
+  visible
 }

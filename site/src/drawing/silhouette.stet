@@ -15,6 +15,8 @@ data Band { bottom: F64, top: F64, reach: F64, flare: F64 }
 // Part of an edge, where 0 is the edge's start and 1 is its end.
 pub data Span { start: F64, end: F64 }
 
+pub const whole_edge = Span { start: 0.0, end: 1.0 }
+
 pub type Silhouette { bands: List<Band> }
 
 pub fn Silhouette.new(profile: Profile) -> Silhouette {
@@ -29,19 +31,22 @@ pub fn Silhouette.new(profile: Profile) -> Silhouette {
   Silhouette { bands }
 }
 
-// Adds the spans that the silhouette covers, of an edge that's given in the profile's own units.
-pub fn Silhouette.add_covered(self, from: Point, to: Point, edit spans: List<Span>) {
+// Takes what the silhouette covers out of an edge's visible spans, and returns whether that was
+// anything. The edge is given in the profile's own units.
+pub fn Silhouette.hide(self, from: Point, to: Point, edit visible: List<Span>) -> Bool {
   (low, high) = (min(from.y, to.y) - rim, max(from.y, to.y) + rim)
+  var has_hidden = false
   for i in @bands.partition_point(band => band.top < low)..@bands.size {
     if @bands[i].bottom > high { break }
-    span = @bands[i].covered(from, to)
-    if span.start < span.end { spans.push(span) }
+    if cut_out(edit visible, @bands[i].covered(from, to)) { has_hidden = true }
   }
+
+  has_hidden
 }
 
 fn Band.covered(self, from: Point, to: Point) -> Span {
   (from_reach, to_reach) = (@reach_at(from.y), @reach_at(to.y))
-  var span = Span { start: 0.0, end: 1.0 }
+  var span = whole_edge
   span.keep_inside(from.y - @bottom, to.y - @bottom)
   span.keep_inside(@top - from.y, @top - to.y)
   span.keep_inside(from_reach - from.x, to_reach - to.x)
@@ -63,14 +68,20 @@ fn Span.keep_inside(edit self, start_depth: F64, end_depth: F64) {
   }
 }
 
-// What's left of an edge, in order, once these spans are taken out.
-pub fn uncovered(covered: [Span]) -> List<Span> {
-  var gaps = List<Span>(), reached = 0.0
-  for span in covered.sorted_by(span => span.start) {
-    if span.start > reached { gaps.push(Span { start: reached, end: span.start }) }
-    reached = max(reached, span.end)
+// Takes `hidden` out of the spans, and returns whether it overlapped any.
+fn cut_out(edit spans: List<Span>, hidden: Span) -> Bool {
+  if not spans.any(span => max(span.start, hidden.start) < min(span.end, hidden.end)) {
+    return false
   }
 
-  if reached < 1.0 { gaps.push(Span { start: reached, end: 1.0 }) }
-  gaps
+  var left = List<Span>()
+  for span in spans {
+    if span.start < hidden.start { left.push(Span { ..span, end: min(span.end, hidden.start) }) }
+    if span.end > hidden.end {
+      left.push(Span { ..span, start: max(span.start, hidden.end) })
+    }
+  }
+
+  spans = left
+  true
 }

@@ -1,4 +1,4 @@
-import test_tabs { BrowserTab, css }
+import test_tabs { BrowserTab, css, open_tab }
 import ../steps { draw, open_two_steps, path_of }
 
 with test_tabs
@@ -52,4 +52,30 @@ test "the paper and the colors reach the file, and are kept when the dialog is c
   tab.click("Download SVG")
   svg = tab.downloads()[0].text()
   expect values_of("width", svg) == ["297mm"] and values_of("stroke", svg) == ["#1f1a17", "#b4381f"]
+}
+
+// Four wide, jagged tiers on a tiny foot make 1 + 12 + 144 + 1,728 spires that nearly all overlap.
+test "a crowded cluster with nearly the most corners is plotted within the margins" {
+  set_time_limit(120s)
+  var code = "1.3.10.60.30.1.1.10.0"
+  for tier in 0..4 {
+    for i in 0..72 {
+      code.add(".{20 + i * 4 + i % 2 * 6}.{tier * 240 + 3 * i + 3}")
+    }
+
+    code.add(".10.{tier * 240 + 220}")
+  }
+
+  tab = open_tab("/?tower={code}.0.1000")
+  expect tab.texts(css(".census h2")) == ["1,885 spires"]
+  tab.click("Plot")
+  tab.click("Download SVG")
+  svg = tab.downloads()[0].text()
+  expect values_of("viewBox", svg) == ["0 0 210 297"]
+  for path in values_of("d", svg) {
+    for point in path[1..].split('L') {
+      (x, y) = point.cut(' ')
+      expect 15.0 <= (x.to_float() else 0.0) <= 195.0 and 15.0 <= (y?.to_float() else 0.0) <= 282.0
+    }
+  }
 }
