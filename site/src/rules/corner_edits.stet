@@ -31,7 +31,7 @@ pub fn move_corner(profile: Profile, index: Int, to: Corner) -> Profile {
   } else if index == corners.size - 1 {
     Corner(0, Int(to.y).clamp(max(corners[index - 1].y, min_height), max_height))
   } else {
-    Corner(to.x, Int(to.y).clamp(corners[index - 1].y, corners[index + 1].y))
+    kept_between(to, corners[index - 1], corners[index + 1])
   }
 
   Profile(corners)
@@ -40,8 +40,13 @@ pub fn move_corner(profile: Profile, index: Int, to: Corner) -> Profile {
 // Bends the edge that leads up to corner number `index`. The new corner takes that number.
 pub fn add_corner(profile: Profile, index: Int, at: Corner) -> Profile {
   var corners = profile.corners
-  corners.insert(index, Corner(at.x, Int(at.y).clamp(corners[index - 1].y, corners[index].y)))
+  corners.insert(index, kept_between(at, corners[index - 1], corners[index]))
   Profile(corners)
+}
+
+// Only the foot may be on the ground.
+fn kept_between(corner: Corner, below: Corner, above: Corner) -> Corner {
+  Corner(corner.x, Int(corner.y).clamp(max(below.y, 1), above.y))
 }
 
 // A tower can't do without its foot or its tip.

@@ -9,6 +9,7 @@ test "a press holds a corner sooner than an edge, and nothing if it's far from b
 test "a corner stops at the heights of its neighbors" {
   expect move_corner(two_steps(), 2, Corner(90, 900)).corners[2] == Corner(90, 500)
   expect move_corner(two_steps(), 2, Corner(90, 0)).corners[2] == Corner(90, 200)
+  expect move_corner(two_steps(), 1, Corner(300, 0)).corners[1] == Corner(300, 1)
   expect add_corner(two_steps(), 1, Corner(250, 900)).corners[1] == Corner(250, 200)
 }
 

@@ -30,7 +30,7 @@ pub table Flaw   | advice: Str {
 
 pub type Profile { pub readonly corners: List<Corner> }
   claim 2 <= @corners.size <= max_corners
-  claim @corners[0].y == 0 and @corners[0].x >= min_foot
+  claim @corners[0].y == 0 and @corners[0].x >= min_foot and @corners[1].y > 0
   claim @corners[@corners.size - 1].x == 0 and @corners[@corners.size - 1].y >= min_height
   claim every later in 0..@corners.size {
     every earlier in 0..later { @corners[earlier].y <= @corners[later].y }
@@ -41,7 +41,7 @@ pub fn Profile.new(take corners: List<Corner>) -> Profile {
 
   if corners.size > max_corners { fail Flaw.too_detailed }
   if corners.size < 2 or corners[corners.size - 1].y < min_height { fail Flaw.too_short }
-  if corners[0].y != 0 or corners[0].x < min_foot { fail Flaw.no_foot }
+  if corners[0].y != 0 or corners[0].x < min_foot or corners[1].y == 0 { fail Flaw.no_foot }
   if corners[corners.size - 1].x != 0 { fail Flaw.no_tip }
   for i in 1..corners.size {
     if corners[i - 1].y > corners[i].y { fail Flaw.turns_downward }
@@ -51,7 +51,12 @@ pub fn Profile.new(take corners: List<Corner>) -> Profile {
 }
 
 // Half the width of the tower's base.
-pub fn Profile.foot(self) -> Reach { @corners[0].x }
+pub fn Profile.foot(self) -> Reach {
+  // If more of the tower than this touched the ground, a bud could overhang the ledge that it fits.
+  claim every corner in @corners { corner.y > 0 or corner.x == result }
+
+  @corners[0].x
+}
 
 pub fn Profile.height(self) -> Height { @corners[@corners.size - 1].y }
 

@@ -9,6 +9,7 @@ test "an outline that isn't a tower is refused, with the reason" {
   expect profile_of([]) fails Flaw.too_short
   expect profile_of([(100, 0), (0, 99)]) fails Flaw.too_short
   expect profile_of([(9, 0), (0, 500)]) fails Flaw.no_foot
+  expect profile_of([(40, 0), (240, 0), (0, 500)]) fails Flaw.no_foot
   expect profile_of([(100, 1), (0, 500)]) fails Flaw.no_foot
   expect profile_of([(100, 0), (1, 500)]) fails Flaw.no_tip
   expect profile_of([(100, 0), (90, 300), (50, 299), (0, 500)]) fails Flaw.turns_downward

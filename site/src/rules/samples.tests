@@ -23,7 +23,8 @@ pub fn two_steps() -> Profile {
 // Makes a tower out of any corners, for tests with generated inputs. Those lean toward small
 // numbers, so they're scattered over the whole pad, on few enough levels that some share one.
 pub fn tower_through(seeds: [Corner]) -> Profile {
-  middle = seeds.first_items(12).map(seed => Corner(seed.x * 97 % 361, seed.y * 7 % 11 * 90))
+  middle =
+    seeds.first_items(12).map(seed => Corner(seed.x * 97 % 361, max(1, seed.y * 7 % 11 * 90)))
   foot = Corner(10 + seeds.sum(seed => Int(seed.x)) * 31 % 200, 0)
   Profile([foot].list() + middle.sorted_by(corner => corner.y) + [Corner(0, 900)])
 }

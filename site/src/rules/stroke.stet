@@ -7,6 +7,9 @@ const wobble = 3.5
 // A trail that rises or falls by less than this was meant to be level.
 const level_rise = 8
 
+// A trail that's this low was meant to be on the ground.
+const ground_snap = 12
+
 // A trail that gets no further than this from its start is only a click.
 const shortest_stroke = 12
 
@@ -29,7 +32,10 @@ pub fn tidy(trail: [Corner]) -> List<Corner> {
   var rising = if runs_upward(trail) { trail.list() } else { trail.reversed() }
   for i in 1..rising.size { rising[i].y = max(rising[i].y, rising[i - 1].y) }
 
-  simplified(rising)
+  // If it begins by running along the ground, the foot is where it leaves the ground.
+  foot = rising.find_last_where(corner => corner.y <= ground_snap) else return simplified(rising)
+  rising[foot].y = 0
+  simplified(rising[foot..])
 }
 
 // A level trail is read from the outside in, so that it makes a ledge and not an eave.

@@ -73,3 +73,16 @@ test "a stroke that would leave no tower is explained, and changes nothing" {
   expect tab.is_visible("That would leave almost no tower. End the line higher up.")
   expect profile_on(tab) == two_steps_path
 }
+
+test "a stroke that first runs out along the ground makes a foot of that whole width" {
+  tab = open_two_steps()
+  draw(tab, [(each(0, 40), 3), (240, 6), (240, 200), (120, 200), (0, 900)])
+  expect profile_on(tab) == "M240 0L240 200L120 200L0 900"
+  expect tab.texts(css("#pad .size")) == ["25%"]
+}
+
+test "someone who draws both halves gets one of them, mirrored" {
+  tab = open_two_steps()
+  draw(tab, [(-150, 0), (-90, 400), (0, 800), (120, 400), (180, 0)])
+  expect profile_on(tab) == "M180 0L120 400L0 800"
+}
