@@ -15,6 +15,8 @@ test "a corner follows a drag on either half, and its ledge's bud grows" {
   draw(tab, [(205 * side, 195), (245 * side, 195)])
   expect profile_on(tab) == "M200 0L240 200L80 200L80 500L40 500L0 1000"
   expect tab.texts(css("#pad .size")) == ["40%", "10%"]
+  expect tab.attribute(css(".picked"), "cx") == "240"
+    and tab.attribute(css(".picked"), "cy") == "200"
 }
 
 test "dragging an edge adds a corner, which the button removes" {

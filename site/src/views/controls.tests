@@ -63,3 +63,16 @@ test "carving is on the larger spires, until it's switched off" {
   tab.click("Courses and ribs")
   expect tab.count(css(".carving")) == 0
 }
+
+test "a slider's whole drag is shown as it goes, and undone as one step" {
+  tab = open_two_steps()
+  slider = tab.bounding_box("Generations")
+  tab.point_at("Generations", slider.width / 2.0, slider.height / 2.0)
+  tab.pointer_down()
+  expect rows(tab).size == 3
+  tab.point_at("Generations", 0.0, slider.height / 2.0)
+  expect rows(tab).size == 1
+  tab.pointer_up()
+  tab.click("Undo")
+  expect tab.value("Generations") == "3" and rows(tab).size == 4
+}

@@ -20,6 +20,7 @@ test "a wider foot makes the buds' bases too wide for the upper ledge" {
   tab = open_two_steps()
   draw(tab, [(240, 0), (200, 100)])
   expect tab.texts(css("#pad .size")) == ["25%"]
+  expect tab.attribute(css(".bud"), "transform") == "scale(0.01) translate(14000 20000) scale(25)"
   expect path_of(tab, ".ledge.bare") == "M80 500L40 500"
 }
 

@@ -1,5 +1,5 @@
 import test_tabs { css, open_tab, wait }
-import ../steps { begin_drawing, open_two_steps, path_of }
+import ../steps { begin_drawing, draw, open_two_steps, path_of }
 
 with test_tabs
 
@@ -30,4 +30,19 @@ test "a printout has only the elevation, and all of it even after zooming in" {
   tab.set_printing(true)
   expect not (tab.is_visible(css("#pad")) or tab.is_visible("Ink") or tab.is_visible("Plot"))
   expect tab.bounding_box(css("#elevation")) == tab.bounding_box(css(".stage"))
+}
+
+test "in ink, the courses and ribs are drawn too" {
+  tab = open_two_steps()
+  tab.type("Generations", "0")
+  tab.click("Ink")
+  expect path_of(tab, ".penwork path").contains("M-80 200L80 200M-40 500L40 500M90 0L90 200")
+}
+
+// The buds are 40%, and stand 180 out on the roof. So they reach 324 out and 1,400 up.
+test "the frame takes in buds that rise above the tower" {
+  tab = open_two_steps()
+  tab.type("Generations", "1")
+  draw(tab, [(360, 0), (360, 1000), (0, 1000)])
+  expect tab.attribute(css("#elevation"), "viewBox") == "-400 -1440 800 1480"
 }
