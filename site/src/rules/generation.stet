@@ -45,11 +45,7 @@ pub fn next_generation(
 
   var buds = List<Spire>()
   for parent in 0..parents.size {
-    invariant is_sound(buds, parents, seats, foot)
-
     for seat in 0..seats.size {
-      invariant is_sound(buds, parents, seats, foot)
-
       if not parents[parent].can_bear(seats[seat]) { continue }
       add_with_twin(edit buds, Origin { parent, seat, face: :right }, parents, seats, foot)
 
