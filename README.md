@@ -42,13 +42,13 @@ These are proved for every outline and setting.
 - The three rules hold for every cluster that can be built. They're claims on the `Cluster` type in site/src/rules/cluster.stet. Each bud names one parent in the generation before, and is smaller. Both ends of its base are within a real ledge of that parent, at a height between the ledge's ends, and a front bud's base is no wider than its ledge. Each spire has a mirror image.
 - The left and right counts that are worked out for the table are equal.
 - A ledge is refused a seat only if the smallest bud allowed won't fit. Otherwise its seat is for the largest that does, in whole percents.
-- Splicing a tidied stroke into the outline keeps all of the stroke's corners, and every old corner that's more than 12 units below or above it, out of a height of 1,000. A stroke that makes a new tip drops what's above it.
+- When a tidied stroke is accepted, the outline has all of the stroke's corners, and every old corner that's more than 12 units below or above it, out of a height of 1,000. A stroke that makes a new tip drops what's above it.
 - Moving a corner always leaves a valid outline, and moves no other corner.
 
 These are only tested.
 
 - That every ledge is found, and that every seat gets its buds just once. The proofs alone would allow a cluster with buds missing, so both are compared with plain models on generated towers.
-- A bud's exact height on a slope, and the tidying of a shaky stroke.
+- A bud's exact height on a slope, the tidying of a shaky stroke, and that a stroke is refused only if it would leave no valid outline.
 - All of the drawing, which uses floating point. Hidden lines are compared with a slow model that casts rays, and the plotter's file with one worked out by hand.
 - Saving, links, undo and the gestures, including interrupted ones, by page tests that read back what's shown.
 
