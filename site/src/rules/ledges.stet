@@ -9,21 +9,44 @@ pub data Ledge { first: Int, last: Int, outer: Corner, inner: Corner }
 
 pub fn Ledge.width(self) -> Int { Int(@outer.x) - @inner.x }
 
+// The corners that the ledge's surface runs through, without any where the outline doubles back.
+pub fn Ledge.surface(self, profile: Profile) -> List<Corner> {
+  profile.corners[@first..=@last].chunks_by(corner => corner.y).flat_map(level => {
+    (entry, exit) = (level[0], level[level.size - 1])
+    if entry == exit { [entry] } else { [entry, exit] }
+  })
+}
+
 pub spec fn lies_on(ledge: Ledge, corners: [Corner]) -> Bool {
   0 <= ledge.first < ledge.last < corners.size
     and ledge.outer == corners[ledge.first]
     and ledge.inner == corners[ledge.last]
 }
 
-// The ledge is really part of this outline, and runs inward all the way, at a grade or less.
+// The ledge is part of this outline, ends further in than it began, and is made of treads.
 pub spec fn is_ledge_of(ledge: Ledge, corners: [Corner], grade: Int) -> Bool {
   lies_on(ledge, corners)
     and ledge.inner.x < ledge.outer.x
     and ledge.outer.y <= ledge.inner.y
-    and every i in ledge.first..ledge.last {
-      corners[i + 1].x < corners[i].x
-        and (corners[i + 1].y - corners[i].y) * 100 <= grade * (corners[i].x - corners[i + 1].x)
-    }
+    and every edge in ledge.first..ledge.last { is_tread(edge, corners, grade) }
+}
+
+// An edge is known here by the corner that it starts from. One that rises is a tread if it runs
+// inward at the grade or less. Along one level an outline can double back, and all that shows of
+// that from above is the way in from its outermost corner to where it leaves the level. So there,
+// the treads are the edges that come after that corner, whichever way they run.
+pub spec fn is_tread(edge: Int, corners: [Corner], grade: Int) -> Bool {
+  if edge < 0 or edge + 1 >= corners.size { return false }
+  (from, to) = (corners[edge], corners[edge + 1])
+  if from.y != to.y {
+    return to.x < from.x and (to.y - from.y) * 100 <= grade * (from.x - to.x)
+  }
+
+  any i in 0..=edge { corners[i].y == from.y and is_outermost(corners[i], corners) }
+}
+
+spec fn is_outermost(corner: Corner, corners: [Corner]) -> Bool {
+  every other in corners { other.y != corner.y or other.x <= corner.x }
 }
 
 fn is_gentle(from: Corner, to: Corner, grade: Grade) -> Bool {
@@ -32,7 +55,30 @@ fn is_gentle(from: Corner, to: Corner, grade: Grade) -> Bool {
   run > 0 and rise * 100 <= grade * run
 }
 
-// Lists the ledges from the ground up. Gentle edges that follow each other make one ledge.
+// How far out the corners go at the height `y`.
+fn reach_at(y: Int, corners: [Corner]) -> Int {
+  claim every corner in corners { corner.y != y or corner.x <= result }
+  claim result == 0 or any corner in corners { corner.y == y and corner.x == result }
+
+  var reach = 0
+  for corner in corners {
+    if corner.y == y { reach = max(reach, corner.x) }
+  }
+
+  reach
+}
+
+fn carries_ledge_on(edge: Int, corners: [Corner], grade: Grade) -> Bool {
+  require 0 <= edge < corners.size - 1
+  claim result == is_tread(edge, corners, grade)
+
+  (from, to) = (corners[edge], corners[edge + 1])
+  if from.y != to.y { return is_gentle(from, to, grade) }
+  reach = reach_at(from.y, corners)
+  corners[..=edge].any(corner => corner.y == from.y and corner.x == reach)
+}
+
+// Lists the ledges from the ground up. Treads that follow each other make one ledge.
 pub fn find_ledges(profile: Profile, grade: Grade) -> List<Ledge> {
   claim every ledge in result { is_ledge_of(ledge, profile.corners, grade) }
 
@@ -42,8 +88,8 @@ pub fn find_ledges(profile: Profile, grade: Grade) -> List<Ledge> {
   corners = profile.corners
   var ledges = List<Ledge>(), first = 0
   for last in 0..corners.size {
-    if last + 1 < corners.size and is_gentle(corners[last], corners[last + 1], grade) { continue }
-    if first < last {
+    if last + 1 < corners.size and carries_ledge_on(last, corners, grade) { continue }
+    if corners[last].x < corners[first].x {
       ledges.push(Ledge { first, last, outer: corners[first], inner: corners[last] })
     }
 

@@ -28,3 +28,23 @@ pub fn tower_through(seeds: [Corner]) -> Profile {
   foot = Corner(10 + seeds.sum(seed => Int(seed.x)) * 31 % 200, 0)
   Profile([foot].list() + middle.sorted_by(corner => corner.y) + [Corner(0, 900)])
 }
+
+// Every tower with this many corners between its foot and its tip, where each has one of four
+// reaches, and is level with the one before, a little above it or far above it.
+pub fn small_towers(corner_count: Int) -> List<Profile> {
+  reaches = [0, 50, 120, 200]
+  var outlines = reaches.map(x => [Corner(100, 0), Corner(x, 100)].list())
+  for _ in 1..corner_count {
+    var longer = List<List<Corner>>()
+    for outline in outlines {
+      y = outline[outline.size - 1].y
+      for x in reaches {
+        for rise in [0, 20, 150] { longer.push(outline + [Corner(x, y + rise)]) }
+      }
+    }
+
+    outlines = longer
+  }
+
+  outlines.map(outline => Profile(outline + [Corner(0, 800)]))
+}

@@ -44,11 +44,12 @@ fn height_at(x: Int, ledge: Ledge, profile: Profile) -> Int {
   proved require lies_on(ledge, profile.corners)
   claim ledge.outer.y * 100 <= result <= ledge.inner.y * 100
 
+  // A level edge may be buried under the slope that follows it, so only the slopes are asked.
   for i in ledge.first..ledge.last {
     (from, to) = (profile.corners[i], profile.corners[i + 1])
-    if to.x * 100 < x <= from.x * 100 {
-      return from.y * 100 + (from.x * 100 - x) * (to.y - from.y) / (from.x - to.x)
-    }
+    if from.y == to.y or x <= to.x * 100 { continue }
+    if x > from.x * 100 { return from.y * 100 }
+    return from.y * 100 + (from.x * 100 - x) * (to.y - from.y) / (from.x - to.x)
   }
 
   ledge.inner.y * 100

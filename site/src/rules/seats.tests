@@ -1,4 +1,6 @@
-import ./samples { profile_of, two_steps }
+import ./model { PlainSeat, plain_seats }
+import ./profile { Corner }
+import ./samples { profile_of, small_towers, tower_through, two_steps }
 
 fn sizes_seated(smallest: BudSize, largest: BudSize) -> List<Int> {
   find_seats(two_steps(), 0, Sizes { smallest, largest }).map(seat => Int(seat.size))
@@ -25,4 +27,25 @@ test "on a slope, a bud's outer edge touches the ground under it" {
   sloped = profile_of([(200, 0), (200, 100), (180, 102), (100, 134), (0, 900)])
   seats = find_seats(sloped, 50, Sizes { smallest: 10, largest: 10 })
   expect seats.map(seat => (seat.x, seat.y)) == [(15_000, 10_600)]
+}
+
+test "a bud stands on the slope that shows, and not on a level edge that's buried under it" {
+  folded = profile_of([(200, 0), (200, 200), (50, 200), (180, 200), (20, 240), (0, 900)])
+  seats = find_seats(folded, 50, Sizes { smallest: 10, largest: 10 })
+  expect seats.map(seat => (seat.x, seat.y)) == [(11_000, 21_250)]
+}
+
+fn check_seats(tower: Profile, grade: Grade, sizes: Sizes) {
+  seats = find_seats(tower, grade, sizes)
+  expect seats.map(seat => PlainSeat { x: seat.x, y: seat.y, size: seat.size })
+    == plain_seats(tower, grade, sizes)
+}
+
+test "the seats are those of the plain model" (seeds: List<Corner>, grade: Grade, sizes: Sizes) {
+  check_seats(tower_through(seeds), grade, sizes)
+}
+
+test "the same holds for every way that a few corners can double back" {
+  sizes = each(Sizes { smallest: 5, largest: 10 }, Sizes { smallest: 30, largest: 60 })
+  for tower in small_towers(4) { check_seats(tower, 50, sizes) }
 }

@@ -87,3 +87,21 @@ test "someone who draws both halves gets one of them, mirrored" {
   draw(tab, [(-150, 0), (-90, 400), (0, 800), (120, 400), (180, 0)])
   expect profile_on(tab) == "M180 0L120 400L0 800"
 }
+
+test "only the part of a ledge that shows is marked, and gets a bud" {
+  tab = open_two_steps()
+  draw(tab, [(200, 0), (200, 200), (50, 200), (120, 200), (120, 400), (0, 900)])
+  expect profile_on(tab) == "M200 0L200 200L50 200L120 200L120 400L0 900"
+  expect path_of(tab, ".ledge") == "M200 200L120 200" and tab.texts(css("#pad .size")) == ["20%"]
+
+  draw(tab, [(200, 0), (200, 200), (50, 200), (200, 200), (200, 400), (0, 900)])
+  expect tab.count(css(".ledge")) == 0 and tab.texts(css(".census h2")) == ["1 spire"]
+}
+
+test "a ledge that's drawn twice gets one seat, which is counted once" {
+  tab = open_two_steps()
+  draw(tab, [(200, 0), (200, 200), (50, 200), (200, 200), (50, 200), (0, 900)])
+  expect profile_on(tab) == "M200 0L200 200L50 200L200 200L50 200L0 900"
+  expect tab.texts(css("#pad .size")) == ["37%"]
+  expect tab.texts(css(".census tbody tr")) == ["Tower 0 1 0", "1 1 1 1", "2 4 1 4", "3 13 1 13"]
+}

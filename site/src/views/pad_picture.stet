@@ -28,7 +28,7 @@ pub view PadPicture() {
       <path
         class="ledge"
         class.bare={not studio.cluster.seats.any(seat => seat.ledge == ledge)}
-        d={path_data([@half[ledge.first..=ledge.last].list()])}
+        d={path_data([ledge.surface(@profile).map(point_at)])}
       />
     }
     if hand.tool == :corners { <Handles/> }

@@ -1,0 +1,55 @@
+// The README's rules for ledges and seats, worked out slowly and without the code's help.
+import ./profile { Corner, Profile }
+import ./seats { Sizes }
+
+// `x` and `y` are in hundredths, and `size` is in percent.
+pub data PlainSeat { x: Int, y: Int, size: Int }
+
+// The outline as it's seen against the sky. It comes to each level, goes out as far as it ever
+// does there, and leaves.
+fn skyline(profile: Profile) -> List<Corner> {
+  var seen = List<Corner>()
+  for level in profile.corners.chunks_by(corner => corner.y) {
+    outermost = level.max_by(corner => corner.x) else panic("a level has corners")
+    for corner in [level[0], outermost, level[level.size - 1]] {
+      if seen.last() != corner { seen.push(corner) }
+    }
+  }
+
+  seen
+}
+
+// Each ledge's corners, from the outside in.
+pub fn plain_ledges(profile: Profile, grade: Int) -> List<List<Corner>> {
+  seen = skyline(profile)
+  var stretches: List<List<Corner>> = [[seen[0]]]
+  for i in 1..seen.size {
+    (run, rise) = (F64(seen[i - 1].x - seen[i].x), F64(seen[i].y - seen[i - 1].y))
+    if run <= 0.0 or rise * 100.0 / run > F64(grade) { stretches.push([]) }
+    stretches[stretches.size - 1].push(seen[i])
+  }
+
+  stretches.filter(stretch => stretch.size > 1)
+}
+
+pub fn plain_seats(profile: Profile, grade: Int, sizes: Sizes) -> List<PlainSeat> {
+  foot = Int(profile.corners[0].x)
+  plain_ledges(profile, grade).filter_map(ledge => {
+    (outer, inner) = (100 * Int(ledge[0].x), 100 * Int(ledge[ledge.size - 1].x))
+    x = (outer + inner) / 2
+    for size in reverse Int(sizes.smallest)..=sizes.largest {
+      outer_edge = x + foot * size
+      if outer_edge <= outer {
+        return some(PlainSeat { x, y: ground_at(outer_edge, ledge), size })
+      }
+    }
+
+    none
+  })
+}
+
+fn ground_at(x: Int, ledge: [Corner]) -> Int {
+  next = ledge.find_where(corner => corner.x * 100 < x) else panic("that's not over the ledge")
+  (outer, inner) = (ledge[next - 1], ledge[next])
+  (outer.y * (x - inner.x * 100) + inner.y * (outer.x * 100 - x)) / (outer.x - inner.x)
+}
