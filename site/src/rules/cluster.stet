@@ -1,8 +1,8 @@
 // A tower with all of its buds. The claims on Cluster are the rules that the page has to keep.
 import ./generation { count_buds, descends_from, is_symmetric, next_generation }
-import ./ledges { Grade, is_ledge_of }
+import ./ledges { Grade }
 import ./profile { Profile }
-import ./seats { Seat, Sizes, find_seats }
+import ./seats { Seat, Sizes, are_apart, are_seats_of, find_seats }
 import ./spire { Spire, main_tower }
 
 // More than this would be too slow to redraw.
@@ -18,7 +18,7 @@ pub type Ending = complete | no_seats | too_small | too_many
 // The first of the `generations` is the main tower, by itself.
 pub type Cluster {
   pub readonly profile: Profile,
-  pub readonly grade: Grade,
+  pub readonly growth: Growth,
   pub readonly seats: List<Seat>,
   pub readonly generations: List<List<Spire>>,
   pub readonly ending: Ending,
@@ -30,12 +30,13 @@ pub type Cluster {
       descends_from(bud, @generations[number - 1], @seats, @profile.corners[0].x)
     }
   }
-  claim every seat in @seats { is_ledge_of(seat.ledge, @profile.corners, @grade) }
+  // The ledges that show, and have room for a bud, have one seat each.
+  claim are_seats_of(@seats, @profile, @growth.grade, @growth.sizes) and are_apart(@seats)
   // The left and right halves hold the same number of spires in each generation.
   claim every spires in @generations { is_symmetric(spires) }
 
 pub fn grow(profile: Profile, growth: Growth) -> Cluster {
-  claim result.profile == profile and result.grade == growth.grade
+  claim result.profile == profile and result.growth == growth
 
   seats = find_seats(profile, growth.grade, growth.sizes)
   var generations: List<List<Spire>> = [[main_tower]]
@@ -61,7 +62,7 @@ pub fn grow(profile: Profile, growth: Growth) -> Cluster {
     generations.push(buds)
   }
 
-  Cluster { profile, grade: growth.grade, seats, generations, ending }
+  Cluster { profile, growth, seats, generations, ending }
 }
 
 pub fn Cluster.spire_count(self) -> Int { @generations.sum(spires => Int(spires.size)) }

@@ -1,5 +1,5 @@
 // Decides which ledges get a bud, how large it is, and where it stands.
-import ./ledges { Grade, Ledge, find_ledges, is_ledge_of, lies_on }
+import ./ledges { Grade, Ledge, find_ledges, is_below, is_in_the_open, is_ledge_of, lies_on }
 import ./profile { Profile }
 
 // A bud's size, as a percentage of its parent's.
@@ -18,16 +18,55 @@ pub spec fn fits(seat: Seat, foot: Int) -> Bool {
     and seat.ledge.outer.y * 100 <= seat.y <= seat.ledge.inner.y * 100
 }
 
+spec fn has_room(ledge: Ledge, foot: Int, size: Int) -> Bool {
+  2 * foot * size <= (ledge.outer.x - ledge.inner.x) * 100
+}
+
+// The seat is in the middle of its ledge, and is for the largest bud that's allowed and fits.
+spec fn is_best(seat: Seat, foot: Int, sizes: Sizes) -> Bool {
+  fits(seat, foot)
+    and seat.x - seat.ledge.inner.x * 100 == seat.ledge.outer.x * 100 - seat.x
+    and sizes.smallest <= seat.size <= sizes.largest
+    and (seat.size == sizes.largest or not has_room(seat.ledge, foot, seat.size + 1))
+}
+
+// Each seat is the best one on a ledge that shows, and each ledge with room for a bud has one.
+pub spec fn are_seats_of(seats: [Seat], profile: Profile, grade: Int, sizes: Sizes) -> Bool {
+  (corners, foot) = (profile.corners, profile.corners[0].x)
+  are_sound = every seat in seats {
+    is_ledge_of(seat.ledge, corners, grade)
+      and is_in_the_open(seat.ledge, corners, grade)
+      and is_best(seat, foot, sizes)
+  }
+
+  are_sound and every ledge: Ledge {
+    if is_ledge_of(ledge, corners, grade) and has_room(ledge, foot, sizes.smallest) {
+      any seat in seats { seat.ledge == ledge }
+    }
+  }
+}
+
+// Each seat is higher than the one before, and on another ledge, so no two are in one place.
+pub spec fn are_apart(seats: [Seat]) -> Bool {
+  every later in 0..seats.size {
+    every earlier in 0..later {
+      seats[earlier].y < seats[later].y
+        and seats[earlier].ledge.outer.y < seats[later].ledge.outer.y
+    }
+  }
+}
+
+spec fn is_under(seat: Seat, upper: Ledge) -> Bool {
+  seat.ledge.outer.y * 100 <= seat.y < upper.outer.y * 100
+}
+
 // Seats the largest bud that fits in the middle of the ledge, unless the ledge is too narrow.
 pub fn seat_on(ledge: Ledge, profile: Profile, sizes: Sizes) -> Seat? {
   proved require lies_on(ledge, profile.corners)
-  spec base = 2 * profile.foot()
-  claim (result is none) == (base * sizes.smallest > ledge.width() * 100)
-  claim if result is some(seat) {
-    seat.ledge == ledge
-      and fits(seat, profile.foot())
-      and sizes.smallest <= seat.size <= sizes.largest
-      and (seat.size == sizes.largest or base * (seat.size + 1) > ledge.width() * 100)
+  claim (result is none) == not has_room(ledge, profile.foot(), sizes.smallest)
+  claim if result is some(seat) { seat.ledge == ledge and is_best(seat, profile.foot(), sizes) }
+  claim every upper: Ledge {
+    if result is some(seat) and is_below(ledge, upper, profile.corners) { is_under(seat, upper) }
   }
 
   size = min(ledge.width() * 100 / (2 * Int(profile.foot())), sizes.largest)
@@ -44,6 +83,11 @@ fn height_at(x: Int, ledge: Ledge, profile: Profile) -> Int {
   proved require lies_on(ledge, profile.corners)
   claim ledge.outer.y * 100 <= result <= ledge.inner.y * 100
 
+  // A ledge that ends in a slope only gets to its full height at its very end.
+  claim if x > ledge.inner.x * 100 and profile.corners[ledge.last - 1].y < ledge.inner.y {
+    result < ledge.inner.y * 100
+  }
+
   // A level edge may be buried under the slope that follows it, so only the slopes are asked.
   for i in ledge.first..ledge.last {
     (from, to) = (profile.corners[i], profile.corners[i + 1])
@@ -57,9 +101,26 @@ fn height_at(x: Int, ledge: Ledge, profile: Profile) -> Int {
 
 // The seats on the right half of the tower, from the ground up.
 pub fn find_seats(profile: Profile, grade: Grade, sizes: Sizes) -> List<Seat> {
-  claim every seat in result {
-    is_ledge_of(seat.ledge, profile.corners, grade) and fits(seat, profile.foot())
+  claim are_seats_of(result, profile, grade, sizes)
+  claim are_apart(result)
+
+  ledges = find_ledges(profile, grade)
+  var seats = List<Seat>()
+  for at, ledge in ledges {
+    invariant every i in 0..at {
+      if has_room(ledges[i], profile.foot(), sizes.smallest) {
+        any seat in seats { seat.ledge == ledges[i] }
+      }
+    }
+
+    invariant every seat in seats {
+      every i in at..ledges.size { is_under(seat, ledges[i]) }
+    }
+
+    seat = seat_on(ledge, profile, sizes) else continue
+    prove every i in at + 1..ledges.size { is_under(seat, ledges[i]) }
+    seats.push(seat)
   }
 
-  find_ledges(profile, grade).filter_map(ledge => seat_on(ledge, profile, sizes))
+  seats
 }

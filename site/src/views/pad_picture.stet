@@ -24,7 +24,7 @@ pub view PadPicture() {
       />
     }
     <path id="profile" d={path_data([@half])}/>
-    for i, ledge in find_ledges(@profile, studio.cluster.grade) key i {
+    for i, ledge in find_ledges(@profile, studio.cluster.growth.grade) key i {
       <path
         class="ledge"
         class.bare={not studio.cluster.seats.any(seat => seat.ledge == ledge)}
