@@ -1,5 +1,5 @@
 // A tower with all of its buds. The claims on Cluster are the rules that the page has to keep.
-import ./generation { count_buds, descends_from, is_symmetric, next_generation }
+import ./generation { count_buds, descends_from, is_symmetric, is_whole, next_generation }
 import ./ledges { Grade }
 import ./profile { Profile }
 import ./seats { Seat, Sizes, are_apart, are_seats_of, find_seats }
@@ -29,6 +29,10 @@ pub type Cluster {
     every bud in @generations[number] {
       descends_from(bud, @generations[number - 1], @seats, @profile.corners[0].x)
     }
+  }
+  // No bud is missing, and none is there twice.
+  claim every number in 1..@generations.size {
+    is_whole(@generations[number], @generations[number - 1], @seats, @growth.has_front_buds)
   }
   // The ledges that show, and have room for a bud, have one seat each.
   claim are_seats_of(@seats, @profile, @growth.grade, @growth.sizes) and are_apart(@seats)
@@ -66,3 +70,22 @@ pub fn grow(profile: Profile, growth: Growth) -> Cluster {
 }
 
 pub fn Cluster.spire_count(self) -> Int { @generations.sum(spires => Int(spires.size)) }
+
+// No spire has two buds in one place.
+pub proof fn siblings_stand_apart(cluster: Cluster, number: Int, one: Int, other: Int) {
+  require 1 <= number < cluster.generations.size
+
+  spec buds = cluster.generations[number]
+
+  require 0 <= one < other < buds.size
+  require buds[one].origin?.parent == buds[other].origin?.parent
+
+  claim buds[one].x != buds[other].x or buds[one].y != buds[other].y
+
+  // They're on different seats, which differ in height, or else on different faces.
+  if buds[one].origin is some(first) and buds[other].origin is some(second) {
+    prove first != second
+    prove first.seat == second.seat or cluster.seats[first.seat].y != cluster.seats[second.seat].y
+    prove cluster.seats[first.seat].x > 0
+  }
+}

@@ -1,3 +1,4 @@
+import ./model { plain_seats }
 import ./profile { Corner }
 import ./samples { profile_of, sides_only, tower_through, two_steps }
 import ./spire { per_unit }
@@ -54,11 +55,12 @@ test "each seat of each spire gets exactly one bud to a face" (
 ) {
   cluster = grow(tower_through(seeds), growth)
   expect cluster.spire_count() <= 3000
+  seats = plain_seats(tower_through(seeds), growth.grade, growth.sizes)
   for number in 1..cluster.generations.size {
     // This is the plain way to grow a generation, which knows nothing of twins.
     var expected = List<(Int, Int, Int, Int)>()
     for position, parent in cluster.generations[number - 1] {
-      for seat in cluster.seats {
+      for seat in seats {
         scale = parent.scale * seat.size / 100
         for side in -1..=1 {
           if scale < 150 or (side == 0 and not growth.has_front_buds) { continue }

@@ -1,6 +1,6 @@
 // Grows one generation of buds from the one before.
 import ./seats { Seat, fits }
-import ./spire { Face, Origin, Spire, stands_on }
+import ./spire { Face, Origin, Spire, is_large_enough, is_seated, stands_on }
 
 // The bud names one parent, is smaller than it, and stands on one of its ledges.
 pub spec fn descends_from(bud: Spire, parents: [Spire], seats: [Seat], foot: Int) -> Bool {
@@ -9,6 +9,24 @@ pub spec fn descends_from(bud: Spire, parents: [Spire], seats: [Seat], foot: Int
     and 0 <= origin.seat < seats.size
     and bud.scale < parents[origin.parent].scale
     and stands_on(bud, parents[origin.parent], seats[origin.seat].ledge, origin.face, foot)
+    and is_seated(bud, parents[origin.parent], seats[origin.seat], origin.face)
+}
+
+// There should be a bud at this place.
+spec fn is_due(origin: Origin, parents: [Spire], seats: [Seat], has_front_buds: Bool) -> Bool {
+  0 <= origin.parent < parents.size
+    and 0 <= origin.seat < seats.size
+    and (has_front_buds or origin.face != :front)
+    and is_large_enough(parents[origin.parent], seats[origin.seat])
+}
+
+spec fn count_at(origin: Origin, buds: [Spire]) -> Int { buds.count(bud => bud.origin == origin) }
+
+// There's one bud wherever one is due, and none anywhere else.
+pub spec fn is_whole(buds: [Spire], parents: [Spire], seats: [Seat], has_front_buds: Bool) -> Bool {
+  every origin: Origin {
+    count_at(origin, buds) == Int(is_due(origin, parents, seats, has_front_buds))
+  }
 }
 
 // Every spire has a mirror image, and there are as many to the left of the axis as to its right.
@@ -17,6 +35,13 @@ pub spec fn is_symmetric(spires: [Spire]) -> Bool {
     and every spire in spires {
       0 <= spire.twin < spires.size and mirrors(spire, spires[spire.twin])
     }
+}
+
+// Twins name each other, and are side by side in their generation.
+pub spec fn are_paired(spires: [Spire]) -> Bool {
+  every i, spire in spires {
+    0 <= spire.twin < spires.size and i - 1 <= spire.twin <= i + 1 and spires[spire.twin].twin == i
+  }
 }
 
 spec fn mirrors(one: Spire, other: Spire) -> Bool {
@@ -39,13 +64,18 @@ pub fn next_generation(
   foot: Int,
   has_front_buds: Bool,
 ) -> List<Spire> {
-  proved require is_symmetric(parents)
+  proved require is_symmetric(parents) and are_paired(parents)
   proved require foot > 0 and every seat in seats { fits(seat, foot) }
-  claim is_sound(result, parents, seats, foot)
+  claim is_sound(result, parents, seats, foot) and are_paired(result)
+  claim is_whole(result, parents, seats, has_front_buds)
 
   var buds = List<Spire>()
   for parent in 0..parents.size {
+    invariant is_grown_up_to(parent, 0, buds, parents, seats, has_front_buds)
+
     for seat in 0..seats.size {
+      invariant is_grown_up_to(parent, seat, buds, parents, seats, has_front_buds)
+
       if not parents[parent].can_bear(seats[seat]) { continue }
       add_with_twin(edit buds, Origin { parent, seat, face: :right }, parents, seats, foot)
 
@@ -59,6 +89,33 @@ pub fn next_generation(
   buds
 }
 
+// The buds are those that are added before `next_generation` gets to this seat of this parent.
+spec fn is_grown_up_to(
+  parent: Int,
+  seat: Int,
+  buds: [Spire],
+  parents: [Spire],
+  seats: [Seat],
+  has_front_buds: Bool,
+) -> Bool {
+  every origin: Origin {
+    count_at(origin, buds) == Int(
+      is_due(origin, parents, seats, has_front_buds) and comes_before(origin, parent, seat, parents)
+    )
+  }
+}
+
+spec fn comes_before(origin: Origin, parent: Int, seat: Int, parents: [Spire]) -> Bool {
+  twin = parents.get(origin.parent)?.twin else return false
+  turn = match origin.face {
+    :left => twin
+    :front => min(origin.parent, twin)
+    :right => origin.parent
+  }
+
+  turn < parent or (turn == parent and origin.seat < seat)
+}
+
 // Adds a bud and its mirror image, which grows on the opposite face of the parent's twin.
 fn add_with_twin(
   edit buds: List<Spire>,
@@ -70,11 +127,16 @@ fn add_with_twin(
   proved require is_symmetric(parents) and is_sound(buds, parents, seats, foot)
   proved require 0 <= origin.parent < parents.size and 0 <= origin.seat < seats.size
   proved require foot > 0 and fits(seats[origin.seat], foot)
-  claim is_sound(buds, parents, seats, foot)
+  proved require are_paired(parents) and are_paired(buds)
+  claim is_sound(buds, parents, seats, foot) and are_paired(buds)
+  spec image = mirror_image(origin, parents)
+  claim every other: Origin {
+    count_at(other, buds) == count_at(other, old buds) + Int(other == origin or other == image)
+  }
 
   seat = seats[origin.seat]
   parent = parents[origin.parent]
-  mirrored = Origin { ..origin, parent: parent.twin, face: opposite(origin.face) }
+  mirrored = mirror_image(origin, parents)
   position = buds.size
   if mirrored == origin {
     buds.push(parent.bud(seat, origin, position))
@@ -82,6 +144,10 @@ fn add_with_twin(
     buds.push(parent.bud(seat, origin, position + 1))
     buds.push(parents[parent.twin].bud(seat, mirrored, position))
   }
+}
+
+fn mirror_image(origin: Origin, parents: [Spire]) -> Origin {
+  Origin { ..origin, parent: parents[origin.parent].twin, face: opposite(origin.face) }
 }
 
 table opposite(face: Face) -> Face {

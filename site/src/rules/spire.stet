@@ -32,11 +32,20 @@ pub const main_tower = Spire { x: 0, y: 0, scale: full_scale, twin: 0, origin: n
 // A spire smaller than this would be under 4 mm tall on A4 paper, where a pen only makes a blot.
 pub const min_scale = 150
 
-pub fn Spire.can_bear(self, seat: Seat) -> Bool { @scale * seat.size / 100 >= min_scale }
+// The seat's bud would be at least 1.5% of the main tower.
+pub spec fn is_large_enough(parent: Spire, seat: Seat) -> Bool {
+  parent.scale * seat.size * 10 >= 15 * full_scale
+}
+
+pub fn Spire.can_bear(self, seat: Seat) -> Bool {
+  claim result == is_large_enough(self, seat)
+
+  @scale * seat.size / 100 >= min_scale
+}
 
 pub fn Spire.bud(self, seat: Seat, origin: Origin, twin: Int) -> Spire {
   require @can_bear(seat)
-  claim result.scale < @scale
+  claim result.scale < @scale and is_seated(result, self, seat, origin.face)
   claim every foot: Int {
     if foot > 0 and fits(seat, foot) { stands_on(result, self, seat.ledge, origin.face, foot) }
   }
@@ -48,6 +57,20 @@ pub fn Spire.bud(self, seat: Seat, origin: Origin, twin: Int) -> Spire {
     twin,
     origin,
   }
+}
+
+// The bud is just where the seat is on this face of its parent, and has the seat's size, rounded
+// down.
+pub spec fn is_seated(bud: Spire, parent: Spire, seat: Seat, face: Face) -> Bool {
+  is_in_line = match face {
+    :left => parent.x - bud.x == seat.x * parent.scale
+    :front => bud.x == parent.x
+    :right => bud.x - parent.x == seat.x * parent.scale
+  }
+
+  is_in_line
+    and bud.y - parent.y == seat.y * parent.scale
+    and 100 * bud.scale <= seat.size * parent.scale < 100 * (bud.scale + 1)
 }
 
 // The whole of the bud's base is on this ledge of the parent. It says nothing of how buds are
