@@ -1,9 +1,11 @@
 // A tower with all of its buds. The claims on Cluster are the rules that the page has to keep.
-import ./generation { count_buds, descends_from, is_symmetric, is_whole, next_generation }
+import ./generation {
+  count_buds, descends_from, due_count, is_symmetric, is_whole, next_generation,
+}
 import ./ledges { Grade }
 import ./profile { Profile }
 import ./seats { Seat, Sizes, are_apart, are_seats_of, find_seats }
-import ./spire { Spire, main_tower }
+import ./spire { Spire, full_scale, is_large_enough, main_tower }
 
 // More than this would be too slow to redraw.
 pub const max_spires = 3000
@@ -38,6 +40,35 @@ pub type Cluster {
   claim are_seats_of(@seats, @profile, @growth.grade, @growth.sizes) and are_apart(@seats)
   // The left and right halves hold the same number of spires in each generation.
   claim every spires in @generations { is_symmetric(spires) }
+  // No spire is under 1.5% of the main tower, and there are at most 3,000. The README's numbers are
+  // written out, so that a slip in the code's own limits can't change the claims too.
+  claim every spires in @generations {
+    every spire in spires { spire.scale * 1000 >= 15 * full_scale }
+  }
+  claim spires_in(@generations) <= 3000
+  // It has the generations that were asked for, or else fewer, and gives the true reason.
+  claim @generations.size <= @growth.generations + 1
+  claim (@ending == :complete) == (@generations.size == @growth.generations + 1)
+  claim is_reason(@ending, @generations, @seats, @growth.has_front_buds)
+
+spec fn spires_in(generations: [List<Spire>]) -> Int { generations.sum(spires => Int(spires.size)) }
+
+spec fn is_reason(
+  ending: Ending,
+  generations: [List<Spire>],
+  seats: [Seat],
+  has_front_buds: Bool,
+) -> Bool {
+  youngest = generations.last() else return false
+  match ending {
+    :complete => true
+    :no_seats => seats.is_empty()
+    :too_small => not seats.is_empty() and every parent in youngest {
+      every seat in seats { not is_large_enough(parent, seat) }
+    }
+    :too_many => spires_in(generations) + due_count(youngest, seats, has_front_buds) > 3000
+  }
+}
 
 pub fn grow(profile: Profile, growth: Growth) -> Cluster {
   claim result.profile == profile and result.growth == growth
@@ -46,6 +77,8 @@ pub fn grow(profile: Profile, growth: Growth) -> Cluster {
   var generations: List<List<Spire>> = [[main_tower]]
   var ending = Ending.complete, total = 1
   for number in 0..growth.generations {
+    invariant generations.size == number + 1 and total == spires_in(generations) <= max_spires
+
     count = count_buds(generations[number], seats, growth.has_front_buds)
     total += count
 
@@ -69,7 +102,11 @@ pub fn grow(profile: Profile, growth: Growth) -> Cluster {
   Cluster { profile, growth, seats, generations, ending }
 }
 
-pub fn Cluster.spire_count(self) -> Int { @generations.sum(spires => Int(spires.size)) }
+pub fn Cluster.spire_count(self) -> Int {
+  claim result == spires_in(@generations)
+
+  @generations.sum(spires => Int(spires.size))
+}
 
 // No spire has two buds in one place.
 pub proof fn siblings_stand_apart(cluster: Cluster, number: Int, one: Int, other: Int) {

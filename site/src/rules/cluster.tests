@@ -1,6 +1,6 @@
 import ./model { plain_seats }
 import ./profile { Corner }
-import ./samples { profile_of, sides_only, tower_through, two_steps }
+import ./samples { meeting_cousins, profile_of, sides_only, tower_through, two_steps }
 import ./spire { per_unit }
 
 // The x, y and scale of each spire, from left to right.
@@ -39,14 +39,36 @@ test "a cluster says why it stopped growing" {
   expect dwindling.ending == :too_small and generation_sizes(dwindling) == [1, 4, 12, 8]
 }
 
-test "a generation that would make too many spires is left out whole" {
-  shelves = List.filled_by(20, i => (if i % 2 == 0 { 300 } else { 20 }, 50 + i / 2 * 50))
-  cluster = grow(profile_of([(20, 0)].list() + shelves + [(0, 900)]), Growth {
-    ..sides_only,
-    generations: 4,
-  })
+fn shelved(count: Int) -> Profile {
+  shelves = List.filled_by(2 * count, i => (if i % 2 == 0 { 300 } else { 20 }, 30 + i / 2 * 30))
+  profile_of([(20, 0)].list() + shelves + [(0, 900)])
+}
 
+test "a generation that would make too many spires is left out whole" {
+  cluster = grow(shelved(10), Growth { ..sides_only, generations: 4 })
   expect cluster.ending == :too_many and generation_sizes(cluster) == [1, 20, 400]
+}
+
+// With two generations and no front buds, there are 1 + 2n + 4n² spires on n shelves.
+test "the largest cluster of shelves that's within 3,000 spires is grown, and the next isn't" {
+  expect generation_sizes(grow(shelved(27), sides_only)) == [1, 54, 2916]
+  expect generation_sizes(grow(shelved(28), sides_only)) == [1, 56]
+}
+
+test "a spire of exactly 1.5% is grown, and one of 1.45% isn't" {
+  // The buds are 30% and 5% of their parent, unless 29% is the most that's allowed.
+  tower = profile_of([(200, 0), (200, 200), (80, 200), (80, 500), (60, 500), (0, 1000)])
+  expect grow(tower, sides_only).generations[2].count(spire => spire.scale == 150) == 8
+
+  capped = Growth { ..sides_only, sizes: Sizes { smallest: 5, largest: 29 } }
+  expect grow(tower, capped).generations[2].map(spire => Int(spire.scale)) == [841, 841, 841, 841]
+}
+
+test "buds of two parents may meet in one place, and both are counted" {
+  cluster =
+    grow(meeting_cousins(), Growth { ..sides_only, sizes: Sizes { smallest: 40, largest: 40 } })
+  expect places(cluster.generations[2]).filter(place => place.0 == 0)
+    == [(0, 580, 1600), (0, 580, 1600)]
 }
 
 test "each seat of each spire gets exactly one bud to a face" (

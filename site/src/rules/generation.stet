@@ -1,6 +1,6 @@
 // Grows one generation of buds from the one before.
 import ./seats { Seat, fits }
-import ./spire { Face, Origin, Spire, is_large_enough, is_seated, stands_on }
+import ./spire { Face, Origin, Spire, is_large_enough, is_seated, min_scale, stands_on }
 
 // The bud names one parent, is smaller than it, and stands on one of its ledges.
 pub spec fn descends_from(bud: Spire, parents: [Spire], seats: [Seat], foot: Int) -> Bool {
@@ -52,8 +52,19 @@ spec fn is_sound(buds: [Spire], parents: [Spire], seats: [Seat], foot: Int) -> B
   is_symmetric(buds) and every bud in buds { descends_from(bud, parents, seats, foot) }
 }
 
+// How many buds a whole generation has.
+pub spec fn due_count(parents: [Spire], seats: [Seat], has_front_buds: Bool) -> Int {
+  (2 + Int(has_front_buds)) * parents.sum(parent => bearing_count(parent, seats))
+}
+
+spec fn bearing_count(parent: Spire, seats: [Seat]) -> Int {
+  seats.count(seat => is_large_enough(parent, seat))
+}
+
 // How many buds `next_generation` would give.
 pub fn count_buds(parents: [Spire], seats: [Seat], has_front_buds: Bool) -> Int {
+  claim result == due_count(parents, seats, has_front_buds)
+
   faces = if has_front_buds { 3 } else { 2 }
   faces * parents.sum(parent => seats.count(seat => parent.can_bear(seat)))
 }
@@ -68,13 +79,22 @@ pub fn next_generation(
   proved require foot > 0 and every seat in seats { fits(seat, foot) }
   claim is_sound(result, parents, seats, foot) and are_paired(result)
   claim is_whole(result, parents, seats, has_front_buds)
+  claim result.size == due_count(parents, seats, has_front_buds)
+  claim every bud in result { bud.scale >= min_scale }
 
   var buds = List<Spire>()
   for parent in 0..parents.size {
     invariant is_grown_up_to(parent, 0, buds, parents, seats, has_front_buds)
+    invariant buds.size == count_up_to(parent, parents, seats, has_front_buds)
 
     for seat in 0..seats.size {
       invariant is_grown_up_to(parent, seat, buds, parents, seats, has_front_buds)
+      invariant buds.size
+        == count_up_to(parent, parents, seats, has_front_buds)
+          + added_per_seat(parent, parents[parent].twin, has_front_buds) * bearing_count(
+            parents[parent],
+            seats[..seat],
+          )
 
       if not parents[parent].can_bear(seats[seat]) { continue }
       add_with_twin(edit buds, Origin { parent, seat, face: :right }, parents, seats, foot)
@@ -114,6 +134,20 @@ spec fn comes_before(origin: Origin, parent: Int, seat: Int, parents: [Spire]) -
   }
 
   turn < parent or (turn == parent and origin.seat < seat)
+}
+
+// How many buds there are when `next_generation` gets to this parent. If it's the second of two
+// twins, it has its front buds already.
+spec fn count_up_to(parent: Int, parents: [Spire], seats: [Seat], has_front_buds: Bool) -> Int {
+  require 0 <= parent <= parents.size
+
+  has_begun = has_front_buds and parent < parents.size and parents[parent].twin < parent
+  due_count(parents[..parent], seats, has_front_buds)
+    + if has_begun { bearing_count(parents[parent], seats) } else { 0 }
+}
+
+spec fn added_per_seat(parent: Int, twin: Int, has_front_buds: Bool) -> Int {
+  if not has_front_buds or twin < parent { 2 } else if twin == parent { 3 } else { 4 }
 }
 
 // Adds a bud and its mirror image, which grows on the opposite face of the parent's twin.

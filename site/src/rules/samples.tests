@@ -20,6 +20,11 @@ pub fn two_steps() -> Profile {
   profile_of([(200, 0), (200, 200), (80, 200), (80, 500), (40, 500), (0, 1000)])
 }
 
+// Its seats are 150 and 60 out, so a bud of 40% on the upper one has a seat on the center line.
+pub fn meeting_cousins() -> Profile {
+  profile_of([(50, 0), (200, 200), (100, 200), (100, 500), (20, 500), (0, 900)])
+}
+
 // Makes a tower out of any corners, for tests with generated inputs. Those lean toward small
 // numbers, so they're scattered over the whole pad, on few enough levels that some share one.
 pub fn tower_through(seeds: [Corner]) -> Profile {

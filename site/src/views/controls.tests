@@ -46,6 +46,16 @@ test "a cluster that's cut short by the buds' sizes says why, and Undo puts the 
   expect tab.is_visible("The next generation would be too small to draw.")
 }
 
+// Three wide ledges on a narrow foot make 1 + 9 + 81 + 729 spires, and then 6,561 more.
+test "a cluster that's cut short by the number of spires says so, but only then" {
+  tab = open_two_steps()
+  draw(tab, [(50, 0), (200, 200), (50, 200), (200, 400), (50, 400), (200, 600), (0, 600)])
+  expect tab.texts(css(".census h2")) == ["820 spires"] and not tab.screen().contains("would be")
+  tab.type("Generations", "4")
+  expect tab.texts(css(".census h2")) == ["820 spires"]
+  expect tab.is_visible("The next generation would be too many to draw.")
+}
+
 test "a slope of 37° buds once it's allowed to, and Undo puts the slider back" {
   tab = open_two_steps()
   draw(tab, [(200, 0), (200, 200), (80, 290), (0, 900)])
