@@ -14,7 +14,7 @@ data Cover { layer: Layer, bounds: Bounds }
 // The lines that can be seen, for each generation. The layers go from back to front.
 pub fn visible_lines(layers: [Layer], profile: Profile, is_carved: Bool) -> List<List<Line>> {
   silhouette = Silhouette(profile)
-  plain: List<Line> = [tower.outline(profile)]
+  plain = tower.pen_outline(profile)
   carved = plain + tower.carving(profile)
   bounds = bounds_of(layers, profile)
 

@@ -25,6 +25,12 @@ test "a ledge isn't drawn a second time under a bud's base" {
   expect block_behind(20.0, 200.0) == "M100 0L100 200L70 200M-30 200L-100 200L-100 0L100 0"
 }
 
+test "a shelf with no thickness covers a line that lies along it" {
+  shelved = profile_of([(10, 0), (10, 50), (100, 50), (10, 50), (0, 200)])
+  ink = visible_lines([main_layer, Layer { ..main_layer, x: 160.0, generation: 1 }], shelved, false)
+  expect path_data(ink[0]).starts_with("M10 0L10 50L60 50M10 50L0 200")
+}
+
 test "ink is on just the points that can be seen" (seeds: List<Corner>, has_front_buds: Bool) {
   set_time_limit(120s)
   check_ink(tower_through(seeds.first_items(6)), Growth { ..sides_only, grade: 60, has_front_buds })

@@ -23,9 +23,13 @@ pub fn Silhouette.new(profile: Profile) -> Silhouette {
   var bands = List<Band>()
   for i in 1..profile.corners.size {
     (low, high) = (point_at(profile.corners[i - 1]), point_at(profile.corners[i]))
-    if low.y == high.y { continue }
-    flare = (high.x - low.x) / (high.y - low.y)
-    bands.push(Band { bottom: low.y, top: high.y, reach: low.x, flare })
+    if low.y < high.y {
+      flare = (high.x - low.x) / (high.y - low.y)
+      bands.push(Band { bottom: low.y, top: high.y, reach: low.x, flare })
+    } else if high.x < low.x and profile.corners[i - 2].y == profile.corners[i].y {
+      // This may be a shelf with no thickness, which still covers a line that lies along it.
+      bands.push(Band { bottom: low.y, top: low.y, reach: low.x, flare: 0.0 })
+    }
   }
 
   Silhouette { bands }

@@ -15,6 +15,30 @@ pub fn outline(profile: Profile) -> Line {
   right + left + [right[0]]
 }
 
+// The outline as a pen should draw it, without going over any stretch twice. It would do that
+// where it doubles back along a level, and where its two halves meet along the axis.
+pub fn pen_outline(profile: Profile) -> List<Line> {
+  points = outline(profile)
+  var lines = List<Line>()
+
+  // The ends of what's been drawn along the level that the pen is on.
+  var left = points[0].x, right = points[0].x
+  for i in 1..points.size {
+    (from, to) = (points[i - 1], points[i])
+    is_level = from.y == to.y
+    start = if is_level { Point { ..to, x: to.x.clamp(left, right) } } else { from }
+    left = if is_level { min(left, to.x) } else { to.x }
+    right = if is_level { max(right, to.x) } else { to.x }
+
+    runs_down_axis = from.x == 0.0 and to.x == 0.0 and to.y < from.y
+    if start == to or runs_down_axis { continue }
+    if lines.last()?.last() != start { lines.push([start]) }
+    lines[lines.size - 1].push(to)
+  }
+
+  lines
+}
+
 // The courses and ribs on the tower's face.
 pub fn carving(profile: Profile) -> List<Line> {
   right = ribs(profile)
@@ -45,11 +69,12 @@ fn heading(from: Corner, to: Corner) -> F64 {
 }
 
 // A narrower copy of the profile, as the edge of a band that projects from the face. It skips the
-// level edges, which the courses have drawn already.
+// level edges, which the courses have drawn already, and those on the axis, which the outline has.
 fn ribs(profile: Profile) -> List<Line> {
   var lines = List<Line>()
   for i, corner in profile.corners {
-    if i == 0 or corner.y == profile.corners[i - 1].y { lines.push([]) }
+    before = profile.corners[max(i - 1, 0)]
+    if corner.y == before.y or (corner.x == 0 and before.x == 0) { lines.push([]) }
     lines[lines.size - 1].push(Point { x: F64(corner.x) * rib_share, y: F64(corner.y) })
   }
 

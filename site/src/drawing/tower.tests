@@ -18,3 +18,23 @@ test "a sharp turn has a course, and a curve has none" {
 test "ribs follow the walls, and break at the ledges" {
   expect path_data(ribs(two_steps())) == "M90 0L90 200M36 200L36 500M18 500L0 1000"
 }
+
+test "the pen draws an outline that never doubles back in one line" {
+  expect pen_outline(two_steps()) == [outline(two_steps())]
+}
+
+test "the pen goes just once along a shelf, or a ledge that was drawn twice" {
+  shelved = profile_of([(99, 0), (99, 200), (300, 200), (50, 200), (0, 900)])
+  expect path_data(pen_outline(shelved))
+    == "M99 0L99 200L300 200M99 200L50 200L0 900L-50 200L-300 200M-99 200L-99 0L99 0"
+
+  retraced = profile_of([(200, 0), (200, 200), (50, 200), (200, 200), (50, 200), (0, 900)])
+  expect path_data(pen_outline(retraced))
+    == "M200 0L200 200L50 200L0 900L-50 200L-200 200L-200 0L200 0"
+}
+
+test "a mast on the axis is drawn once, and has no ribs" {
+  masted = profile_of([(200, 0), (0, 500), (0, 900)])
+  expect path_data(pen_outline(masted)) == "M200 0L0 500L0 900M0 500L-200 0L200 0"
+  expect path_data(ribs(masted)) == "M90 0L0 500"
+}
