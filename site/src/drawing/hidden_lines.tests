@@ -1,7 +1,9 @@
 import ../rules/cluster { Growth, grow }
 import ../rules/presets { Preset }
 import ../rules/profile { Corner }
-import ../rules/samples { profile_of, sides_only, tower_through }
+import ../rules/samples { meeting_cousins, profile_of, sides_only, small_towers, tower_through }
+import ../rules/seats { Sizes }
+import ./ink_model { expect_right_ink }
 import ./layers { back_to_front }
 import ./lines { path_data }
 
@@ -31,77 +33,41 @@ test "a shelf with no thickness covers a line that lies along it" {
   expect path_data(ink[0]).starts_with("M10 0L10 50L60 50M10 50L0 200")
 }
 
-test "ink is on just the points that can be seen" (seeds: List<Corner>, has_front_buds: Bool) {
+fn check_ink(profile: Profile, growth: Growth, is_carved: Bool = true) {
+  layers = back_to_front(grow(profile, growth))
+  expect_right_ink(visible_lines(layers, profile, is_carved), layers, profile, is_carved)
+}
+
+test "ink is on just what can be seen, and only once" (seeds: List<Corner>, has_front_buds: Bool) {
   set_time_limit(120s)
   check_ink(tower_through(seeds.first_items(6)), Growth { ..sides_only, grade: 60, has_front_buds })
 }
 
-test "the same holds for the towers to start from" {
+test "the same holds for any settings" (seeds: List<Corner>, growth: Growth, is_carved: Bool) {
   set_time_limit(120s)
-  for preset in Preset.all {
-    design = preset.design()
-    check_ink(design.profile, Growth { ..design.settings.growth(), generations: 1 })
-  }
+  check_ink(tower_through(seeds), growth, is_carved)
 }
 
-// The slow model tries points along each edge, and casts a ray from each through every outline
-// that's in front. It shares no geometry with the bands and spans.
-fn check_ink(profile: Profile, growth: Growth) {
-  layers = back_to_front(grow(profile, growth))
-  ink = visible_lines(layers, profile, true)
-  outlines = layers.map(layer => tower.outline(profile).map(point => layer.place(point)))
-  lines = layers.map(layer => all_lines(layer, profile))
-
-  // A point on a rim could go either way, and a hidden one may lie under a nearer spire's line.
-  for i in 0..layers.size by 3 {
-    generation = layers[i].generation
-    for point in lines[i].flat_map(line => samples_along(line)) {
-      if outlines[i + 1..].any(outline => passes_near(outline, point, 0.3)) { continue }
-      is_inked = ink[generation].any(line => passes_near(line, point, 0.001))
-      if not outlines[i + 1..].any(outline => encloses(outline, point)) {
-        expect is_inked
-      } else if not lines[i + 1..].any(own => own.any(line => passes_near(line, point, 0.001))) {
-        expect not is_inked
-      }
-    }
-  }
+test "the same holds for the towers to start from, as the page shows them" {
+  set_time_limit(120s)
+  design = Preset.all[each(0..Preset.all.size)].design()
+  check_ink(design.profile, design.settings.growth())
 }
 
-fn all_lines(layer: Layer, profile: Profile) -> List<Line> {
-  var lines: List<Line> = [tower.outline(profile)]
-  if layer.scale >= 0.06 { lines.append(tower.carving(profile)) }
-  lines.map(line => line.map(point => layer.place(point)))
+test "the same holds for every way that a few corners can double back" {
+  set_time_limit(120s)
+  growth = Growth { ..sides_only, generations: 1, grade: 50, has_front_buds: true }
+  is_carved = each(true, false)
+  for profile in small_towers(3) { check_ink(profile, growth, is_carved) }
 }
 
-fn samples_along(line: [Point]) -> List<Point> {
-  var samples = List<Point>()
-  if length(line) < 0.3 { return samples }
-  for i in 1..line.size {
-    for share in [0.13, 0.71] { samples.push(line[i - 1].toward(line[i], share)) }
-  }
-
-  samples
+test "the same holds where buds of two parents are in one place" {
+  check_ink(meeting_cousins(), Growth { ..sides_only, sizes: Sizes { smallest: 40, largest: 40 } })
 }
 
-fn encloses(outline: [Point], point: Point) -> Bool {
-  var crossings = 0
-  for i in 1..outline.size {
-    (a, b) = (outline[i - 1], outline[i])
-    if (a.y > point.y) == (b.y > point.y) { continue }
-    if a.x + (b.x - a.x) * (point.y - a.y) / (b.y - a.y) > point.x { crossings += 1 }
-  }
-
-  crossings % 2 == 1
-}
-
-fn passes_near(line: [Point], point: Point, within: F64) -> Bool {
-  for i in 1..line.size {
-    (a, b) = (line[i - 1], line[i])
-    if point.y < min(a.y, b.y) - within or point.y > max(a.y, b.y) + within or a == b { continue }
-    (dx, dy) = (b.x - a.x, b.y - a.y)
-    share = (((point.x - a.x) * dx + (point.y - a.y) * dy) / (dx * dx + dy * dy)).clamp(0.0, 1.0)
-    if (a.x + share * dx - point.x).hypot(a.y + share * dy - point.y) < within { return true }
-  }
-
-  false
+test "the same holds where two dots touch, with the pen lifted between them" {
+  pinched = profile_of([
+    (139, 0), (97, 1), (0, 1), (217, 1), (0, 1), (194, 90), (114, 90), (0, 630), (0, 900),
+  ])
+  check_ink(pinched, Growth { ..sides_only, sizes: Sizes { smallest: 5, largest: 48 } }, false)
 }

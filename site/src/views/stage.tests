@@ -1,4 +1,9 @@
 import test_tabs { css, open_tab, wait }
+import ../drawing/hidden_lines { visible_lines }
+import ../drawing/layers { back_to_front }
+import ../drawing/lines { path_data }
+import ../rules/cluster { grow }
+import ../rules/presets { Preset }
 import ../steps { begin_drawing, draw, open_two_steps, path_of }
 
 with test_tabs
@@ -37,6 +42,18 @@ test "in ink, the courses and ribs are drawn too" {
   tab.type("Generations", "0")
   tab.click("Ink")
   expect path_of(tab, ".penwork path").contains("M-80 200L80 200M-40 500L40 500M90 0L90 200")
+}
+
+// The model runs as native code, and the page as JavaScript.
+test "in ink, every generation has the very lines that were checked against the model" {
+  tab = open_tab("/")
+  tab.click("Ink")
+  design = Preset.sekhari.design()
+  layers = back_to_front(grow(design.profile, design.settings.growth()))
+  expect tab.count(css(".penwork path")) == 4
+  for generation, lines in visible_lines(layers, design.profile, true) {
+    expect path_of(tab, ".penwork path:nth-child({generation + 1})") == path_data(lines)
+  }
 }
 
 // The buds are 40%, and stand 180 out on the roof. So they reach 324 out and 1,400 up.
