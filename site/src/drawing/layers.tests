@@ -32,3 +32,26 @@ test "every spire is drawn once, and the halves hold as many" (
     expect drawn.count(layer => layer.x < 0.0) == drawn.count(layer => layer.x > 0.0)
   }
 }
+
+// The plain way to paint a spire and all that grows on it: first the spire, and then its buds from
+// the top down. On one ledge, the one nearer the main axis is first, and the front one is last.
+fn painted(cluster: Cluster, generation: Int, position: Int) -> List<Layer> {
+  spire = cluster.generations[generation][position]
+  (x, y, scale) = (F64(spire.x) / 1e6, F64(spire.y) / 1e6, F64(spire.scale) / 1e4)
+  own: List<Layer> = [Layer { x, y, scale, generation }]
+  buds = cluster.generations.get(generation + 1) else return own
+
+  children = List.filled_by(buds.size, i => i).filter(i => buds[i].origin?.parent == position)
+  in_order = children.sorted_by(i => (-buds[i].y, buds[i].x == spire.x, buds[i].x.abs(), buds[i].x))
+  own + in_order.flat_map(i => painted(cluster, generation + 1, i))
+}
+
+// The model of hidden lines takes this order, and these places, on trust.
+test "the spires are drawn where they stand, in the plain order" (
+  seeds: List<Corner>,
+  growth: Growth,
+) {
+  set_time_limit(120s)
+  cluster = grow(tower_through(seeds), growth)
+  expect back_to_front(cluster) == painted(cluster, 0, 0)
+}
