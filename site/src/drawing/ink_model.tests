@@ -30,12 +30,15 @@ pub fn expect_right_ink(ink: [List<Line>], layers: [Layer], profile: Profile, is
   for i, layer in layers {
     in_front = shapes[i + 1..].filter(shape => shape.diagonal.is_near(shapes[i].diagonal))
     for line in if is_carved and layer.scale >= 0.06 { carved } else { plain } {
-      edges = line.map(edge => Segment { from: placed(edge.from, layer), to: placed(edge.to, layer) })
+      edges =
+        line.map(edge => Segment { from: placed(edge.from, layer), to: placed(edge.to, layer) })
       expect_inked(edges, layer.generation, in_front, edit marks)
     }
   }
 
-  for mark in marks { expect (mark.wanted - mark.segment.length()).abs() < tolerance }
+  for mark in marks {
+    expect (mark.wanted - mark.segment.length()).abs() < tolerance
+  }
 }
 
 // This looks at the ink alone, so it holds even if the model is wrong.
@@ -57,7 +60,8 @@ fn expect_inked(line: [Segment], generation: Int, in_front: [Shape], edit marks:
       expect (inked - piece.length()).abs() < tolerance
       left_out = 0.0
     } else {
-      is_unbroken = gap(pen, piece.from) < hair and not in_front.any(shape => covers(shape.outline, pen))
+      is_unbroken =
+        gap(pen, piece.from) < hair and not in_front.any(shape => covers(shape.outline, pen))
       left_out = piece.length() + if is_unbroken { left_out } else { 0.0 }
       expect left_out < dot + tolerance
     }

@@ -7,7 +7,8 @@ pub const hair = 0.00000001
 pub data Segment { from: Point, to: Point }
 
 pub fn segments_of(line: [Point]) -> List<Segment> {
-  List.filled_by(line.size - 1, i => Segment { from: line[i], to: line[i + 1] })
+  List
+    .filled_by(line.size - 1, i => Segment { from: line[i], to: line[i + 1] })
     .filter(segment => segment.length() > hair)
 }
 
@@ -30,8 +31,7 @@ fn Segment.along(self, point: Point) -> F64 {
 }
 
 pub fn Segment.passes_through(self, point: Point) -> Bool {
-  @is_near(Segment { from: point, to: point })
-    and @across(point).abs() < hair
+  @is_near(Segment { from: point, to: point }) and @across(point).abs() < hair
 }
 
 // The boxes round the two segments meet.
