@@ -16,6 +16,10 @@ pub data Settings {
 pub data Design { profile: Profile, settings: Settings }
 
 pub fn Settings.growth(self) -> Growth {
+  claim result.generations == @generations
+    and result.sizes == @sizes
+    and result.has_front_buds == @has_front_buds
+
   grade = F64(@steepest_slope).to_radians().tan() * 100.0
   Growth {
     generations: @generations,
@@ -27,3 +31,9 @@ pub fn Settings.growth(self) -> Growth {
 
 expect Settings { steepest_slope: 45 }.growth().grade == 100
 expect Settings { steepest_slope: 30 }.growth().grade == 58
+
+test "each slope's grade is right to a third of a degree" {
+  degrees = each(0..=60)
+  grade = Settings { steepest_slope: degrees }.growth().grade
+  expect (F64(grade).atan2(100.0).to_degrees() - F64(degrees)).abs() < 0.3
+}

@@ -39,6 +39,11 @@ pub type Profile { pub readonly corners: List<Corner> }
 pub fn Profile.new(take corners: List<Corner>) -> Profile {
   claim if succeeds { result.corners == corners }
 
+  // No valid outline is refused.
+  claim every valid: Profile {
+    if valid.corners == corners { succeeds }
+  }
+
   if corners.size > max_corners { fail Flaw.too_detailed }
   if corners.size < 2 or corners[corners.size - 1].y < min_height { fail Flaw.too_short }
   if corners[0].y != 0 or corners[0].x < min_foot or corners[1].y == 0 { fail Flaw.no_foot }
