@@ -84,6 +84,7 @@ pub fn next_generation(
 
   var buds = List<Spire>()
   for parent in 0..parents.size {
+    // The parents so far have added their buds, and the mirror images of those, and no others.
     invariant is_grown_up_to(parent, 0, buds, parents, seats, has_front_buds)
     invariant buds.size == count_up_to(parent, parents, seats, has_front_buds)
 

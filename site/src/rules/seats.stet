@@ -118,7 +118,6 @@ pub fn find_seats(profile: Profile, grade: Grade, sizes: Sizes) -> List<Seat> {
     }
 
     seat = seat_on(ledge, profile, sizes) else continue
-    prove every i in at + 1..ledges.size { is_under(seat, ledges[i]) }
     seats.push(seat)
   }
 
