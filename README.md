@@ -29,27 +29,36 @@ These three are from [SPEC.md](SPEC.md).
 The brief leaves the rest open, so these were chosen.
 
 - An outline may lean out, but never turns downward. Where a stroke dips, it stays level. It has at most 300 corners.
-- A ledge is an unbroken stretch that runs inward, no more steeply than the "Steepest ledge" setting.
-- A bud is as large as its ledge and the "Bud size" setting allow, and stands in the middle of the ledge. On a slope it's sunk until its outer edge touches. Only its base has to fit, so its body may overlap its neighbors.
+- A ledge is an unbroken stretch that runs inward, no more steeply than the "Steepest ledge" setting. That angle is rounded to a whole percent of grade, which moves it by less than a third of a degree.
+- Where an outline doubles back along one level, only what shows from above is a ledge: the way in from its outermost corner to where it leaves that level. A fold inside the wall isn't one, a shelf with no thickness is, and one that's drawn twice counts once.
+- A bud is as large as its ledge and the "Bud size" setting allow, and stands in the middle of the ledge. On a slope it's sunk until its outer edge touches. Only its base has to fit, so its body may overlap its neighbors. Buds of different parents can even meet in one place, and are then both counted.
 - A ledge is taken to run right round the tower, so it can also carry a bud on the front. A switch turns those off. A spire on the center line belongs to neither half.
 - A bud is drawn in front of its parent, and lower buds in front of higher ones. Where a left and a right bud overlap across the center line, the right one is in front.
 - No spire is under 1.5% of the main tower, and a generation that would take the cluster past 3,000 spires is left out whole. The page says why when it shows fewer generations than were asked for.
+- The pen draws each line that can be seen once. Lines that are only close together are both drawn, and a speck under 0.2 units long is left out.
 
 ## What's proved, and what's only tested
 
 These are proved for every outline and setting.
 
-- The three rules hold for every cluster that can be built. They're claims on the `Cluster` type in site/src/rules/cluster.stet. Each bud names one parent in the generation before, and is smaller. Both ends of its base are within a real ledge of that parent, at a height between the ledge's ends, and a front bud's base is no wider than its ledge. Each spire has a mirror image.
-- The left and right counts that are worked out for the table are equal.
-- A ledge is refused a seat only if the smallest bud allowed won't fit. Otherwise its seat is for the largest that does, in whole percents.
+- The three rules hold for every cluster that can be built. Each bud names one parent in the generation before, and is smaller. Both ends of its base are within a ledge of that parent, at a height between the ledge's ends, and a front bud's base is no wider than its ledge. Each spire has a mirror image.
+- Across its whole width, a ledge faces upward, is gentle enough, and has none of its own tower's wall standing on it.
+- Every ledge is found. It gets no seat if the smallest bud allowed won't fit, and otherwise just one, in its middle, for the largest that does, in whole percents.
+- Each spire before the last generation has exactly one bud on each face of each seat, unless that bud would be under 1.5%, or is on the front and those are off. The bud has its seat's place, and its size to within 0.01% of the main tower. No spire has two buds in one place.
+- No spire is under 1.5%, and there are at most 3,000.
+- A cluster has the generations that were asked for, or else fewer and the true reason: no ledge has room, every next bud would be too small, or the next generation would take it past 3,000.
+- The counts that are worked out for the table are the cluster's own, and left equals right.
 - When a tidied stroke is accepted, the outline has all of the stroke's corners, and every old corner that's more than 12 units below or above it, out of a height of 1,000. A stroke that makes a new tip drops what's above it.
 - Moving a corner always leaves a valid outline, and moves no other corner.
 
+The claims about a cluster are in site/src/rules/cluster.stet, mostly on its type. The proofs stop at whole numbers, and say nothing of what's drawn. They take the steepest grade as given, and "every ledge" means every one by the definition in ledges.stet. They're about calls that return: an index or a sum that the compiler can't show to be safe is checked at run time.
+
 These are only tested.
 
-- That every ledge is found, and that every seat gets its buds just once. The proofs alone would allow a cluster with buds missing, so both are compared with plain models on generated towers.
-- A bud's exact height on a slope, the tidying of a shaky stroke, and that a stroke is refused only if it would leave no valid outline.
-- All of the drawing, which uses floating point. Hidden lines are compared with a slow model that casts rays, and the plotter's file with one worked out by hand.
+- That the definition of a ledge misses none that shows, and a bud's exact height on a slope. Ledges and seats are compared with a plain model, on generated towers and on 6,912 small ones that double back in every way. Turning degrees into a grade is tried for each setting.
+- The tidying of a shaky stroke, that a stroke is refused only if it would leave no valid outline, and adding or removing a corner.
+- All of the drawing, which uses floating point. The order of the spires is compared with a plain painter's, and the plotter's file with one worked out by hand.
+- Hidden lines. A slow model measures every edge of every spire, rims included, and finds ink that's missing, stray, doubled or in the wrong generation. It's run on generated towers, on 576 small ones, and on the towers to start from with all the generations that the page shows. It takes one tower's outline and carving from the code, and those are checked by examples.
 - Saving, links, undo and the gestures, including interrupted ones, by page tests that read back what's shown.
 
 ## The code
