@@ -32,6 +32,16 @@ test "looking at a link doesn't cost someone their own tower" {
   expect profile_on(tab) == two_steps_path
 }
 
+test "nor does comparing the two by Undo and Redo" {
+  tab = open_two_steps()
+  tab.visit(cone_link)
+  tab.click("Undo")
+  tab.click("Redo")
+  expect profile_on(tab) == cone_path
+  tab.visit("/")
+  expect profile_on(tab) == two_steps_path
+}
+
 test "changes to a linked tower outlast a reload" {
   tab = open_tab(cone_link)
   draw(tab, [(100, 0), (0, 500)])
