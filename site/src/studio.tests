@@ -49,6 +49,34 @@ test "changes to a linked tower outlast a reload" {
   expect profile_on(tab) == "M100 0L0 500"
 }
 
+type Move = undo | redo | change
+
+// The towers are told apart by their steepest ledge, which is 45° in the person's own and 30° in
+// the link's. Each change makes one that there hasn't been before.
+test "their own tower is kept until they make a change, and a reload shows what was shown" (
+  moves: List<Move>,
+) {
+  set_time_limit(120s)
+  tab = open_tab(cone_link)
+  tab.type("Steepest ledge", "45")
+  tab.visit(cone_link)
+
+  taken = moves.first_items(8)
+  for i, move in taken {
+    match move {
+      :undo => tab.press("ctrl+z")
+      :redo => tab.press("ctrl+y")
+      :change => tab.type("Steepest ledge", "{i}")
+    }
+  }
+
+  shown = tab.value("Steepest ledge")
+  tab.reload()
+  expect tab.value("Steepest ledge") == shown
+  tab.visit("/")
+  expect tab.value("Steepest ledge") == if taken.has(:change) { shown } else { "45" }
+}
+
 test "a broken link is explained, and a damaged save gives the first tower" {
   tab = open_blank_tab()
   tab.store(:local, "tower", `"1.2.3"`)
