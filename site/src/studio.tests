@@ -51,18 +51,20 @@ test "changes to a linked tower outlast a reload" {
 
 type Move = undo | redo | change
 
+fn saved_cone(degrees: Str) -> Text { "\"1.3.10.40.{degrees}.1.1.200.0.0.900\"" }
+
 // The towers are told apart by their steepest ledge, which is 45° in the person's own and 30° in
 // the link's. Each change makes one that there hasn't been before.
-test "their own tower is kept until they make a change, and a reload shows what was shown" (
-  moves: List<Move>,
-) {
+test "their own tower is kept until they make a change, and a reload shows what was shown" {
   set_time_limit(120s)
-  tab = open_tab(cone_link)
-  tab.type("Steepest ledge", "45")
+  tab = open_blank_tab()
+  tab.store(:local, "tower", saved_cone("45"))
   tab.visit(cone_link)
 
-  taken = moves.first_items(8)
-  for i, move in taken {
+  var moves = List<Move>()
+  for _ in 0..3 { moves.push(Move.all[each(0..Move.all.size)]) }
+
+  for i, move in moves {
     match move {
       :undo => tab.press("ctrl+z")
       :redo => tab.press("ctrl+y")
@@ -71,10 +73,9 @@ test "their own tower is kept until they make a change, and a reload shows what 
   }
 
   shown = tab.value("Steepest ledge")
+  expect tab.stored(:local, "tower") == saved_cone(if moves.has(:change) { shown } else { "45" })
   tab.reload()
   expect tab.value("Steepest ledge") == shown
-  tab.visit("/")
-  expect tab.value("Steepest ledge") == if taken.has(:change) { shown } else { "45" }
 }
 
 test "a broken link is explained, and a damaged save gives the first tower" {
