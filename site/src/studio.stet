@@ -16,6 +16,9 @@ live saved = storage.slot("tower", "", on.outside_change: follow_other_tab())
 var settled = saved_design()
 var history = History<Design>.new(max_steps: 200)
 
+// A tower from a link isn't saved until it's changed, so a look at it costs nobody their own.
+var borrowed: Design? = none
+
 pub var pending: Change? = none
 
 // The design as it's shown. A pending change that can't be made yet may come right as it goes on.
@@ -46,6 +49,7 @@ pub fn commit() {
   if changed == @settled { return }
   @history.record(@settled)
   @settled = changed
+  @borrowed = none
   save()
 }
 
@@ -68,6 +72,11 @@ pub fn redo() {
 fn saved_design() -> Design { decode(@saved.value) else Preset.sekhari.design() }
 
 fn save() {
+  if @borrowed == @settled {
+    router.replace("?tower={encode(@settled)}")
+    return
+  }
+
   @saved.set(encode(@settled))
 
   // Otherwise a reload would bring back the tower as it was in the link.
@@ -81,7 +90,6 @@ fn follow_other_tab() {
   @settled = saved_design()
 }
 
-// A tower from a link isn't saved until it's changed, so a look at it costs nobody their own.
 task open_link {
   code = router.query("tower") else return
   linked = decode(code) else {
@@ -95,4 +103,5 @@ task open_link {
   }
 
   @settled = linked
+  @borrowed = linked
 }
