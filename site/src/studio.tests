@@ -86,6 +86,16 @@ test "a broken link is explained, and a damaged save gives the first tower" {
   expect tab.texts(css(".presets [aria-pressed=true]")) == ["Sekhari"]
 }
 
+test "a save that can't be read is set aside, and not written over" {
+  tab = open_blank_tab()
+  unreadable = each(`"2.3.10.40.30.1.1.200.0.0.900"`, `"1.3.10.40.30.1.1.200.0.0"`, `"1.3.10`)
+  tab.store(:local, "tower", unreadable)
+  tab.visit(cone_link)
+  tab.type("Steepest ledge", "45")
+  expect tab.stored(:local, "tower") == saved_cone("45")
+  expect tab.stored(:local, "tower.unread") == unreadable
+}
+
 test "a tab follows another's change, even in the middle of a drag" {
   tab = open_two_steps()
   other = open_tab("/")
