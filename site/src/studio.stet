@@ -1,4 +1,5 @@
 // The page's state: the design that's being worked on, and what follows from it.
+import json
 import router
 import storage
 import extra/undo { History }
@@ -11,7 +12,7 @@ import ./rules/cluster { grow }
 import ./rules/design { Design }
 import ./rules/presets { Preset }
 
-live saved = storage.slot("tower", "", on.outside_change: follow_other_tab())
+live saved = storage.slot("tower", "", from_text: read_code, on.outside_change: follow_other_tab())
 
 var settled = saved_design()
 var history = History<Design>.new(max_steps: 200)
@@ -67,6 +68,12 @@ pub fn undo() {
 pub fn redo() {
   cancel()
   if @history.redo(edit @settled) { save() }
+}
+
+// What this refuses, the slot sets aside before it saves over it.
+fn read_code(stored: Str) -> Text? {
+  code = try json.try_decode<Text>(stored)
+  if decode(code) is none { none } else { code }
 }
 
 fn saved_design() -> Design { decode(@saved.value) else Preset.sekhari.design() }
