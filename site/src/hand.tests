@@ -28,6 +28,15 @@ test "dragging an edge adds a corner, which the button removes" {
   expect profile_on(tab) == two_steps_path
 }
 
+test "a corner that's dragged to the ground is part of the base that has to fit" {
+  tab = open_corners()
+  draw(tab, [(200, 0), (10, 0)])
+  expect tab.texts(css("#pad .size")) == ["40%", "40%"]
+  draw(tab, [(105, 100), (200, 0)])
+  expect profile_on(tab) == "M10 0L200 1L200 200L80 200L80 500L40 500L0 1000"
+  expect tab.texts(css("#pad .size")) == ["30%", "10%"]
+}
+
 test "the keys pick, move, add and remove corners, but can't remove the foot" {
   tab = open_corners()
   tab.focus(css("#pad"))
