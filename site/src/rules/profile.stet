@@ -57,8 +57,9 @@ pub fn Profile.new(take corners: List<Corner>) -> Profile {
 
 // Half the width of the tower's base.
 pub fn Profile.foot(self) -> Reach {
-  // If more of the tower than this touched the ground, a bud could overhang the ledge that it fits.
-  claim every corner in @corners { corner.y > 0 or corner.x == result }
+  // If more of the tower than this seemed to touch the ground, a bud could overhang its ledge.
+  claim every corner in @corners { corner.y > 5 or corner.x <= result }
+  claim any corner in @corners { corner.y <= 5 and corner.x == result }
 
   @corners[0].x
 }
