@@ -67,7 +67,7 @@ test "the same holds where buds of two parents are in one place" {
 
 test "the same holds where two dots touch, with the pen lifted between them" {
   pinched = profile_of([
-    (139, 0), (97, 1), (0, 1), (217, 1), (0, 1), (194, 90), (114, 90), (0, 630), (0, 900),
+    (139, 0), (97, 1), (0, 1), (217, 1), (0, 1), (194, 90), (112, 90), (0, 630), (0, 900),
   ])
   check_ink(pinched, Growth { ..sides_only, sizes: Sizes { smallest: 5, largest: 48 } }, false)
 }

@@ -29,7 +29,7 @@ pub type Cluster {
   // Every bud has one parent, is smaller than it, and has its whole base on one of its ledges.
   claim every number in 1..@generations.size {
     every bud in @generations[number] {
-      descends_from(bud, @generations[number - 1], @seats, @profile.corners[0].x)
+      descends_from(bud, @generations[number - 1], @seats, @profile.foot())
     }
   }
   // No bud is missing, and none is there twice.

@@ -33,7 +33,8 @@ pub fn plain_ledges(profile: Profile, grade: Int) -> List<List<Corner>> {
 }
 
 pub fn plain_seats(profile: Profile, grade: Int, sizes: Sizes) -> List<PlainSeat> {
-  foot = Int(profile.corners[0].x)
+  base = profile.corners.filter(corner => corner.y <= 5)
+  foot = base.map(corner => Int(corner.x)).max() else panic("a tower stands on the ground")
   plain_ledges(profile, grade).filter_map(ledge => {
     (outer, inner) = (100 * Int(ledge[0].x), 100 * Int(ledge[ledge.size - 1].x))
     x = (outer + inner) / 2

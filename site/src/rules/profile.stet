@@ -6,6 +6,9 @@ pub const max_height = 1000
 pub const min_foot = 10
 pub const min_height = 100
 
+// A corner that's this low seems to be on the ground, since the gap is about 1 mm on A4 paper.
+const base_height = 5
+
 // Every corner is repeated in thousands of spires, so this keeps the page quick.
 pub const max_corners = 300
 
@@ -60,8 +63,14 @@ pub fn Profile.foot(self) -> Reach {
   // If more of the tower than this seemed to touch the ground, a bud could overhang its ledge.
   claim every corner in @corners { corner.y > 5 or corner.x <= result }
   claim any corner in @corners { corner.y <= 5 and corner.x == result }
+  claim result >= min_foot
 
-  @corners[0].x
+  var foot = @corners[0].x
+  for corner in @corners {
+    if corner.y <= base_height { foot = max(foot, corner.x) }
+  }
+
+  foot
 }
 
 pub fn Profile.height(self) -> Height { @corners[@corners.size - 1].y }

@@ -32,7 +32,7 @@ spec fn is_best(seat: Seat, foot: Int, sizes: Sizes) -> Bool {
 
 // Each seat is the best one on a ledge that shows, and each ledge with room for a bud has one.
 pub spec fn are_seats_of(seats: [Seat], profile: Profile, grade: Int, sizes: Sizes) -> Bool {
-  (corners, foot) = (profile.corners, profile.corners[0].x)
+  (corners, foot) = (profile.corners, profile.foot())
   are_sound = every seat in seats {
     is_ledge_of(seat.ledge, corners, grade)
       and is_in_the_open(seat.ledge, corners, grade)
