@@ -88,6 +88,18 @@ test "someone who draws both halves gets one of them, mirrored" {
   expect profile_on(tab) == "M180 0L120 400L0 800"
 }
 
+test "so does someone who ends the second half higher than they began the first" {
+  tab = open_two_steps()
+  draw(tab, [(-150, 20), (-90, 400), (0, 800), (120, 400), (180, 40)])
+  expect profile_on(tab) == "M200 0L200 28L180 40L120 400L0 800"
+}
+
+test "a half that's closed by coming back down the center line is the same half" {
+  tab = open_two_steps()
+  draw(tab, [(200, 10), (150, 400), (0, 800), (3, 400), (0, 0)])
+  expect profile_on(tab) == "M200 0L150 400L0 800"
+}
+
 test "only the part of a ledge that shows is marked, and gets a bud" {
   tab = open_two_steps()
   draw(tab, [(200, 0), (200, 200), (50, 200), (120, 200), (120, 400), (0, 900)])
