@@ -1,11 +1,15 @@
 // Turns the shaky trail of a pointer into a few clean corners.
 import ./profile { Corner }
+import ./redraw { snap }
 
 // A wobble smaller than this is taken for an unsteady hand, and not for a moulding.
 const wobble = 3.5
 
 // A trail that rises or falls by less than this was meant to be level.
 const level_rise = 8
+
+// A flat roof that's drawn by hand may sag by this much.
+const roof_sag = 50
 
 // A trail that's this low was meant to be on the ground.
 const ground_snap = 12
@@ -30,6 +34,13 @@ pub fn read_trail(trail: [Spot]) -> List<Corner>? {
 pub fn tidy(trail: [Corner]) -> List<Corner> {
   if trail.is_empty() { return [] }
   var rising = if runs_upward(trail) { trail.list() } else { trail.reversed() }
+
+  // If it begins by coming down the axis, the outline starts from the bottom of that.
+  on_axis = rising.find_where(corner => corner.x > snap) else 0
+  if rising[..on_axis].find_min_by(corner => corner.y) is some(bottom) {
+    rising.remove_range(0, bottom)
+  }
+
   for i in 1..rising.size { rising[i].y = max(rising[i].y, rising[i - 1].y) }
 
   // If it begins by running along the ground, the foot is where it leaves the ground.
@@ -40,9 +51,20 @@ pub fn tidy(trail: [Corner]) -> List<Corner> {
 
 // A level trail is read from the outside in, so that it makes a ledge and not an eave.
 fn runs_upward(trail: [Corner]) -> Bool {
-  (first, last) = (trail[0], trail[trail.size - 1])
-  rise = Int(last.y) - first.y
-  if rise.abs() < level_rise { first.x >= last.x } else { rise > 0 }
+  rise = rise_of(trail)
+  if rise.abs() < level_rise { trail[0].x >= trail[trail.size - 1].x } else { rise > 0 }
+}
+
+// A trail may go back along the axis to any height. So what's drawn off the axis decides, unless
+// that's only the flat roof under a mast.
+fn rise_of(trail: [Corner]) -> Int {
+  var off_axis = 0
+  for i in 1..trail.size {
+    if max(trail[i - 1].x, trail[i].x) > snap { off_axis += Int(trail[i].y) - trail[i - 1].y }
+  }
+
+  overall = Int(trail[trail.size - 1].y) - trail[0].y
+  if off_axis.abs() > min(overall.abs(), roof_sag) { off_axis } else { overall }
 }
 
 // The method of Ramer, Douglas and Peucker: keep the corner that strays furthest from the straight
