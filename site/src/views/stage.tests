@@ -44,6 +44,14 @@ test "in ink, the courses and ribs are drawn too" {
   expect path_of(tab, ".penwork path").contains("M-80 200L80 200M-40 500L40 500M90 0L90 200")
 }
 
+test "a fold inside the wall isn't drawn, in stone or in ink" {
+  tab = open_tab("/?tower=1.1.10.40.30.1.0.200.0.200.200.50.200.200.200.0.900")
+  outline = "M200 0L200 200L0 900L-200 200L-200 0L200 0"
+  expect path_of(tab, "#outline") == outline
+  tab.click("Ink")
+  expect path_of(tab, ".penwork path") == outline
+}
+
 // The model runs as native code, and the page as JavaScript.
 test "in ink, every generation has the very lines that were checked against the model" {
   tab = open_tab("/")
