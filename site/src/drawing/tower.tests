@@ -1,5 +1,6 @@
-import ../rules/samples { profile_of, two_steps }
+import ../rules/samples { profile_of, small_towers, tower_through, two_steps }
 import ./lines { path_data }
+import ./segments { Segment, covers, segments_of }
 
 test "the outline is the profile and its mirror image, closed along the ground" {
   expect path_data([outline(profile_of([(100, 0), (60, 200), (0, 500)]))])
@@ -37,4 +38,37 @@ test "a mast on the axis is drawn once, and has no ribs" {
   masted = profile_of([(200, 0), (0, 500), (0, 900)])
   expect path_data(pen_outline(masted)) == "M200 0L0 500L0 900M0 500L-200 0L200 0"
   expect path_data(ribs(masted)) == "M90 0L0 500"
+}
+
+// The outline has each piece of the profile that has sky on one side of it, and nothing else.
+fn check_outline(profile: Profile) {
+  right = profile.corners.map(corner => Point { x: F64(corner.x), y: F64(corner.y) })
+  left = right.reversed().map(point => Point { ..point, x: -point.x })
+  edges = segments_of(right + left + [right[0]])
+  drawn = segments_of(outline(profile))
+  for piece in (edges + drawn).flat_map(edge => edge.cut_by(edges)) {
+    is_seen = is_along(piece, edges) and not is_buried(piece, edges)
+    expect is_along(piece, drawn) == is_seen
+  }
+}
+
+fn is_along(piece: Segment, edges: [Segment]) -> Bool {
+  edges.any(edge => edge.passes_through(piece.at(0.5)))
+}
+
+fn is_buried(piece: Segment, edges: [Segment]) -> Bool {
+  middle = piece.at(0.5)
+  [-0.00001, 0.00001].all(step => {
+    x = middle.x + step * (piece.to.y - piece.from.y) / piece.length()
+    y = middle.y - step * (piece.to.x - piece.from.x) / piece.length()
+    covers(edges, Point { x, y })
+  })
+}
+
+test "the outline is just where the stone meets the sky" (seeds: List<Corner>) {
+  check_outline(tower_through(seeds))
+}
+
+test "the same holds for every way that a few corners can double back" {
+  for profile in small_towers(4) { check_outline(profile) }
 }
