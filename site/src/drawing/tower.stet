@@ -10,13 +10,24 @@ const rib_share = 0.45
 
 // The profile and its mirror image, once round and back to the start.
 pub fn outline(profile: Profile) -> Line {
-  right = profile.corners.map(point_at)
+  right = unfolded(profile).map(point_at)
   left = right[..right.size - 1].reversed().map(point => point.mirrored())
   right + left + [right[0]]
 }
 
+// The corners that show. Any others on a level are in a fold, which is inside the wall.
+fn unfolded(profile: Profile) -> List<Corner> {
+  var corners = profile.corners.chunks_by(corner => corner.y).flat_map(level => {
+    outermost = level.max_by(corner => corner.x) else panic("a level has corners")
+    [level[0], outermost, level[level.size - 1]]
+  })
+
+  corners.dedup()
+  corners
+}
+
 // The outline as a pen should draw it, without going over any stretch twice. It would do that
-// where it doubles back along a level, and where its two halves meet along the axis.
+// along a shelf with no thickness, and where its two halves meet along the axis.
 pub fn pen_outline(profile: Profile) -> List<Line> {
   points = outline(profile)
   var lines = List<Line>()
@@ -48,11 +59,12 @@ pub fn carving(profile: Profile) -> List<Line> {
 // A line across the tower at each level where its outline turns sharply. Where there's a ledge or
 // an eave, it spans only the narrower part, since the outline has the rest.
 fn courses(profile: Profile) -> List<Line> {
-  levels = profile.corners.chunks_by(corner => corner.y)
+  corners = unfolded(profile)
+  levels = corners.chunks_by(corner => corner.y)
   var lines = List<Line>()
   for i in 1..levels.size - 1 {
     (below, level, above) = (levels[i - 1], levels[i], levels[i + 1])
-    narrowest = point_at(level.min_by(corner => corner.x) else continue)
+    narrowest = point_at(level.min_by(corner => corner.x) else panic("a level has corners"))
     is_sharp = level.size > 1 or turns_sharply(below[below.size - 1], level[0], above[0])
     if is_sharp and narrowest.x > 0.0 { lines.push([narrowest.mirrored(), narrowest]) }
   }
@@ -71,9 +83,10 @@ fn heading(from: Corner, to: Corner) -> F64 {
 // A narrower copy of the profile, as the edge of a band that projects from the face. It skips the
 // level edges, which the courses have drawn already, and those on the axis, which the outline has.
 fn ribs(profile: Profile) -> List<Line> {
+  corners = unfolded(profile)
   var lines = List<Line>()
-  for i, corner in profile.corners {
-    before = profile.corners[max(i - 1, 0)]
+  for i, corner in corners {
+    before = corners[max(i - 1, 0)]
     if corner.y == before.y or (corner.x == 0 and before.x == 0) { lines.push([]) }
     lines[lines.size - 1].push(Point { x: F64(corner.x) * rib_share, y: F64(corner.y) })
   }

@@ -34,6 +34,11 @@ test "the pen goes just once along a shelf, or a ledge that was drawn twice" {
     == "M200 0L200 200L50 200L0 900L-50 200L-200 200L-200 0L200 0"
 }
 
+test "a fold inside the wall leaves no mark on the carving" {
+  (wall, upper) = ([(200, 0), (200, 200)].list(), [(each(200, 120), 200), (0, 900)].list())
+  expect carving(profile_of(wall + [(50, 200)] + upper)) == carving(profile_of(wall + upper))
+}
+
 test "a mast on the axis is drawn once, and has no ribs" {
   masted = profile_of([(200, 0), (0, 500), (0, 900)])
   expect path_data(pen_outline(masted)) == "M200 0L0 500L0 900M0 500L-200 0L200 0"
