@@ -86,3 +86,13 @@ test "a slider's whole drag is shown as it goes, and undone as one step" {
   tab.click("Undo")
   expect tab.value("Generations") == "3" and rows(tab).size == 4
 }
+
+test "a slider goes back if the touch is interrupted" {
+  tab = open_two_steps()
+  slider = tab.bounding_box("Generations")
+  tab.finger_down("Generations", slider.width * 0.72, slider.height / 2.0)
+  tab.finger_move("Generations", slider.width * 0.25, slider.height / 2.0)
+  expect rows(tab).size == 2
+  tab.cancel_touch()
+  expect tab.value("Generations") == "3" and rows(tab).size == 4
+}
