@@ -1,4 +1,4 @@
-import test_tabs { BrowserTab, css }
+import test_tabs { BrowserTab, css, open_tab }
 import ../steps { draw, open_two_steps }
 
 with test_tabs
@@ -95,4 +95,29 @@ test "a slider goes back if the touch is interrupted" {
   expect rows(tab).size == 2
   tab.cancel_touch()
   expect tab.value("Generations") == "3" and rows(tab).size == 4
+}
+
+type Parting = lifted | interrupted | escaped
+
+test "however a drag of any slider ends, what's shown is what's kept" {
+  sliders = ["Generations", "Smallest bud", "Largest bud", "Steepest ledge"]
+  tab = open_tab("/?tower=1.3.10.40.30.1.1.200.0.0.900")
+  expect tab.count(css("input[type=range]")) == sliders.size
+  before = tab.texts(css(".amount"))
+
+  slider = sliders[each(0..sliders.size)]
+  box = tab.bounding_box(slider)
+  tab.finger_down(slider, box.width * 0.7, box.height / 2.0)
+  tab.finger_move(slider, box.width * 0.1, box.height / 2.0)
+  slid = tab.texts(css(".amount"))
+  expect slid != before
+
+  parting = Parting.all[each(0..Parting.all.size)]
+  if parting == :escaped { tab.press("escape") }
+  if parting == :interrupted { tab.cancel_touch() } else { tab.finger_up() }
+  expect tab.texts(css(".amount")) == if parting == :lifted { slid } else { before }
+
+  thumbs = sliders.map(name => tab.value(name))
+  tab.reload()
+  expect sliders.map(name => tab.value(name)) == thumbs
 }
