@@ -46,6 +46,10 @@ fn finish_sliding() {
   if studio.pending is some(:settings(_)) { studio.commit() }
 }
 
+fn drop_sliding() {
+  if studio.pending is some(:settings(_)) { studio.cancel() }
+}
+
 view Slider(
   label: Str,
   unit: Str = "",
@@ -66,6 +70,7 @@ view Slider(
       on.input={on.slide(value)}
       on.change={finish_sliding()}
       on.pointerup={finish_sliding()}
+      on.pointercancel={drop_sliding()}
     />
     <span class="number amount">"{amount}{unit}"</span>
   </div>
@@ -95,6 +100,7 @@ view SizeSlider(sizes: Sizes, on.slide: Sizes) {
       on.input={on.slide(Sizes { smallest: @range.low, largest: @range.high })}
       on.change={finish_sliding()}
       on.pointerup={finish_sliding()}
+      on.pointercancel={drop_sliding()}
     />
     <span class="number amount">"{sizes.smallest}–{sizes.largest}%"</span>
   </div>
