@@ -1,4 +1,4 @@
-import test_tabs { BrowserTab, css }
+import test_tabs { BrowserTab, css, open_tab }
 import ./steps { begin_drawing, draw, open_two_steps, profile_on, two_steps_path }
 
 with test_tabs
@@ -17,6 +17,13 @@ test "a corner follows a drag on either half, and its ledge's bud grows" {
   expect tab.texts(css("#pad .size")) == ["40%", "10%"]
   expect tab.attribute(css(".picked"), "cx") == "240"
     and tab.attribute(css(".picked"), "cy") == "200"
+}
+
+test "a corner on the center line can be pulled out by the left side of its handle" {
+  tab = open_tab("/?tower=1.0.10.40.30.1.1.200.0.0.500.0.900")
+  tab.click("Corners")
+  draw(tab, [(-3, 500), (97, 500)])
+  expect profile_on(tab) == "M200 0L100 500L0 900"
 }
 
 test "dragging an edge adds a corner, which the button removes" {
