@@ -26,6 +26,30 @@ test "a corner on the center line can be pulled out by the left side of its hand
   expect profile_on(tab) == "M200 0L100 500L0 900"
 }
 
+test "whatever is held by the center line follows the pointer, from either half to either half" {
+  set_time_limit(120s)
+  corner = each(0, 4, 10)
+  tab = open_tab("/?tower=1.0.10.40.30.1.1.200.0.{corner}.300.0.500.0.900")
+  tab.click("Corners")
+  for from in [-1, 1] {
+    for to in [-100, 100] {
+      draw(tab, [(from * (corner + 2), 300), (to + from * 2, 300)])
+      expect profile_on(tab) == "M200 0L100 300L0 500L0 900"
+      tab.click("Undo")
+
+      draw(tab, [(from * corner, 700), (to, 700)])
+      expect profile_on(tab) == "M200 0L{corner} 300L0 500L100 700L0 900"
+      tab.click("Undo")
+    }
+  }
+}
+
+test "a corner from further out stops at the center line" {
+  tab = open_corners()
+  draw(tab, [(40, 500), (-100, 500)])
+  expect profile_on(tab) == "M200 0L200 200L80 200L80 500L0 500L0 1000"
+}
+
 test "dragging an edge adds a corner, which the button removes" {
   tab = open_corners()
   expect tab.is_disabled("Remove corner")
