@@ -2,6 +2,7 @@
 // picked. It turns presses, drags and keys into changes for the studio.
 import ./rules/corner_edits { can_remove_corner, hold_at }
 import ./rules/profile { Corner }
+import ./rules/redraw { snap }
 import ./rules/stroke { Spot }
 import ./studio
 
@@ -71,7 +72,11 @@ pub fn drag(pointer: Int, spot: Spot) {
   if pointer != holder { return }
 
   outward = if start.x < 0 { start.x - spot.x } else { spot.x - start.x }
-  to = Corner(held.x + outward, held.y + spot.y - start.y)
+  x = held.x + outward
+
+  // A corner by the axis is on both halves at once, so it can be pulled out into either.
+  has_changed_half = held.x <= snap and x < -snap
+  to = Corner(if has_changed_half { -x } else { x }, held.y + spot.y - start.y)
   match studio.pending {
     some(:stroke(trail)) => studio.preview(:stroke(trail + [spot]))
     some(:move_corner(index, _)) => studio.preview(:move_corner(index, to))
