@@ -1,4 +1,4 @@
-import test_tabs { css, open_tab }
+import test_tabs { css, open_tab, role, wait }
 import ./rules/presets { Preset }
 
 with test_tabs
@@ -18,6 +18,19 @@ test "on a phone or a tablet, the pad and the elevation are both in view" {
   (pad, stage) = (tab.bounding_box(css("#pad")), tab.bounding_box(css(".stage")))
   expect pad.y + pad.height <= 800.0 and stage.y + stage.height <= 800.0
   expect not pad.overlaps(stage) and not tab.overflows_horizontally(css("html"))
+}
+
+test "Tab brings up every tip that a mouse can" {
+  tab = open_tab("/?tower=1.0.10.40.30.1.1.200.0.0.900")
+  var tips = Set<Text>()
+  for _ in 0..40 {
+    tab.press("tab")
+    wait(1s)
+    for tip in tab.texts(role(:tooltip)) { tips.add(tip) }
+  }
+
+  expect tips.size == tab.count(css("[data-tip]:not(:disabled)"))
+  expect tips.has("A slope counts as a ledge up to this angle")
 }
 
 test "the page goes on working when nothing can be saved" {
