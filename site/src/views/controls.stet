@@ -60,7 +60,7 @@ view Slider(
   on.slide: Int,
 ) {
   <div class="slider">
-    <span data-tip={tip}>{label}</span>
+    <Caption label={label} tip={tip}/>
     <input
       type="range"
       aria-label={label}
@@ -87,9 +87,7 @@ view SizeSlider(sizes: Sizes, on.slide: Sizes) {
   }
 
   <div class="slider">
-    <span data-tip="A bud shrinks to fit its ledge. If the smallest won't fit, the ledge stays bare.">
-      "Bud size"
-    </span>
+    <Caption label="Bud size" tip="A bud shrinks to fit its ledge. If the smallest won't fit, the ledge stays bare."/>
     <range_slider.Slider
       aria-label="Bud size"
       low_label="Smallest bud"
@@ -104,6 +102,11 @@ view SizeSlider(sizes: Sizes, on.slide: Sizes) {
     />
     <span class="number amount">"{sizes.smallest}–{sizes.largest}%"</span>
   </div>
+}
+
+// By keyboard, a tip only shows on the very element that has the focus.
+view Caption(label: Str, tip: Str?) {
+  <span data-tip={tip} tabindex={tip.map(_ => 0)}>{label}</span>
 }
 
 view Switch(label: Str, is_on: Bool, on.flip: Bool) {
