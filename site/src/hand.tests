@@ -78,6 +78,17 @@ test "the keys pick, move, add and remove corners, but can't remove the foot" {
   expect profile_on(tab) == "M180 0L190 104L80 200L80 500L40 500L0 1000"
 }
 
+test "the keys can put a corner wherever a mouse can, down to one unit each way" {
+  tab = open_tab("/?tower=1.0.10.40.30.1.1.200.0.100.300.0.900")
+  tab.click("Corners")
+  for _ in 0..2 { tab.press_in(css("#pad"), "pageup") }
+
+  for (key, x, y) in [("left", 99, 300), ("up", 99, 301), ("right", 100, 301), ("down", 100, 300)] {
+    tab.press("alt+{key}")
+    expect profile_on(tab) == "M200 0L{x} {y}L0 900"
+  }
+}
+
 test "keys do nothing in the middle of a drag" {
   tab = open_corners()
   begin_drawing(tab, [(20, 750), (60, 750)])
