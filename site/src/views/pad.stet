@@ -11,7 +11,7 @@ const pad_top = 1040.0
 
 table hint(tool: Tool) -> Str {
   :pencil  => "Draw over any stretch to replace it. Go out, then back in, to make a ledge. End on the center line for a new tip."
-  :corners => "Drag a corner, or an edge to add one. By keyboard, Page Up and Down pick, arrows move, Enter adds and Delete removes."
+  :corners => "Drag a corner, or an edge to add one. Page Up and Down pick, arrows move (finely with Alt), Enter adds and Delete removes."
 }
 
 pub view Pad() {
@@ -70,8 +70,8 @@ fn press(event: PointerEvent) {
 }
 
 fn press_key(event: KeyEvent) {
-  if event.ctrl or event.alt or event.meta { return }
-  step = if event.shift { 20 } else { 4 }
+  if event.ctrl or event.meta { return }
+  step = if event.shift { 20 } else if event.alt { 1 } else { 4 }
   match event.key {
     "PageUp" => hand.pick_along(1)
     "PageDown" => hand.pick_along(-1)
