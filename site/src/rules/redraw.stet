@@ -14,10 +14,11 @@ pub fn redraw(profile: Profile, stroke: [Corner]) -> Profile {
   spec start = stroke[0]
   spec end = stroke[stroke.size - 1]
 
-  // A correction never costs someone the rest of their outline.
+  // A correction never costs someone the rest of their outline. The README's numbers are written
+  // out, so that a slip in the code's own limits can't change the claims too.
   claim if succeeds {
     every corner in profile.corners {
-      if corner.y < start.y - join_gap or (corner.y > end.y + join_gap and end.x > snap) {
+      if corner.y < start.y - 12 or (corner.y > end.y + 12 and end.x > 10) {
         result.corners.has(corner)
       }
     }
@@ -25,6 +26,15 @@ pub fn redraw(profile: Profile, stroke: [Corner]) -> Profile {
 
   claim if succeeds {
     every corner in stroke { result.corners.has(corner) }
+  }
+
+  // Nothing is left of the stretch that was drawn over, nor of what was above a new tip.
+  claim if succeeds {
+    every corner in result.corners {
+      if corner.y >= start.y and (corner.y <= end.y or end.x <= 10) {
+        stroke.has(corner) or corner == Corner { x: 0, y: end.y }
+      }
+    }
   }
 
   Profile(part_below(profile, stroke[0]) + stroke + part_above(profile, stroke[stroke.size - 1]))

@@ -36,12 +36,18 @@ test "a stroke that would leave no tower is refused" {
   expect cone_with([(3, 0), (100, 200)]) fails Flaw.no_foot
 }
 
-test "any scribble joins up with any tower" (
+test "any scribble joins up with any tower, unless it leaves no foot or no height" (
   seeds: List<Corner>,
   start: Corner,
   trail: List<Corner>,
 ) {
-  _ = redraw(tower_through(seeds), tidy([start].list() + trail)) catch flaw {
-    expect flaw is :too_short | :no_foot
+  stroke = tidy([start].list() + trail)
+  (first, last) = (stroke[0], stroke[stroke.size - 1])
+  if last.x <= 10 and last.y < 100 {
+    expect redraw(tower_through(seeds), stroke) fails Flaw.too_short
+  } else if first.x < 10 and first.y <= 12 {
+    expect redraw(tower_through(seeds), stroke) fails Flaw.no_foot
+  } else {
+    expect redraw(tower_through(seeds), stroke) succeeds
   }
 }
