@@ -25,6 +25,13 @@ pub fn move_corner(profile: Profile, index: Int, to: Corner) -> Profile {
     every i in 0..profile.corners.size { i == index or result.corners[i] == profile.corners[i] }
   }
 
+  // It goes all the way there, if that leaves a valid outline.
+  claim every moved: Profile {
+    if succeeds and has_moved(profile.corners, moved.corners, index, to) {
+      result.corners[index] == to
+    }
+  }
+
   var corners = profile.corners
   corners[index] = if index == 0 {
     Corner(max(to.x, min_foot), 0)
@@ -35,6 +42,12 @@ pub fn move_corner(profile: Profile, index: Int, to: Corner) -> Profile {
   }
 
   Profile(corners)
+}
+
+spec fn has_moved(before: [Corner], after: [Corner], index: Int, to: Corner) -> Bool {
+  after.size == before.size and every i in 0..before.size {
+    after[i] == if i == index { to } else { before[i] }
+  }
 }
 
 // Bends the edge that leads up to corner number `index`. The new corner takes that number.
