@@ -9,14 +9,26 @@ It's written in Stet, whose pages are experimental. It has been tried only in Ch
     stet prove          # proves the claims
     stet release        # writes the site to site/dist
 
+## Questions for the owner
+
+The brief doesn't settle these. Each says what the page does today.
+
+1. **Should more than one tower be kept?** Only the latest is. After picking a tower to start from, or changing one from a link, the earlier tower is only in that tab's Undo. That ends at a reload, after 200 steps, or when another tab makes a change. A list of saved towers would end that loss.
+2. **Should a ledge need headroom, or thickness?** It needs neither, so a slit in the wall that's one unit high gets a full bud, and so does a shelf that's a mere line. A least size for each would take those buds away.
+3. **Should the picture be exactly symmetric?** The spires are, but where a left and a right bud overlap across the center line, the right one is in front. None of the towers to start from shows this. Each half could be cut off at the center line instead.
+4. **Should two buds in exactly one place count as two?** Buds of different parents can meet, and the table then counts both, though one is seen. Dropping one would leave its parent unlike its mirror image.
+5. **Should "Steepest ledge" be exact?** It's rounded to a whole percent of grade, so 30° lets in a slope of 30.1°. An exact angle would add or remove a bud on a few saved towers.
+6. **Should a link mark its own end?** One that's cut short is refused, unless what's left happens to be a tower, as when it loses only a mast or the last digit of a cone's height of 1,000. A mark would catch those, but needs a second version of the format.
+7. **Is 3,000 spires too many for Ink and Plot?** A pagoda of 27 thin roofs has 2,971, and holds up the page for 6 seconds or more while its lines are cut. In Ink that follows every change. The limit could be lower, or the cutting could move to the background.
+
 ## Using it
 
-- **Draw** over any stretch of the outline to replace it. Go out and then back in to make a ledge. A stroke that ends on the center line makes a new tip, so one from the ground to the center line is a whole new tower. Escape drops a stroke, and Ctrl+Z undoes one.
-- **Corners** lets you drag one corner, or drag an edge to add one. It also works by keyboard.
+- **Draw** over any stretch of the outline to replace it. Go out and then back in to make a ledge. A stroke that ends within 10 units of the center line makes a new tip, so one from the ground to the center line is a whole new tower. If you draw both halves, one is kept. Escape drops a stroke, and Ctrl+Z undoes one.
+- **Corners** lets you drag one corner, or drag an edge to add one. It also works by keyboard, where an arrow moves a corner by 4 units, or by 20 with Shift and 1 with Alt. The pad is 1,000 units high.
 - **For larger buds,** widen a ledge or narrow the foot. Eaves and cornices give the most room.
 - **Stone** shades each generation, and **Ink** shows the lines that a pen would draw.
 - **Plot** downloads those lines as an SVG for A4, A3 or US Letter, with a layer for each generation. **Print** gives a line drawing on one sheet.
-- The browser keeps your latest tower, and **Copy link** shares it. A tower from a link replaces yours only once you change it.
+- The browser keeps your latest tower, and **Copy link** shares it. A tower from a link replaces yours only once you change it. A save that can't be read gives the first tower, and is set aside in the browser's storage as "tower.unread".
 
 ## The rules that it keeps
 
@@ -30,7 +42,8 @@ The brief leaves the rest open, so these were chosen.
 
 - An outline may lean out, but never turns downward. Where a stroke dips, it stays level. It has at most 300 corners.
 - A ledge is an unbroken stretch that runs inward, no more steeply than the "Steepest ledge" setting. That angle is rounded to a whole percent of grade, which moves it by less than a third of a degree.
-- Where an outline doubles back along one level, only what shows from above is a ledge: the way in from its outermost corner to where it leaves that level. A fold inside the wall isn't one, a shelf with no thickness is, and one that's drawn twice counts once.
+- Where an outline doubles back along one level, only what shows from above is a ledge: the way in from its outermost corner to where it leaves that level. A fold inside the wall isn't one, and isn't drawn. A shelf with no thickness is one, and one that's drawn twice counts once.
+- A tower's base is as wide as its widest corner that's within 5 units of the ground, since so small a gap can hardly be seen.
 - A bud is as large as its ledge and the "Bud size" setting allow, and stands in the middle of the ledge. On a slope it's sunk until its outer edge touches. Only its base has to fit, so its body may overlap its neighbors. Buds of different parents can even meet in one place, and are then both counted.
 - A ledge is taken to run right round the tower, so it can also carry a bud on the front. A switch turns those off. A spire on the center line belongs to neither half.
 - A bud is drawn in front of its parent, and lower buds in front of higher ones. Where a left and a right bud overlap across the center line, the right one is in front.
@@ -48,18 +61,18 @@ These are proved for every outline and setting.
 - No spire is under 1.5%, and there are at most 3,000.
 - A cluster has the generations that were asked for, or else fewer and the true reason: no ledge has room, every next bud would be too small, or the next generation would take it past 3,000.
 - The counts that are worked out for the table are the cluster's own, and left equals right.
-- When a tidied stroke is accepted, the outline has all of the stroke's corners, and every old corner that's more than 12 units below or above it, out of a height of 1,000. A stroke that makes a new tip drops what's above it.
-- Moving a corner always leaves a valid outline, and moves no other corner.
+- When a tidied stroke is accepted, the outline has all of the stroke's corners, and every old corner that's more than 12 units below or above it, out of a height of 1,000. No other corner is left at the heights that it covers, but for a tip on the center line. A stroke that makes a new tip drops what's above it.
+- Moving a corner always leaves a valid outline, and moves no other corner. It goes just where it's asked to, whenever that would be valid.
 
 The claims about a cluster are in site/src/rules/cluster.stet, mostly on its type. The proofs stop at whole numbers, and say nothing of what's drawn. They take the steepest grade as given, and "every ledge" means every one by the definition in ledges.stet. They're about calls that return: an index or a sum that the compiler can't show to be safe is checked at run time.
 
 These are only tested.
 
 - That the definition of a ledge misses none that shows, and a bud's exact height on a slope. Ledges and seats are compared with a plain model, on generated towers and on 6,912 small ones that double back in every way. Turning degrees into a grade is tried for each setting.
-- The tidying of a shaky stroke, that a stroke is refused only if it would leave no valid outline, and adding or removing a corner.
+- The tidying of a shaky stroke and which way it's read, that a stroke is refused only if it would leave no valid outline, where a corner stops if it can't go all the way, and adding or removing a corner.
 - All of the drawing, which uses floating point. The order of the spires is compared with a plain painter's, and the plotter's file with one worked out by hand.
-- Hidden lines. A slow model measures every edge of every spire, rims included, and finds ink that's missing, stray, doubled or in the wrong generation. It's run on generated towers, on 576 small ones, and on the towers to start from with all the generations that the page shows. It takes one tower's outline and carving from the code, and those are checked by examples.
-- Saving, links, undo and the gestures, including interrupted ones, by page tests that read back what's shown.
+- Hidden lines. A slow model measures every edge of every spire, rims included, and finds ink that's missing, stray, doubled or in the wrong generation. It's run on generated towers, on 576 small ones, and on the towers to start from with all the generations that the page shows. It takes one tower's outline and carving from the code. Rays check that the outline is just where stone meets sky, and the carving is checked by examples.
+- Saving, links, undo, the keys and the gestures, including interrupted ones, by page tests that read back what's shown.
 
 ## The code
 

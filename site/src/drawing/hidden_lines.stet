@@ -5,7 +5,8 @@ import ./lines { Line, Point, length }
 import ./silhouette { Silhouette, Span, whole_edge }
 import ./tower
 
-// A line that's shorter than this would only be a dot, of under 0.1 mm on any of the papers.
+// A line that's shorter than this would only be a dot. On A3 it's under 0.1 mm for a tower of full
+// height, and under 0.8 mm for the very shortest.
 const shortest_line = 0.2
 
 // A spire that's in front of the one being drawn.
