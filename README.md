@@ -16,7 +16,7 @@ The brief doesn't settle these. Each says what the page does today.
 1. **Should more than one tower be kept?** Only the latest is. After picking a tower to start from, or changing one from a link, the earlier tower is only in that tab's Undo. That ends at a reload, after 200 steps, or when another tab makes a change. A list of saved towers would end that loss.
 2. **Should a ledge need headroom, or thickness?** It needs neither, so a slit in the wall that's one unit high gets a full bud, and so does a shelf that's a mere line. A least size for each would take those buds away.
 3. **Should the picture be exactly symmetric?** The spires are, but where a left and a right bud overlap across the center line, the right one is in front. None of the towers to start from shows this. Each half could be cut off at the center line instead.
-4. **Should two buds in exactly one place count as two?** Buds of different parents can meet, and the table then counts both, though one is seen. Dropping one would leave its parent unlike its mirror image.
+4. **Should two buds in exactly one place count as two?** Buds of different parents can meet, and the table then counts both, though one is seen. The table could count places instead.
 5. **Should "Steepest ledge" be exact?** It's rounded to a whole percent of grade, so 30° lets in a slope of 30.1°. An exact angle would add or remove a bud on a few saved towers.
 6. **Should a link mark its own end?** One that's cut short is refused, unless what's left happens to be a tower, as when it loses only a mast or the last digit of a cone's height of 1,000. A mark would catch those, but needs a second version of the format.
 7. **Is 3,000 spires too many for Ink and Plot?** A pagoda of 27 thin roofs has 2,971, and holds up the page for 6 seconds or more while its lines are cut. In Ink that follows every change. The limit could be lower, or the cutting could move to the background.
