@@ -87,7 +87,10 @@ view SizeSlider(sizes: Sizes, on.slide: Sizes) {
   }
 
   <div class="slider">
-    <Caption label="Bud size" tip="A bud shrinks to fit its ledge. If the smallest won't fit, the ledge stays bare."/>
+    <Caption
+      label="Bud size"
+      tip="A bud shrinks to fit its ledge. If the smallest won't fit, the ledge stays bare."
+    />
     <range_slider.Slider
       aria-label="Bud size"
       low_label="Smallest bud"
