@@ -1,4 +1,4 @@
-import test_tabs { BrowserTab, css, open_tab }
+import test_tabs { BrowserTab, css, open_blank_tab, open_tab }
 import ../steps { open_two_steps, profile_on, two_steps_path }
 
 with test_tabs
@@ -76,4 +76,63 @@ test "the list holds the latest twelve, and says so, and one that's there moves 
   expect tab.is_visible("This list holds twelve. A thirteenth pushes out the last.")
   list_bare_at(tab, 5)
   expect angles_listed(tab) == [5, 13, 12, 11, 10, 9, 8, 7, 6, 4, 3, 2]
+}
+
+type Place = Int where 0 <= it < 12
+type Move = pick_bare | pick_earlier(Place) | open_link | slide | undo | redo | reload
+
+fn cone_at(degrees: Int) -> Text { "1.3.10.40.{degrees}.1.1.200.0.0.900" }
+
+fn angle_shown(tab: BrowserTab) -> Int {
+  tab.value("Steepest ledge").to_int() else panic("a slider holds a number")
+}
+
+fn angle_kept(tab: BrowserTab) -> Int {
+  code = tab.stored(:local, "tower") else panic("no tower is kept")
+  code.split('.').list()[4].to_int() else panic("that isn't a tower")
+}
+
+// This is all that the page saved before it had a list.
+fn open_own_cone(degrees: Int) -> BrowserTab {
+  tab = open_blank_tab()
+  tab.store(:local, "tower", "\"{cone_at(degrees)}\"")
+  tab.visit("/")
+  tab
+}
+
+// The towers are told apart by their steepest ledge. Only Bare has 30°, and each link or slide has
+// an angle that there hasn't been before.
+test "whatever is done in two tabs, the list has just the towers that were replaced" (
+  moves: List<(Move, Bool)>,
+) {
+  set_time_limit(120s)
+  tabs = [open_own_cone(45), open_tab("/?tower={cone_at(50)}")]
+  var expected = List<Int>()
+  for turn, (move, is_in_second) in moves.first_items(8) {
+    tab = tabs[Int(is_in_second)]
+    kept = angle_kept(tab)
+    is_from_link = angle_shown(tab) != kept
+    match move {
+      :pick_bare => tab.click("Bare")
+      :pick_earlier(place) => {
+        if expected.is_empty() { continue }
+        tab.click(earlier(place % expected.size))
+        expect angle_shown(tab) == expected[place % expected.size]
+      }
+      :open_link => tab.visit("/?tower={cone_at(turn)}")
+      :slide => tab.type("Steepest ledge", "{turn}")
+      :undo => tab.press("ctrl+z")
+      :redo => tab.press("ctrl+y")
+      :reload => tab.reload()
+    }
+
+    is_replaced = match move {
+      :pick_bare | :pick_earlier(_) => is_from_link or angle_kept(tab) != kept
+      :slide => is_from_link
+      else => false
+    }
+
+    if is_replaced and kept != 30 { expected = [kept].list() + expected.filter(it => it != kept) }
+    for either in tabs { expect angles_listed(either) == expected }
+  }
 }
