@@ -9,18 +9,6 @@ It's written in Stet, whose pages are experimental. It has been tried only in Ch
     stet prove          # proves the claims
     stet release        # writes the site to site/dist
 
-## Questions for the owner
-
-The brief doesn't settle these. Each says what the page does today.
-
-1. **Should more than one tower be kept?** Only the latest is. After picking a tower to start from, or changing one from a link, the earlier tower is only in that tab's Undo. That ends at a reload, after 200 steps, or when another tab makes a change. A list of saved towers would end that loss.
-2. **Should a ledge need headroom, or thickness?** It needs neither, so a slit in the wall that's one unit high gets a full bud, and so does a shelf that's a mere line. A least size for each would take those buds away.
-3. **Should the picture be exactly symmetric?** The spires are, but where a left and a right bud overlap across the center line, the right one is in front. None of the towers to start from shows this. Each half could be cut off at the center line instead.
-4. **Should two buds in exactly one place count as two?** Buds of different parents can meet, and the table then counts both, though one is seen. The table could count places instead.
-5. **Should "Steepest ledge" be exact?** It's rounded to a whole percent of grade, so 30° lets in a slope of 30.1°. An exact angle would add or remove a bud on a few saved towers.
-6. **Should a link mark its own end?** One that's cut short is refused, unless what's left happens to be a tower, as when it loses only a mast or the last digit of a cone's height of 1,000. A mark would catch those, but needs a second version of the format.
-7. **Is 3,000 spires too many for Ink and Plot?** A pagoda of 27 thin roofs has 2,971, and holds up the page for 6 seconds or more while its lines are cut. In Ink that follows every change. The limit could be lower, or the cutting could move to the background.
-
 ## Using it
 
 - **Draw** over any stretch of the outline to replace it. Go out and then back in to make a ledge. A stroke that ends within 10 units of the center line makes a new tip, so one from the ground to the center line is a whole new tower. If you draw both halves, one is kept. Escape drops a stroke, and Ctrl+Z undoes one.
@@ -29,6 +17,7 @@ The brief doesn't settle these. Each says what the page does today.
 - **Stone** shades each generation, and **Ink** shows the lines that a pen would draw.
 - **Plot** downloads those lines as an SVG for A4, A3 or US Letter, with a layer for each generation. **Print** gives a line drawing on one sheet.
 - The browser keeps your latest tower, and **Copy link** shares it. A tower from a link replaces yours only once you change it. A save that can't be read gives the first tower, and is set aside in the browser's storage as "tower.unread".
+- **Earlier towers** lists the towers that others replaced, with the latest first. Picking one brings back its outline and settings as one step for Undo, and it stays listed. The list outlasts a reload and is the same in every tab. One that can't be read is set aside as "earlier-towers.unread".
 
 ## The rules that it keeps
 
@@ -38,7 +27,7 @@ These three are from [SPEC.md](SPEC.md).
 2. A ledge gets a bud only if the bud's base fits on it.
 3. The left and right halves hold the same number of spires in each generation.
 
-The brief leaves the rest open, so these were chosen.
+The brief leaves the rest open. These are the page's other rules and limits.
 
 - An outline may lean out, but never turns downward. Where a stroke dips, it stays level. It has at most 300 corners.
 - A ledge is an unbroken stretch that runs inward, no more steeply than the "Steepest ledge" setting. That angle is rounded to a whole percent of grade, which moves it by less than a third of a degree.
@@ -47,8 +36,11 @@ The brief leaves the rest open, so these were chosen.
 - A bud is as large as its ledge and the "Bud size" setting allow, and stands in the middle of the ledge. On a slope it's sunk until its outer edge touches. Only its base has to fit, so its body may overlap its neighbors. Buds of different parents can even meet in one place, and are then both counted.
 - A ledge is taken to run right round the tower, so it can also carry a bud on the front. A switch turns those off. A spire on the center line belongs to neither half.
 - A bud is drawn in front of its parent, and lower buds in front of higher ones. Where a left and a right bud overlap across the center line, the right one is in front.
-- No spire is under 1.5% of the main tower, and a generation that would take the cluster past 3,000 spires is left out whole. The page says why when it shows fewer generations than were asked for.
+- No spire is under 1.5% of the main tower, and a generation that would take the cluster past 3,000 spires is left out whole. The page says why when it shows fewer generations than were asked for. The very densest towers, such as a pagoda of 2,971 spires, hold up Ink and Plot for some seconds while their lines are cut.
 - The pen draws each line that can be seen once. Lines that are only close together are both drawn, and a speck under 0.2 units long is left out.
+- The kept tower goes to the head of the earlier towers when you pick a tower to start from, pick an earlier one, or change one from a link. Nothing else adds to the list, and Undo and Redo leave it alone. Picking the kept tower while it's shown does nothing.
+- A tower to start from isn't listed if its outline and settings are both unchanged, and a tower that's already listed moves to the head. The list holds twelve. A thirteenth pushes out the last, sparing one that was just picked.
+- A link has no end mark. One that's cut short is refused, unless what's left happens to be a tower.
 
 ## What's proved, and what's only tested
 
@@ -63,6 +55,7 @@ These are proved for every outline and setting.
 - The counts that are worked out for the table are the cluster's own, and left equals right.
 - When a tidied stroke is accepted, the outline has all of the stroke's corners, and every old corner that's more than 12 units below or above it, out of a height of 1,000. No other corner is left at the heights that it covers, but for a tip on the center line. A stroke that makes a new tip drops what's above it.
 - Moving a corner always leaves a valid outline, and moves no other corner. It goes just where it's asked to, whenever that would be valid.
+- A tower that's added to the earlier towers is first among them, and is there once. There are at most twelve. Another goes only to make room in a full list, and is then the last that wasn't just picked.
 
 The claims about a cluster are in site/src/rules/cluster.stet, mostly on its type. The proofs stop at whole numbers, and say nothing of what's drawn. They take the steepest grade as given, and "every ledge" means every one by the definition in ledges.stet. They're about calls that return: an index or a sum that the compiler can't show to be safe is checked at run time.
 
@@ -72,6 +65,7 @@ These are only tested.
 - The tidying of a shaky stroke and which way it's read, that a stroke is refused only if it would leave no valid outline, where a corner stops if it can't go all the way, and adding or removing a corner.
 - All of the drawing, which uses floating point. The order of the spires is compared with a plain painter's, and the plotter's file with one worked out by hand.
 - Hidden lines. A slow model measures every edge of every spire, rims included, and finds ink that's missing, stray, doubled or in the wrong generation. It's run on generated towers, on 576 small ones, and on the towers to start from with all the generations that the page shows. It takes one tower's outline and carving from the code. Rays check that the outline is just where stone meets sky, and the carving is checked by examples.
+- When a tower is added to the earlier towers, which one that is, and the order of the rest. Random picks, links, changes, undos and reloads in two tabs are compared with a plain list.
 - Saving, links, undo, the keys and the gestures, including interrupted ones, by page tests that read back what's shown.
 
 ## The code

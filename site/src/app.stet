@@ -5,6 +5,7 @@ import widgets/tooltips
 import ./studio
 import ./views/census_table { CensusTable }
 import ./views/controls { Controls }
+import ./views/earlier_towers { EarlierTowers }
 import ./views/pad { Pad }
 import ./views/toolbar { Toolbar }
 import ./views/stage { Stage }
@@ -45,7 +46,7 @@ view Page() {
       <Pad/>
       <Stage/>
       <aside>
-        <section><h2>"Start from"</h2><PresetPicker/></section>
+        <section><h2>"Start from"</h2><PresetPicker/><EarlierTowers/></section>
         <Controls/>
         <CensusTable/>
       </aside>

@@ -10,9 +10,11 @@ import ./drawing/layers { back_to_front, extent }
 import ./rules/change { Change }
 import ./rules/cluster { grow }
 import ./rules/design { Design }
+import ./rules/earlier { SavedList, headed_by, read_list }
 import ./rules/presets { Preset }
 
 live saved = storage.slot("tower", "", from_text: read_code, on.outside_change: follow_other_tab())
+live saved_earlier = storage.slot("earlier-towers", SavedList {}, from_text: read_list)
 
 var settled = saved_design()
 var history = History<Design>.new(max_steps: 200)
@@ -32,6 +34,7 @@ pub live cluster = grow(@design.profile, @design.settings.growth())
 pub live layers = back_to_front(@cluster)
 pub live size = extent(@layers, @design.profile)
 pub live pen_lines = visible_lines(@layers, @design.profile, @design.settings.is_carved)
+pub live earlier = @saved_earlier.value.designs()
 pub live can_undo = @history.can_undo()
 pub live can_redo = @history.can_redo()
 
@@ -47,8 +50,13 @@ pub fn commit() {
     return
   }
 
-  if changed == @settled { return }
-  @history.record(@settled)
+  picked: Design? = if change is :whole(_) { changed } else { none }
+  is_borrowed = @borrowed == @settled
+
+  // Picking the very tower that a link shows is no step for Undo, but it does keep that tower.
+  if changed == @settled and not (is_borrowed and picked is not none) { return }
+  if is_borrowed or picked is not none { list_kept_tower(picked) }
+  if changed != @settled { @history.record(@settled) }
   @settled = changed
   @borrowed = none
   save()
@@ -77,6 +85,13 @@ fn read_code(stored: Str) -> Text? {
 }
 
 fn saved_design() -> Design { decode(@saved.value) else Preset.sekhari.design() }
+
+// The kept tower is the one that's saved, which isn't the one that's shown while a link is open.
+fn list_kept_tower(picked: Design?) {
+  kept = saved_design()
+  if Preset.all.any(preset => preset.design() == kept) { return }
+  @saved_earlier.change(list => list.codes = headed_by(kept, list.designs(), picked).map(encode))
+}
 
 fn save() {
   if @borrowed == @settled {

@@ -1,3 +1,4 @@
+import random
 import test_tabs { BrowserTab, css, open_blank_tab, open_tab }
 import ../steps { open_two_steps, profile_on, two_steps_path }
 
@@ -20,6 +21,25 @@ fn angles_listed(tab: BrowserTab) -> List<Int> {
   List.filled_by(tab.count(css(".earlier button")), i => {
     tab.name_of(earlier(i)).cut_text("°").0.cut_last(' ').1?.to_int() else panic("it has no angle")
   })
+}
+
+fn cone_at(degrees: Int) -> Text { "1.3.10.40.{degrees}.1.1.200.0.0.900" }
+
+fn angle_shown(tab: BrowserTab) -> Int {
+  tab.value("Steepest ledge").to_int() else panic("a slider holds a number")
+}
+
+fn angle_kept(tab: BrowserTab) -> Int {
+  code = tab.stored(:local, "tower") else panic("no tower is kept")
+  code.split('.').list()[4].to_int() else panic("that isn't a tower")
+}
+
+// This is all that the page saved before it had a list.
+fn open_own_cone(degrees: Int) -> BrowserTab {
+  tab = open_blank_tab()
+  tab.store(:local, "tower", "\"{cone_at(degrees)}\"")
+  tab.visit("/")
+  tab
 }
 
 test "a tower outlasts picking others and a reload, and comes back as one step" {
@@ -78,46 +98,73 @@ test "the list holds the latest twelve, and says so, and one that's there moves 
   expect angles_listed(tab) == [5, 13, 12, 11, 10, 9, 8, 7, 6, 4, 3, 2]
 }
 
-type Place = Int where 0 <= it < 12
-type Move = pick_bare | pick_earlier(Place) | open_link | slide | undo | redo | reload
+test "the last tower is spared if it's the one that was picked, and keeps the focus" {
+  tab = open_own_cone(45)
+  tab.click("Bare")
+  for degrees in 1..=11 { list_bare_at(tab, degrees) }
 
-fn cone_at(degrees: Int) -> Text { "1.3.10.40.{degrees}.1.1.200.0.0.900" }
+  tab.type("Steepest ledge", "12")
+  tab.press_in(earlier(11), "space")
+  expect angle_shown(tab) == 45 and tab.is_focused(earlier(11))
+  expect angles_listed(tab) == [12, 11, 10, 9, 8, 7, 6, 5, 4, 3, 2, 45]
 
-fn angle_shown(tab: BrowserTab) -> Int {
-  tab.value("Steepest ledge").to_int() else panic("a slider holds a number")
+  tab.type("Steepest ledge", "13")
+  tab.press_in(earlier(0), "space")
+  expect angle_shown(tab) == 12 and tab.is_focused(earlier(1))
+  expect angles_listed(tab) == [13, 12, 11, 10, 9, 8, 7, 6, 5, 4, 3, 2]
 }
 
-fn angle_kept(tab: BrowserTab) -> Int {
-  code = tab.stored(:local, "tower") else panic("no tower is kept")
-  code.split('.').list()[4].to_int() else panic("that isn't a tower")
+test "the kept tower is listed even if a link's is changed into it on the way" {
+  tab = open_own_cone(31)
+  tab.visit(cone_link)
+  tab.type("Steepest ledge", "31")
+  tab.type("Steepest ledge", "32")
+  expect angles_listed(tab) == [31]
 }
 
-// This is all that the page saved before it had a list.
-fn open_own_cone(degrees: Int) -> BrowserTab {
-  tab = open_blank_tab()
-  tab.store(:local, "tower", "\"{cone_at(degrees)}\"")
-  tab.visit("/")
-  tab
+test "picking the tower that a link shows keeps it, and picking the kept one does nothing" {
+  tab = open_own_cone(30)
+  tab.click("Bare")
+  tab.type("Steepest ledge", "5")
+  tab.visit(cone_link)
+  tab.click(earlier(0))
+  expect angle_kept(tab) == 30 and angles_listed(tab) == [5, 30]
+
+  tab.click(earlier(1))
+  expect angles_listed(tab) == [5, 30]
+  tab.click("Undo")
+  expect angle_shown(tab) == 5
 }
+
+test "a list that can't be read is set aside, and not written over" {
+  tab = open_own_cone(45)
+  codes = each(`"1.3.10"`, `"1.3`, "\"{cone_at(1)}\",\"{cone_at(1)}\"")
+  unreadable = "\{\"codes\":[{codes}]}"
+  tab.store(:local, "earlier-towers", unreadable)
+  tab.click("Bare")
+  expect angles_listed(tab) == [45] and tab.stored(:local, "earlier-towers.unread") == unreadable
+}
+
+type Move = pick_bare | pick_earlier | open_link | slide | undo | redo | reload
 
 // The towers are told apart by their steepest ledge. Only Bare has 30°, and each link or slide has
 // an angle that there hasn't been before.
-test "whatever is done in two tabs, the list has just the towers that were replaced" (
-  moves: List<(Move, Bool)>,
-) {
+test "whatever is done in two tabs, the list has just the towers that were replaced" {
   set_time_limit(120s)
+  var dice = random.new(each(0..8))
   tabs = [open_own_cone(45), open_tab("/?tower={cone_at(50)}")]
   var expected = List<Int>()
-  for turn, (move, is_in_second) in moves.first_items(8) {
-    tab = tabs[Int(is_in_second)]
+  for turn in 0..30 {
+    (tab, move) = (tabs[dice.below(2)], Move.all[dice.below(Move.all.size)])
     kept = angle_kept(tab)
     is_from_link = angle_shown(tab) != kept
     match move {
       :pick_bare => tab.click("Bare")
-      :pick_earlier(place) => {
+      :pick_earlier => {
         if expected.is_empty() { continue }
-        tab.click(earlier(place % expected.size))
-        expect angle_shown(tab) == expected[place % expected.size]
+        place = dice.below(expected.size)
+        tab.click(earlier(place))
+        expect angle_shown(tab) == expected[place]
       }
       :open_link => tab.visit("/?tower={cone_at(turn)}")
       :slide => tab.type("Steepest ledge", "{turn}")
@@ -127,7 +174,7 @@ test "whatever is done in two tabs, the list has just the towers that were repla
     }
 
     is_replaced = match move {
-      :pick_bare | :pick_earlier(_) => is_from_link or angle_kept(tab) != kept
+      :pick_bare | :pick_earlier => is_from_link or angle_kept(tab) != kept
       :slide => is_from_link
       else => false
     }

@@ -1,7 +1,6 @@
-import ../drawing/lines { path_data }
-import ../drawing/tower
 import ../rules/presets { Preset }
 import ../studio
+import ./tower_button { TowerButton }
 
 pub view PresetPicker() {
   <div class="presets" role="group" aria-label="Towers to start from">
@@ -10,16 +9,12 @@ pub view PresetPicker() {
 }
 
 view PresetButton(preset: Preset) {
-  live profile = preset.profile()
+  live design = preset.design()
 
-  <button
-    aria-pressed={studio.design.profile == @profile}
+  <TowerButton
+    design={@design}
+    label={preset.label}
+    aria-pressed={studio.design.profile == @design.profile}
     data-tip={preset.about}
-    on.click={studio.make(:whole(preset.design()))}
-  >
-    <svg viewBox="-360 -1000 720 1000" aria-hidden="true">
-      <path transform="scale(1 -1)" d={path_data([tower.outline(@profile)])}/>
-    </svg>
-    {preset.label}
-  </button>
+  />
 }
