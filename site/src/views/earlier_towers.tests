@@ -183,3 +183,32 @@ test "whatever is done in two tabs, the list has just the towers that were repla
     for either in tabs { expect angles_listed(either) == expected }
   }
 }
+
+test "a tab that slept through another's changes lists the tower that's kept now" {
+  tab = open_own_cone(45)
+  is_on_link = each(true, false)
+  if is_on_link { tab.visit(cone_link) }
+  tab.store(:local, "tower", "\"{cone_at(46)}\"", is_heard: false)
+  tab.store(:local, "earlier-towers", "\{\"codes\":[\"{cone_at(7)}\"]}", is_heard: false)
+  if is_on_link { tab.type("Generations", "2") } else { tab.click("Bare") }
+  expect angles_listed(tab) == [46, 7] and angle_shown(tab) == 30 and angle_kept(tab) == 30
+}
+
+test "the kept tower isn't saved over until there's room to list it" {
+  tab = open_own_cone(45)
+  tab.visit(cone_link)
+  tab.set_storage_full(true)
+
+  // These are shorter than the kept tower's code, so either would fit in its place.
+  tab.type("Steepest ledge", "1")
+  tab.type("Steepest ledge", "2")
+  tab.click("Undo")
+  expect angle_shown(tab) == 1 and angle_kept(tab) == 45
+
+  tab.set_storage_full(false)
+  tab.click("Redo")
+  expect angle_kept(tab) == 45
+  tab.type("Steepest ledge", "3")
+  tab.reload()
+  expect angle_kept(tab) == 3 and angles_listed(tab) == [45]
+}
