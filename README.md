@@ -40,6 +40,7 @@ The brief leaves the rest open. These are the page's other rules and limits.
 - The pen draws each line that can be seen once. Lines that are only close together are both drawn, and a speck under 0.2 units long is left out.
 - The kept tower goes to the head of the earlier towers when you pick a tower to start from, pick an earlier one, or change one from a link. Nothing else adds to the list, and Undo and Redo leave it alone. Picking the kept tower while it's shown does nothing.
 - A tower to start from isn't listed if its outline and settings are both unchanged, and a tower that's already listed moves to the head. The list holds twelve. A thirteenth pushes out the last, sparing one that was just picked.
+- If the browser has no room to list the kept tower, it isn't saved over. The page says that it couldn't save, holds the new tower in its address, as a link, and tries again at each change.
 - A link has no end mark. One that's cut short is refused, unless what's left happens to be a tower.
 
 ## What's proved, and what's only tested

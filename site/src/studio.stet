@@ -22,6 +22,9 @@ var history = History<Design>.new(max_steps: 200)
 // A tower from a link isn't saved until it's changed, so a look at it costs nobody their own.
 var borrowed: Design? = none
 
+// Nor is any tower saved over one that the browser had no room to list.
+var is_listing_owed = false
+
 pub var pending: Change? = none
 
 // The design as it's shown. A pending change that can't be made yet may come right as it goes on.
@@ -55,7 +58,7 @@ pub fn commit() {
 
   // Picking the very tower that a link shows is no step for Undo, but it does keep that tower.
   if changed == @settled and not (is_borrowed and picked is not none) { return }
-  if is_borrowed or picked is not none { list_kept_tower(picked) }
+  if is_borrowed or picked is not none or @is_listing_owed { list_kept_tower(picked) }
   if changed != @settled { @history.record(@settled) }
   @settled = changed
   @borrowed = none
@@ -88,13 +91,15 @@ fn saved_design() -> Design { decode(@saved.value) else Preset.sekhari.design() 
 
 // The kept tower is the one that's saved, which isn't the one that's shown while a link is open.
 fn list_kept_tower(picked: Design?) {
+  @saved.read_again()  // This tab may have slept through another's change.
   kept = saved_design()
   if Preset.all.any(preset => preset.design() == kept) { return }
   @saved_earlier.change(list => list.codes = headed_by(kept, list.designs(), picked).map(encode))
+  @is_listing_owed = @saved_earlier.has_failed
 }
 
 fn save() {
-  if @borrowed == @settled {
+  if @borrowed == @settled or @is_listing_owed {
     router.replace("?tower={encode(@settled)}")
     return
   }
@@ -110,6 +115,8 @@ fn follow_other_tab() {
   cancel()
   @history.clear()
   @settled = saved_design()
+  @borrowed = none
+  @is_listing_owed = false
 }
 
 task open_link {

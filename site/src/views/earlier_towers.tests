@@ -212,3 +212,13 @@ test "the kept tower isn't saved over until there's room to list it" {
   tab.reload()
   expect angle_kept(tab) == 3 and angles_listed(tab) == [45]
 }
+
+test "a tower that there was no room to save is still listed until the tab is closed" {
+  tab = open_own_cone(5)
+  tab.set_storage_full(true)
+  tab.type("Steepest ledge", "45")
+  tab.click("Bare")
+  expect angle_shown(tab) == 30 and angles_listed(tab) == [45]
+  tab.click("Undo")
+  expect angle_shown(tab) == 45
+}
