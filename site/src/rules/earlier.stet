@@ -27,12 +27,11 @@ pub fn headed_by(replaced: Design, earlier: [Design], picked: Design?) -> List<D
 
   // A tower goes only from the end of a full list, and never the one that was picked.
   claim every i, design in earlier {
-    result.has(design) or (
-      earlier.size == 12
+    result.has(design)
+      or (earlier.size == 12
         and not earlier.has(replaced)
         and picked != design
-        and (i == 11 or (i == 10 and picked == earlier[11]))
-    )
+        and (i == 11 or (i == 10 and picked == earlier[11])))
   }
 
   var others = earlier.filter(design => design != replaced)
