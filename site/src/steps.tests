@@ -35,3 +35,37 @@ pub fn path_of(tab: BrowserTab, selector: Str) -> Text {
 }
 
 pub fn profile_on(tab: BrowserTab) -> Text { path_of(tab, "#profile") }
+
+// A straight piece of a path, in hundredths. Its ends are in order, whichever way it was drawn.
+pub type Edge = ((Int, Int), (Int, Int))
+
+fn edge_between(a: (Int, Int), b: (Int, Int)) -> Edge {
+  if a < b { (a, b) } else { (b, a) }
+}
+
+fn hundredths(number: Str?) -> Int {
+  ((number?.to_float() else panic("that isn't a number")) * 100.0).round().to_int()
+    else panic("nor that")
+}
+
+pub fn edges_of(path: Str) -> List<Edge> {
+  var edges = List<Edge>()
+  for line in path.split('M').list()[1..] {
+    points = line.split('L').list().map(point => {
+      (x, y) = point.cut(' ')
+      (hundredths(x), hundredths(y))
+    })
+
+    for i in 1..points.size { edges.push(edge_between(points[i - 1], points[i])) }
+  }
+
+  edges.sorted()
+}
+
+// The path's edges that have no mirror image across the upright line at `axis`.
+pub fn unmatched_edges(path: Str, axis: Int) -> List<Edge> {
+  edges = edges_of(path)
+  images =
+    Set.of(edges.map(((a, b)) => edge_between((200 * axis - a.0, a.1), (200 * axis - b.0, b.1))))
+  edges.filter(edge => not images.has(edge))
+}

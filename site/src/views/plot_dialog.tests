@@ -1,5 +1,5 @@
 import test_tabs { BrowserTab, css, open_tab }
-import ../steps { draw, open_two_steps, path_of }
+import ../steps { draw, open_two_steps, path_of, unmatched_edges }
 
 with test_tabs
 
@@ -78,4 +78,20 @@ test "a crowded cluster with nearly the most corners is plotted within the margi
       expect 15.0 <= (x.to_float() else 0.0) <= 195.0 and 15.0 <= (y?.to_float() else 0.0) <= 282.0
     }
   }
+}
+
+test "each layer of the file is its own mirror image, though buds cross the center line" {
+  set_time_limit(120s)
+  tab = open_tab("/")
+  tab.click("Lotus")
+  tab.type("Largest bud", "60")
+  tab.type("Generations", "4")
+  expect tab.texts(css(".census h2")) == ["763 spires"]
+  tab.click("Plot")
+  tab.click("Download SVG")
+
+  svg = tab.downloads()[0].text()
+  layers = svg.split_text("<g ").list()[1..].map(layer => values_of("d", layer).join(""))
+  expect layers.map(layer => Int(unmatched_edges(layer, axis: 105).size)) == [0, 0, 0, 0, 0]
+  expect layers.all(layer => not layer.is_empty())
 }

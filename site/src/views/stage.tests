@@ -4,7 +4,7 @@ import ../drawing/layers { back_to_front }
 import ../drawing/lines { path_data }
 import ../rules/cluster { grow }
 import ../rules/presets { Preset }
-import ../steps { begin_drawing, draw, open_two_steps, path_of }
+import ../steps { begin_drawing, draw, edges_of, open_two_steps, path_of, unmatched_edges }
 
 with test_tabs
 
@@ -70,4 +70,25 @@ test "the frame takes in buds that rise above the tower" {
   tab.type("Generations", "1")
   draw(tab, [(360, 0), (360, 1000), (0, 1000)])
   expect tab.attribute(css("#elevation"), "viewBox") == "-400 -1440 800 1480"
+}
+
+// Two buds of 60% stand 60 either side of the center line, and each reaches 144 across it.
+const overlapping_link =
+  "/?tower=1.1.10.60.30.0.1.100.0.100.100.340.200.340.220.200.500.120.600.0.600.0.700"
+
+test "in ink, buds that overlap stop at the center line, and where their feet touch is one line" {
+  tab = open_tab(overlapping_link)
+  expect tab.texts(css(".census tbody tr")) == ["Tower 0 1 0", "1 1 0 1"]
+  tab.click("Ink")
+  buds = path_of(tab, ".penwork path:last-child")
+  expect unmatched_edges(buds, axis: 0) == []
+
+  outline =
+    "M-120 600L120 600L120 660L264 720L264 732L180 900L132 960L60 960L60 1020M60 960L-60 960"
+  feet = "M0 600L0 660"
+  courses = "M-120 660L120 660M-264 720L264 720"
+  outer_rib = "M87 600L87 660L151.8 720L151.8 732L114 900L92.4 960"
+  inner_rib = "M33 600L33 660L0 690.56M0 873.33L6 900L27.6 960"
+  expect edges_of(buds).filter(((from, to)) => from.0 >= 0 or to.0 > 0)
+    == edges_of(outline + feet + courses + outer_rib + inner_rib)
 }
