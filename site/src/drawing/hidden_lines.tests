@@ -71,3 +71,9 @@ test "the same holds where two dots touch, with the pen lifted between them" {
   ])
   check_ink(pinched, Growth { ..sides_only, sizes: Sizes { smallest: 5, largest: 48 } }, false)
 }
+
+test "the same holds where four generations of large buds reach across the center line" {
+  set_time_limit(120s)
+  sizes = Sizes { smallest: 10, largest: 60 }
+  check_ink(Preset.lotus.profile(), Growth { ..sides_only, generations: 4, grade: 58, sizes })
+}

@@ -18,10 +18,13 @@ data Mark { segment: Segment, generation: Int, offset: F64, wanted: F64 = 0.0 }
 // A spire's outline, and the diagonal of the box round it.
 data Shape { outline: List<Segment>, diagonal: Segment }
 
-// What can be seen of each spire is inked once, by its generation's pen, and nothing else is inked.
+// On the axis and to its right, what can be seen of each spire is inked once, by its generation's
+// pen, and nothing else is inked. The left half is the mirror image of that.
 pub fn expect_right_ink(ink: [List<Line>], layers: [Layer], profile: Profile, is_carved: Bool) {
   var marks = marks_of(ink)
   expect_nothing_twice(marks)
+  expect_mirrored(marks)
+  marks = marks.flat_map(mark => right_of_axis(mark.segment).map(segment => Mark { ..mark, segment }))
 
   outline = tower.outline(profile)
   plain = without_repeats([outline])
@@ -51,6 +54,21 @@ fn expect_nothing_twice(marks: [Mark]) {
   }
 }
 
+// So does this. Every line has its mirror image, in the same generation.
+fn expect_mirrored(take marks: List<Mark>) {
+  for Mark { segment, generation, .. } in copy marks {
+    (from, to) = (segment.from, segment.to)
+    image = Segment { from: Point { ..from, x: -from.x }, to: Point { ..to, x: -to.x } }
+    expect (ink_along(image, generation, edit marks) - image.length()).abs() < tolerance
+  }
+}
+
+// What lies on the axis counts too.
+fn right_of_axis(edge: Segment) -> List<Segment> {
+  axis = Segment { from: Point { x: 0.0, y: -1.0 }, to: Point { x: 0.0, y: 3000.0 } }
+  edge.cut_by([axis]).filter(piece => piece.at(0.5).x > -hair)
+}
+
 fn expect_inked(line: [Segment], generation: Int, in_front: [Shape], edit marks: [Mark]) {
   // How long the unbroken stretch without ink is, that ends at `pen`.
   var left_out = 0.0, pen = Point { x: 0.0, y: 0.0 }
@@ -71,7 +89,7 @@ fn expect_inked(line: [Segment], generation: Int, in_front: [Shape], edit marks:
 }
 
 fn pieces_seen(edge: Segment, in_front: [Shape]) -> List<Segment> {
-  var pieces: List<Segment> = [edge]
+  var pieces = right_of_axis(edge)
   for shape in in_front {
     if pieces.is_empty() { break }
     if not shape.diagonal.is_near(edge) { continue }
