@@ -2,7 +2,8 @@
 import ../rules/profile { Profile }
 import ./layers { Bounds, Layer, bounds_of }
 import ./lines { Line, Point, length }
-import ./silhouette { Silhouette, Span, whole_edge }
+import ./mirror { mirror, right_of_axis, snapped_to_axis }
+import ./silhouette { Silhouette, Span }
 import ./tower
 
 // A line that's shorter than this would only be a dot. On A3 it's under 0.1 mm for a tower of full
@@ -12,23 +13,37 @@ const shortest_line = 0.2
 // A spire that's in front of the one being drawn.
 data Cover { layer: Layer, bounds: Bounds }
 
-// The lines that can be seen, for each generation. The layers go from back to front.
+// The lines that can be seen, for each generation. The layers go from back to front, and that
+// decides the right half. The left half is its mirror image.
 pub fn visible_lines(layers: [Layer], profile: Profile, is_carved: Bool) -> List<List<Line>> {
   silhouette = Silhouette(profile)
   plain = tower.pen_outline(profile)
   carved = plain + tower.carving(profile)
   bounds = bounds_of(layers, profile)
 
-  var by_generation = List<List<Line>>()
+  var by_generation = List<List<Line>>(), on_left = List<List<Line>>()
   for i, layer in layers {
     // A bud comes after its parent, so the generations first appear in order.
-    if layer.generation == by_generation.size { by_generation.push([]) }
+    if layer.generation == by_generation.size {
+      by_generation.push([])
+      on_left.push([])
+    }
+
     var covers = covers_of(i, layers, bounds)
     for line in if is_carved and layer.can_be_carved() { carved } else { plain } {
-      placed = line.map(point => layer.place(point))
-      by_generation[layer.generation].append(visible_parts(placed, edit covers, silhouette))
+      placed = line.map(point => snapped_to_axis(layer.place(point)))
+      var parts = visible_parts(placed, edit covers, silhouette)
+      for edit part in parts {
+        image = mirror(edit part)
+        if length(part) < shortest_line { continue }
+        by_generation[layer.generation].push(part)
+        on_left[layer.generation].append(image)
+      }
     }
   }
+
+  // These come last, so that the pen doesn't have to cross the sheet after every line.
+  for generation, lines in on_left { by_generation[generation].extend(lines) }
 
   by_generation
 }
@@ -44,21 +59,28 @@ fn covers_of(index: Int, layers: [Layer], bounds: [Bounds]) -> List<Cover> {
   covers
 }
 
-// Pieces that meet are kept as one line, so that the pen is lifted only where something is hidden.
+// What can be seen of a line in the right half. Pieces that meet are kept as one line, so that the
+// pen is lifted only where something is hidden.
 fn visible_parts(line: [Point], edit covers: [Cover], silhouette: Silhouette) -> List<Line> {
   var parts = List<Line>(), is_pen_down = false
   for i in 1..line.size {
     (from, to) = (line[i - 1], line[i])
     spans = visible_spans(from, to, edit covers, silhouette)
     for span in spans {
-      if not is_pen_down or span.start > 0.0 { parts.push([from.toward(to, span.start)]) }
-      parts[parts.size - 1].push(from.toward(to, span.end))
+      (start, end) = (from.toward(to, span.start), from.toward(to, span.end))
+      if not is_pen_down or span.start > 0.0 { parts.push([snapped_to_axis(start)]) }
+      parts[parts.size - 1].push(snapped_to_axis(end))
     }
 
     is_pen_down = spans.last()?.end == 1.0
   }
 
-  parts.retain(part => length(part) >= shortest_line)
+  // An outline ends where it began.
+  if parts.size > 1 and is_pen_down and parts[0].first() == line.last() {
+    last = parts.remove(parts.size - 1)
+    parts[0] = last + parts[0][1..]
+  }
+
   parts
 }
 
@@ -72,14 +94,14 @@ fn visible_spans(
   silhouette: Silhouette,
 ) -> List<Span> {
   edge = Bounds.around(from, to)
-  var visible: List<Span> = [whole_edge], promoted = 0
+  var visible = right_of_axis(from, to), promoted = 0
   for i in 0..covers.size {
+    if visible.is_empty() { break }
     if not covers[i].bounds.touches(edge) { continue }
     (start, end) = (covers[i].layer.unplace(from), covers[i].layer.unplace(to))
     if not silhouette.hide(start, end, edit visible) { continue }
     covers.swap(i, promoted)
     promoted += 1
-    if visible.is_empty() { break }
   }
 
   visible

@@ -9,7 +9,8 @@ import ./lines { path_data }
 
 const main_layer = Layer { x: 0.0, y: 0.0, scale: 1.0, generation: 0 }
 
-// What's left of a block that's 200 square, behind one of half its size.
+// What's left of a block that's 200 square, behind one of half its size. The left half follows
+// the right.
 fn block_behind(x: F64, y: F64) -> Text {
   block = profile_of([(100, 0), (100, 200), (0, 200)])
   path_data(visible_lines([main_layer, Layer { x, y, scale: 0.5, generation: 1 }], block, false)[0])
@@ -20,17 +21,23 @@ test "an outline that nothing hides is one line" {
 }
 
 test "a line stops at a spire in front, and goes on beyond it" {
-  expect block_behind(100.0, 50.0) == "M100 0L100 50M100 150L100 200L0 200L-100 200L-100 0L100 0"
+  expect block_behind(100.0, 50.0)
+    == "M-100 50L-100 0L100 0L100 50M100 150L100 200L0 200L-100 200L-100 150"
 }
 
 test "a ledge isn't drawn a second time under a bud's base" {
-  expect block_behind(20.0, 200.0) == "M100 0L100 200L70 200M-30 200L-100 200L-100 0L100 0"
+  expect block_behind(20.0, 200.0) == "M-70 200L-100 200L-100 0L100 0L100 200L70 200"
 }
 
 test "a shelf with no thickness covers a line that lies along it" {
   shelved = profile_of([(10, 0), (10, 50), (100, 50), (10, 50), (0, 200)])
   ink = visible_lines([main_layer, Layer { ..main_layer, x: 160.0, generation: 1 }], shelved, false)
   expect path_data(ink[0]).starts_with("M10 0L10 50L60 50M10 50L0 200")
+}
+
+test "a line that crosses the axis is a speck only if the whole of it is" {
+  expect block_behind(50.11, 200.0).ends_with("L100 200M0.11 200L0 200L-0.11 200")
+  expect block_behind(50.09, 200.0).ends_with("L100 200")
 }
 
 fn check_ink(profile: Profile, growth: Growth, is_carved: Bool = true) {

@@ -24,7 +24,8 @@ pub fn expect_right_ink(ink: [List<Line>], layers: [Layer], profile: Profile, is
   var marks = marks_of(ink)
   expect_nothing_twice(marks)
   expect_mirrored(marks)
-  marks = marks.flat_map(mark => right_of_axis(mark.segment).map(segment => Mark { ..mark, segment }))
+  marks =
+    marks.flat_map(mark => right_of_axis(mark.segment).map(segment => Mark { ..mark, segment }))
 
   outline = tower.outline(profile)
   plain = without_repeats([outline])

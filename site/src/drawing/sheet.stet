@@ -38,8 +38,12 @@ pub fn lay_out(generations: [List<Line>], extent: Point, paper: Paper) -> Sheet 
   Sheet { width, height, generations: placed }
 }
 
+// Rounding the distance from the axis, and not the place on the paper, keeps the halves alike.
 fn on_paper(line: [Point], foot: Point, scale: F64) -> Line {
-  line.map(point => Point { x: foot.x + point.x * scale, y: foot.y - point.y * scale })
+  line.map(point => Point {
+    x: foot.x + (point.x * scale).round_to(2),
+    y: foot.y - point.y * scale,
+  })
 }
 
 pub fn Sheet.stroke_count(self) -> Int { @generations.sum(lines => Int(lines.size)) }

@@ -22,17 +22,16 @@ fn values_of(attribute: Str, svg: Str) -> List<Text> {
 
 test "the file has each line that can be seen, in millimeters, and none under the buds" {
   tab = open_block()
-  expect tab.texts(css("#plot-totals")) == ["5 strokes, 1.0 m of line"]
+  expect tab.texts(css("#plot-totals")) == ["4 strokes, 1.0 m of line"]
   previewed = path_of(tab, "dialog path:first-child") + path_of(tab, "dialog path:last-child")
   tab.click("Download SVG")
 
   svg = tab.downloads()[0].text()
   expect values_of("d", svg) == [
-    "M180 282L180 59.5L157.5 59.5",
+    "M52.5 59.5L30 59.5L30 282L180 282L180 59.5L157.5 59.5",
     "M127.5 59.5L105 59.5L82.5 59.5",
-    "M52.5 59.5L30 59.5L30 282L180 282",
-    "M82.5 59.5L82.5 15L67.5 15L52.5 15L52.5 59.5L82.5 59.5",
     "M157.5 59.5L157.5 15L142.5 15L127.5 15L127.5 59.5L157.5 59.5",
+    "M52.5 59.5L82.5 59.5L82.5 15L67.5 15L52.5 15L52.5 59.5",
   ]
   expect values_of("d", svg).join("") == previewed
   expect svg.contains(`width="210mm" height="297mm" viewBox="0 0 210 297"`)
@@ -48,7 +47,7 @@ test "the paper and the colors reach the file, and are kept when the dialog is c
   expect tab.downloads().is_empty()
 
   tab.click("Plot")
-  expect tab.texts(css("#plot-totals")) == ["5 strokes, 1.4 m of line"]
+  expect tab.texts(css("#plot-totals")) == ["4 strokes, 1.4 m of line"]
   tab.click("Download SVG")
   svg = tab.downloads()[0].text()
   expect values_of("width", svg) == ["297mm"] and values_of("stroke", svg) == ["#1f1a17", "#b4381f"]

@@ -15,14 +15,16 @@ test "in ink, the tower's lines stop at the buds' bases, and follow a correction
   tab.click("Courses and ribs")
   tab.click("Ink")
   tower = ".penwork path:first-child"
-  expect path_of(tab, tower)
-    .starts_with("M200 0L200 200L180 200M100 200L80 200L80 500M40 500L0 1000")
+  expect path_of(tab, tower).starts_with(
+    "M-180 200L-200 200L-200 0L200 0L200 200L180 200M100 200L80 200L80 500M40 500L0 1000"
+  )
 
   begin_drawing(tab, [(240, 50), (240, 100)])
   expect tab.count(css(".penwork")) == 0 and path_of(tab, "#outline").contains("L240 50L240 100")
   tab.pointer_up()
   expect tab.count(css(".spire")) == 0
-    and path_of(tab, tower).starts_with("M200 0L200 38L240 50L240 100")
+    and path_of(tab, tower)
+      .starts_with("M-240 100L-240 50L-200 38L-200 0L200 0L200 38L240 50L240 100")
 }
 
 test "a printout has only the elevation, and all of it even after zooming in" {
@@ -83,8 +85,7 @@ test "in ink, buds that overlap stop at the center line, and where their feet to
   buds = path_of(tab, ".penwork path:last-child")
   expect unmatched_edges(buds, axis: 0) == []
 
-  outline =
-    "M-120 600L120 600L120 660L264 720L264 732L180 900L132 960L60 960L60 1020M60 960L-60 960"
+  outline = "M0 600L120 600L120 660L264 720L264 732L180 900L132 960L60 960L60 1020M60 960L0 960"
   feet = "M0 600L0 660"
   courses = "M-120 660L120 660M-264 720L264 720"
   outer_rib = "M87 600L87 660L151.8 720L151.8 732L114 900L92.4 960"
