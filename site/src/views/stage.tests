@@ -93,3 +93,12 @@ test "in ink, buds that overlap stop at the center line, and where their feet to
   expect edges_of(buds).filter(((from, to)) => from.0 >= 0 or to.0 > 0)
     == edges_of(outline + feet + courses + outer_rib + inner_rib)
 }
+
+// A printout of Stone is painted in the same way, and so is Ink while a change is under way.
+test "in stone, the right bud stops at the center line" {
+  tab = open_tab(overlapping_link)
+  expect tab.count(css(".spire")) == 3 and tab.count(css("[clip-path]")) == 1
+  expect tab.attribute(css(".stonework > :last-child"), "clip-path") == "url(#right-half)"
+  expect tab.attribute(css("[clip-path] > .spire"), "transform") == "translate(60 600) scale(0.6)"
+  expect tab.attribute(css("#right-half rect"), "x") == "0"
+}
