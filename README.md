@@ -35,9 +35,9 @@ The brief leaves the rest open. These are the page's other rules and limits.
 - A tower's base is as wide as its widest corner that's within 5 units of the ground, since so small a gap can hardly be seen.
 - A bud is as large as its ledge and the "Bud size" setting allow, and stands in the middle of the ledge. On a slope it's sunk until its outer edge touches. Only its base has to fit, so its body may overlap its neighbors. Buds of different parents can even meet in one place, and are then both counted.
 - A ledge is taken to run right round the tower, so it can also carry a bud on the front. A switch turns those off. A spire on the center line belongs to neither half.
-- A bud is drawn in front of its parent, and lower buds in front of higher ones. Where a left and a right bud overlap across the center line, the right one is in front.
+- A bud is drawn in front of its parent, and lower buds in front of higher ones. That decides the right half of the picture, where a right bud is in front of its left twin. The left half is its mirror image, in Stone, Ink, Print and Plot, though Stone is lit from one side. No line is added where the halves meet.
 - No spire is under 1.5% of the main tower, and a generation that would take the cluster past 3,000 spires is left out whole. The page says why when it shows fewer generations than were asked for. The very densest towers, such as a pagoda of 2,971 spires, hold up Ink and Plot for some seconds while their lines are cut.
-- The pen draws each line that can be seen once. Lines that are only close together are both drawn, and a speck under 0.2 units long is left out.
+- The pen draws each line that can be seen once, even one that lies on the center line. Lines that are only close together are both drawn, and a speck under 0.2 units long is left out.
 - The kept tower goes to the head of the earlier towers when you pick a tower to start from, pick an earlier one, or change one from a link. Nothing else adds to the list, and Undo and Redo leave it alone. Picking the kept tower while it's shown does nothing.
 - A tower to start from isn't listed if its outline and settings are both unchanged, and a tower that's already listed moves to the head. The list holds twelve. A thirteenth pushes out the last, sparing one that was just picked.
 - If the browser has no room to list the kept tower, it isn't saved over. The page says that it couldn't save, holds the new tower in its address, as a link, and tries again at each change.
@@ -64,8 +64,8 @@ These are only tested.
 
 - That the definition of a ledge misses none that shows, and a bud's exact height on a slope. Ledges and seats are compared with a plain model, on generated towers and on 6,912 small ones that double back in every way. Turning degrees into a grade is tried for each setting.
 - The tidying of a shaky stroke and which way it's read, that a stroke is refused only if it would leave no valid outline, where a corner stops if it can't go all the way, and adding or removing a corner.
-- All of the drawing, which uses floating point. The order of the spires is compared with a plain painter's, and the plotter's file with one worked out by hand.
-- Hidden lines. A slow model measures every edge of every spire, rims included, and finds ink that's missing, stray, doubled or in the wrong generation. It's run on generated towers, on 576 small ones, and on the towers to start from with all the generations that the page shows. It takes one tower's outline and carving from the code. Rays check that the outline is just where stone meets sky, and the carving is checked by examples.
+- All of the drawing, which uses floating point. The order of the spires is compared with a plain painter's, and the plotter's file with one worked out by hand. For Stone, points on generated towers are checked to show the nearest spire on the right, and its twin on the left.
+- Hidden lines. A slow model measures every edge of every spire, rims included, and finds ink that's missing, stray, doubled or in the wrong generation. It also checks that every line has its mirror image in the same generation. It's run on generated towers, on 576 small ones, and on the towers to start from with all the generations that the page shows. It takes one tower's outline and carving from the code. Rays check that the outline is just where stone meets sky, and the carving is checked by examples.
 - When a tower is added to the earlier towers, which one that is, and the order of the rest. Random picks, links, changes, undos and reloads in two tabs are compared with a plain list.
 - Saving, links, undo, the keys and the gestures, including interrupted ones, by page tests that read back what's shown.
 

@@ -1,4 +1,6 @@
 // The front view of the whole cluster.
+import ../drawing/coats { coats_of }
+import ../drawing/layers { Layer }
 import ../drawing/lines { path_data, point_at }
 import ../drawing/tower
 import ../studio
@@ -49,6 +51,7 @@ view Stonework(finish: Finish) {
   live fresh = (studio.pending?.stretch() else []).map(point_at)
   live has_fresh = not @fresh.is_empty()
   live is_carved = studio.design.settings.is_carved
+  live coats = coats_of(studio.layers, studio.design.profile)
 
   <defs>
     <path id="fresh" d={path_data([@fresh, @fresh.map(point => point.mirrored())])} fill="none"/>
@@ -60,23 +63,36 @@ view Stonework(finish: Finish) {
         <stop class="shaded" offset="0.9"/>
       </linearGradient>
     }
+    <clipPath id="left-half"><rect x="-5000" y="-100" width="5000" height="5000"/></clipPath>
+    <clipPath id="right-half"><rect x="0" y="-100" width="5000" height="5000"/></clipPath>
   </defs>
   <g class="stonework">
-    for i, layer in studio.layers key i {
-      line_width = (line_width_for(finish, layer.scale) / layer.scale).round_to(2)
-      <g
-        class="spire generation-{layer.generation}"
-        transform="translate({layer.x} {layer.y}) scale({layer.scale})"
-        stroke-width={line_width}
-      >
-        <use href="#outline"/>
-        if layer.can_be_carved() {
-          if @is_carved { <use href="#carving" class="carving"/> }
-          if @has_fresh {
-            <use href="#fresh" class="fresh" stroke-width={3.0 * line_width}/>
-          }
-        }
-      </g>
+    for i, coat in @coats key i {
+      if coat.half is some(half) {
+        <g clip-path={if half == :left { "url(#left-half)" } else { "url(#right-half)" }}>
+          <Spire layer={coat.layer} finish={finish} is_carved={@is_carved} has_fresh={@has_fresh}/>
+        </g>
+      } else {
+        <Spire layer={coat.layer} finish={finish} is_carved={@is_carved} has_fresh={@has_fresh}/>
+      }
+    }
+  </g>
+}
+
+view Spire(layer: Layer, finish: Finish, is_carved: Bool, has_fresh: Bool) {
+  line_width = (line_width_for(finish, layer.scale) / layer.scale).round_to(2)
+
+  <g
+    class="spire generation-{layer.generation}"
+    transform="translate({layer.x} {layer.y}) scale({layer.scale})"
+    stroke-width={line_width}
+  >
+    <use href="#outline"/>
+    if layer.can_be_carved() {
+      if is_carved { <use href="#carving" class="carving"/> }
+      if has_fresh {
+        <use href="#fresh" class="fresh" stroke-width={3.0 * line_width}/>
+      }
     }
   </g>
 }
