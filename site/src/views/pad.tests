@@ -1,4 +1,4 @@
-import test_tabs { css }
+import test_tabs { css, open_tab }
 import ../steps {
   begin_drawing, draw, open_two_steps, path_of, point_on_pad, profile_on, two_steps_path,
 }
@@ -116,4 +116,34 @@ test "a ledge that's drawn twice gets one seat, which is counted once" {
   expect profile_on(tab) == "M200 0L200 200L50 200L200 200L50 200L0 900"
   expect tab.texts(css("#pad .size")) == ["37%"]
   expect tab.texts(css(".census tbody tr")) == ["Tower 0 1 0", "1 1 1 1", "2 4 1 4", "3 13 1 13"]
+}
+
+test "a ledge that's gone over twice with an unsteady hand gets one bud, on top" {
+  tab = open_tab("/")
+  tab.click("Bare")
+  draw(tab, [(200, 0), (200, 200), (50, 200), (200, 203), (50, 206), (0, 900)])
+  expect tab.texts(css(".census h2")) == ["40 spires"]
+  expect tab.texts(css(".census tbody tr")) == ["Tower 0 1 0", "1 1 1 1", "2 4 1 4", "3 13 1 13"]
+  expect tab.texts(css("#pad .size")) == ["37%"] and tab.count(css(".ledge.bare")) == 0
+  expect path_of(tab, ".ledge.cramped") == "M200 200L50 200"
+}
+
+// The middle of the ledge is 125 out and 200 up.
+fn slit_link(reach: Int, height: Int) -> Text {
+  "/?tower=1.3.10.40.30.1.1.200.0.200.200.50.200.50.{height}.{reach}.{height}.{reach}.400.0.900"
+}
+
+test "a ledge with stone 9 above its middle has no headroom, and isn't called too narrow" {
+  tab = open_tab(slit_link(125, 209))
+  tab.type("Smallest bud", each("10", "40"))
+  expect tab.texts(css(".census h2")) == ["1 spire"]
+  expect tab.texts(css("#pad text.cramped")) == ["no headroom"]
+  expect (tab.count(css(".ledge.cramped")), tab.count(css(".ledge.bare"))) == (1, 0)
+  expect tab.texts(css(".ending"))
+    == ["No ledge has room for a bud. Open up one that has no headroom, or draw another."]
+}
+
+test "it buds if the stone is 10 above, or stops short of its middle" {
+  tab = open_tab(each(slit_link(125, 210), slit_link(124, 209)))
+  expect tab.texts(css(".census h2")) == ["40 spires"] and tab.count(css("#pad .cramped")) == 0
 }
