@@ -36,7 +36,7 @@ pub type Cluster {
   claim every number in 1..@generations.size {
     is_whole(@generations[number], @generations[number - 1], @seats, @growth.has_front_buds)
   }
-  // The ledges that show, and have room for a bud, have one seat each.
+  // The ledges that show, and have the width and the headroom for a bud, have one seat each.
   claim are_seats_of(@seats, @profile, @growth.grade, @growth.sizes) and are_apart(@seats)
   // The left and right halves hold the same number of spires in each generation.
   claim every spires in @generations { is_symmetric(spires) }

@@ -159,7 +159,7 @@ proof fn ledge_is_in_the_open(ledge: Ledge, profile: Profile, grade: Grade) {
 }
 
 // The last edge between these corners that starts further out than `x`.
-spec fn last_crossing(x: Int, first: Int, last: Int, corners: [Corner]) -> Int {
+pub spec fn last_crossing(x: Int, first: Int, last: Int, corners: [Corner]) -> Int {
   require 0 <= first < last < corners.size and corners[last].x <= x < corners[first].x
   claim first <= result < last and corners[result].x > x
   claim every i in result + 1..=last { corners[i].x <= x }

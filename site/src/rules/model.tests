@@ -38,6 +38,7 @@ pub fn plain_seats(profile: Profile, grade: Int, sizes: Sizes) -> List<PlainSeat
   plain_ledges(profile, grade).filter_map(ledge => {
     (outer, inner) = (100 * Int(ledge[0].x), 100 * Int(ledge[ledge.size - 1].x))
     x = (outer + inner) / 2
+    if is_cramped(x, ledge, skyline(profile)) { return none }
     for size in reverse Int(sizes.smallest)..=sizes.largest {
       outer_edge = x + foot * size
       if outer_edge <= outer {
@@ -53,4 +54,24 @@ fn ground_at(x: Int, ledge: [Corner]) -> Int {
   next = ledge.find_where(corner => corner.x * 100 < x) else panic("that's not over the ledge")
   (outer, inner) = (ledge[next - 1], ledge[next])
   (outer.y * (x - inner.x * 100) + inner.y * (outer.x * 100 - x)) / (outer.x - inner.x)
+}
+
+// Goes up the skyline from the ledge to a ceiling that's 10 above its surface at `x`, and sees
+// whether it gets as far out as `x` on the way. Heights are multiplied by `run`, to keep them exact.
+fn is_cramped(x: Int, ledge: [Corner], seen: [Corner]) -> Bool {
+  next = ledge.find_where(corner => corner.x * 100 < x) else panic("that's not over the ledge")
+  (outer, inner) = (ledge[next - 1], ledge[next])
+  run = 100 * (outer.x - inner.x)
+  ceiling = (inner.y + 10) * run - (inner.y - outer.y) * (x - inner.x * 100)
+
+  end = seen.find_last_where(corner => corner == ledge.last()) else panic("that ledge isn't seen")
+  for i in end + 1..seen.size {
+    (low, high) = (seen[i - 1], seen[i])
+    (under, over) = (ceiling - low.y * run, high.y * run - ceiling)
+    if under <= 0 { return false }
+    if over >= 0 { return 100 * (low.x * over + high.x * under) > x * (over + under) }
+    if high.x * 100 >= x { return true }
+  }
+
+  false
 }

@@ -34,6 +34,17 @@ pub fn tower_through(seeds: [Corner]) -> Profile {
   Profile([foot].list() + middle.sorted_by(corner => corner.y) + [Corner(0, 900)])
 }
 
+// A tower with a band of slits and folds, where each corner is up to 7 above the one before.
+pub fn slit_tower(seeds: [Corner]) -> Profile {
+  var corners: List<Corner> = [Corner(10, 0)], y = 100
+  for seed in seeds.first_items(12) {
+    y += seed.y * 5 % 8
+    corners.push(Corner(seed.x * 7 % 12 * 15, y))
+  }
+
+  Profile(corners + [Corner(0, 900)])
+}
+
 // Every tower with this many corners between its foot and its tip, where each has one of four
 // reaches, and is level with the one before, a little above it or far above it.
 pub fn small_towers(corner_count: Int) -> List<Profile> {

@@ -1,4 +1,5 @@
 // Decides which ledges get a bud, how large it is, and where it stands.
+import ./headroom { is_clear_above }
 import ./ledges { Grade, Ledge, find_ledges, is_below, is_in_the_open, is_ledge_of, lies_on }
 import ./profile { Profile }
 
@@ -30,17 +31,21 @@ spec fn is_best(seat: Seat, foot: Int, sizes: Sizes) -> Bool {
     and (seat.size == sizes.largest or not has_room(seat.ledge, foot, seat.size + 1))
 }
 
-// Each seat is the best one on a ledge that shows, and each ledge with room for a bud has one.
+// Each seat is the best one on a ledge that shows and has headroom, and each such ledge that's wide
+// enough for a bud has one.
 pub spec fn are_seats_of(seats: [Seat], profile: Profile, grade: Int, sizes: Sizes) -> Bool {
   (corners, foot) = (profile.corners, profile.foot())
   are_sound = every seat in seats {
     is_ledge_of(seat.ledge, corners, grade)
       and is_in_the_open(seat.ledge, corners, grade)
+      and is_clear_above(seat.ledge, corners)
       and is_best(seat, foot, sizes)
   }
 
   are_sound and every ledge: Ledge {
-    if is_ledge_of(ledge, corners, grade) and has_room(ledge, foot, sizes.smallest) {
+    if is_ledge_of(ledge, corners, grade)
+        and has_room(ledge, foot, sizes.smallest)
+        and is_clear_above(ledge, corners) {
       any seat in seats { seat.ledge == ledge }
     }
   }

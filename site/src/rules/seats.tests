@@ -1,6 +1,6 @@
 import ./model { PlainSeat, plain_seats }
 import ./profile { Corner }
-import ./samples { profile_of, small_towers, tower_through, two_steps }
+import ./samples { profile_of, slit_tower, small_towers, tower_through, two_steps }
 
 fn sizes_seated(smallest: BudSize, largest: BudSize) -> List<Int> {
   find_seats(two_steps(), 0, Sizes { smallest, largest }).map(seat => Int(seat.size))
@@ -48,4 +48,35 @@ test "the seats are those of the plain model" (seeds: List<Corner>, grade: Grade
 test "the same holds for every way that a few corners can double back" {
   sizes = each(Sizes { smallest: 5, largest: 10 }, Sizes { smallest: 30, largest: 60 })
   for tower in small_towers(4) { check_seats(tower, 50, sizes) }
+}
+
+test "the same holds among slits" (seeds: List<Corner>, grade: Grade, sizes: Sizes) {
+  check_seats(slit_tower(seeds), grade, sizes)
+}
+
+test "the same holds for each eave that's close to a level or sloping ledge's middle" {
+  (inner, rise) = (each(40, 41), each(0, 1, 7, 20))
+  for wall in 0..=11 {
+    for eave_rise in 0..=12 {
+      for reach in [69, 70, 71, 100, 130] {
+        y = 100 + rise + wall
+        tower = profile_of([
+          (100, 0),
+          (100, 100),
+          (inner, 100 + rise),
+          (inner, y),
+          (reach, y + eave_rise),
+          (0, 900),
+        ])
+        check_seats(tower, 50, Sizes { smallest: 5, largest: 60 })
+      }
+    }
+  }
+}
+
+// Both the slope and the eave over it are at a third of their height there, so 3⅓ and 13⅓ up.
+test "headroom is measured exactly, and from the slope's surface, however the bud is sunk" {
+  (reach, count) = each((150, 1), (151, 0))
+  tower = profile_of([(50, 0), (120, 100), (90, 100), (0, 110), (15, 110), (reach, 120), (0, 900)])
+  expect find_seats(tower, 50, Sizes { smallest: 5, largest: 60 }).size == count
 }
