@@ -32,6 +32,7 @@ The brief leaves the rest open. These are the page's other rules and limits.
 - An outline may lean out, but never turns downward. Where a stroke dips, it stays level. It has at most 300 corners.
 - A ledge is an unbroken stretch that runs inward, no more steeply than the "Steepest ledge" setting. That angle is rounded to a whole percent of grade, which moves it by less than a third of a degree.
 - Where an outline doubles back along one level, only what shows from above is a ledge: the way in from its outermost corner to where it leaves that level. A fold inside the wall isn't one, and isn't drawn. A shelf with no thickness is one, and one that's drawn twice counts once.
+- A ledge needs 10 units of headroom. It gets no bud, on any face, if its own tower's stone is less than that straight above its surface at its middle. Stone that reaches exactly as far out as the middle counts, and so does a shelf with no thickness. The pad marks such a ledge "no headroom", even if it's also too narrow. An old save or link with a slit or a fold may show fewer buds than it did.
 - A tower's base is as wide as its widest corner that's within 5 units of the ground, since so small a gap can hardly be seen.
 - A bud is as large as its ledge and the "Bud size" setting allow, and stands in the middle of the ledge. On a slope it's sunk until its outer edge touches. Only its base has to fit, so its body may overlap its neighbors. Buds of different parents can even meet in one place, and are then both counted.
 - A ledge is taken to run right round the tower, so it can also carry a bud on the front. A switch turns those off. A spire on the center line belongs to neither half.
@@ -49,7 +50,8 @@ These are proved for every outline and setting.
 
 - The three rules hold for every cluster that can be built. Each bud names one parent in the generation before, and is smaller. Both ends of its base are within a ledge of that parent, at a height between the ledge's ends, and a front bud's base is no wider than its ledge. Each spire has a mirror image.
 - Across its whole width, a ledge faces upward, is gentle enough, and has none of its own tower's wall standing on it.
-- Every ledge is found. It gets no seat if the smallest bud allowed won't fit, and otherwise just one, in its middle, for the largest that does, in whole percents.
+- No bud stands on a ledge with less than 10 units of headroom at its middle, measured exactly. The ledges that are listed for the pad to mark are just those with less.
+- Every ledge is found. It gets no seat if it lacks that headroom, or if the smallest bud allowed won't fit, and otherwise just one, in its middle, for the largest that does, in whole percents.
 - Each spire before the last generation has exactly one bud on each face of each seat, unless that bud would be under 1.5%, or is on the front and those are off. The bud has its seat's place, and its size to within 0.01% of the main tower. No spire has two buds in one place.
 - No spire is under 1.5%, and there are at most 3,000.
 - A cluster has the generations that were asked for, or else fewer and the true reason: no ledge has room, every next bud would be too small, or the next generation would take it past 3,000.
@@ -62,7 +64,7 @@ The claims about a cluster are in site/src/rules/cluster.stet, mostly on its typ
 
 These are only tested.
 
-- That the definition of a ledge misses none that shows, and a bud's exact height on a slope. Ledges and seats are compared with a plain model, on generated towers and on 6,912 small ones that double back in every way. Turning degrees into a grade is tried for each setting.
+- That the definition of a ledge misses none that shows, and a bud's exact height on a slope. Ledges and seats are compared with a plain model, on generated towers, some full of slits, and on 6,912 small ones that double back in every way. Turning degrees into a grade is tried for each setting.
 - The tidying of a shaky stroke and which way it's read, that a stroke is refused only if it would leave no valid outline, where a corner stops if it can't go all the way, and adding or removing a corner.
 - All of the drawing, which uses floating point. The order of the spires is compared with a plain painter's, and the plotter's file with one worked out by hand. For Stone, points on generated towers are checked to show the nearest spire on the right, and its twin on the left.
 - Hidden lines. A slow model measures every edge of every spire, rims included, and finds ink that's missing, stray, doubled or in the wrong generation. It also checks that every line has its mirror image in the same generation. It's run on generated towers, on 576 small ones, and on the towers to start from with all the generations that the page shows. It takes one tower's outline and carving from the code. Rays check that the outline is just where stone meets sky, and the carving is checked by examples.

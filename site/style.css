@@ -7,6 +7,7 @@
   --font-heading: "Iowan Old Style", "Palatino Linotype", Palatino, Georgia, serif;
   --ledge: light-dark(#2c7a3f, #7fd08f);
   --narrow-ledge: light-dark(#c2255c, #ff8fb3);
+  --cramped-ledge: light-dark(#6741d9, #b9a4ff);
   --fresh: light-dark(#0099a8, #5ff5e6);
   --paper: light-dark(#faf4e8, #211b18);
 }

@@ -12,6 +12,15 @@ test "every tower to start from has buds, but for the bare one" {
   }
 }
 
+test "the towers to start from have their known numbers of spires" {
+  tab = open_tab("/")
+  counts = [454, 334, 118, 157, 251, 1]
+  for i, preset in Preset.all {
+    tab.click(preset.label)
+    expect tab.count(css(".spire")) == counts[i] and tab.count(css(".ledge.cramped")) == 0
+  }
+}
+
 test "on a phone or a tablet, the pad and the elevation are both in view" {
   tab = open_tab("/")
   tab.resize(each(390, 820), 800)

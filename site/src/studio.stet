@@ -11,6 +11,7 @@ import ./rules/change { Change }
 import ./rules/cluster { grow }
 import ./rules/design { Design }
 import ./rules/earlier { SavedList, headed_by, read_list }
+import ./rules/headroom { cramped_ledges }
 import ./rules/presets { Preset }
 
 live saved = storage.slot("tower", "", from_text: read_code, on.outside_change: follow_other_tab())
@@ -34,6 +35,7 @@ pub live design = match @pending {
 }
 
 pub live cluster = grow(@design.profile, @design.settings.growth())
+pub live cramped = cramped_ledges(@design.profile, @cluster.growth.grade)
 pub live layers = back_to_front(@cluster)
 pub live size = extent(@layers, @design.profile)
 pub live pen_lines = visible_lines(@layers, @design.profile, @design.settings.is_carved)

@@ -57,19 +57,24 @@ fn ground_at(x: Int, ledge: [Corner]) -> Int {
 }
 
 // Goes up the skyline from the ledge to a ceiling that's 10 above its surface at `x`, and sees
-// whether it gets as far out as `x` on the way. Heights are multiplied by `run`, to keep them exact.
+// whether it gets as far out as `x` on the way. Heights are multiplied by `run`, to keep them
+// exact.
 fn is_cramped(x: Int, ledge: [Corner], seen: [Corner]) -> Bool {
   next = ledge.find_where(corner => corner.x * 100 < x) else panic("that's not over the ledge")
   (outer, inner) = (ledge[next - 1], ledge[next])
   run = 100 * (outer.x - inner.x)
   ceiling = (inner.y + 10) * run - (inner.y - outer.y) * (x - inner.x * 100)
 
-  end = seen.find_last_where(corner => corner == ledge.last()) else panic("that ledge isn't seen")
-  for i in end + 1..seen.size {
+  last_tread = seen.find_last_where(corner => corner == ledge[ledge.size - 2])
+    else panic("that ledge isn't seen")
+  for i in last_tread + 2..seen.size {
     (low, high) = (seen[i - 1], seen[i])
     (under, over) = (ceiling - low.y * run, high.y * run - ceiling)
     if under <= 0 { return false }
-    if over >= 0 { return 100 * (low.x * over + high.x * under) > x * (over + under) }
+    if over >= 0 {
+      return 100 * (low.x * over + high.x * under) > x * (over + under)
+    }
+
     if high.x * 100 >= x { return true }
   }
 

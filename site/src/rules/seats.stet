@@ -1,5 +1,5 @@
 // Decides which ledges get a bud, how large it is, and where it stands.
-import ./headroom { is_clear_above }
+import ./headroom { has_headroom, is_clear_above }
 import ./ledges { Grade, Ledge, find_ledges, is_below, is_in_the_open, is_ledge_of, lies_on }
 import ./profile { Profile }
 
@@ -113,7 +113,8 @@ pub fn find_seats(profile: Profile, grade: Grade, sizes: Sizes) -> List<Seat> {
   var seats = List<Seat>()
   for at, ledge in ledges {
     invariant every i in 0..at {
-      if has_room(ledges[i], profile.foot(), sizes.smallest) {
+      if has_room(ledges[i], profile.foot(), sizes.smallest)
+          and is_clear_above(ledges[i], profile.corners) {
         any seat in seats { seat.ledge == ledges[i] }
       }
     }
@@ -122,6 +123,7 @@ pub fn find_seats(profile: Profile, grade: Grade, sizes: Sizes) -> List<Seat> {
       every i in at..ledges.size { is_under(seat, ledges[i]) }
     }
 
+    if not has_headroom(ledge, profile) { continue }
     seat = seat_on(ledge, profile, sizes) else continue
     seats.push(seat)
   }

@@ -80,3 +80,10 @@ test "headroom is measured exactly, and from the slope's surface, however the bu
   tower = profile_of([(50, 0), (120, 100), (90, 100), (0, 110), (15, 110), (reach, 120), (0, 900)])
   expect find_seats(tower, 50, Sizes { smallest: 5, largest: 60 }).size == count
 }
+
+test "a shelf with no thickness takes the headroom of a slope just under it" {
+  tower = profile_of([(10, 0), (105, 100), (30, 103), (105, 103), (30, 103), (0, 900)])
+  sizes = Sizes { smallest: 5, largest: 5 }
+  expect find_seats(tower, 4, sizes).map(seat => seat.y) == [10_300]
+  check_seats(tower, 4, sizes)
+}

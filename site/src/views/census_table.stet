@@ -3,11 +3,12 @@ import ../rules/census { census }
 import ../rules/cluster { Ending }
 import ../studio
 
-table explanation(ending: Ending) -> Str {
-  :complete  => ""
-  :no_seats  => "No ledge is wide enough for a bud. Draw one, or narrow the foot."
-  :too_small => "The next generation would be too small to draw."
-  :too_many  => "The next generation would be too many to draw."
+table explanation(ending: Ending, has_cramped_ledge: Bool) -> Str {
+  :complete  | _     => ""
+  :no_seats  | false => "No ledge is wide enough for a bud. Draw one, or narrow the foot."
+  :no_seats  | true  => "No ledge has room for a bud. Open up one that has no headroom, or draw another."
+  :too_small | _     => "The next generation would be too small to draw."
+  :too_many  | _     => "The next generation would be too many to draw."
 }
 
 pub view CensusTable() {
@@ -32,6 +33,8 @@ pub view CensusTable() {
         }
       }
     </data_table.Table>
-    <p class="muted ending" role="status">{explanation(studio.cluster.ending)}</p>
+    <p class="muted ending" role="status">
+      {explanation(studio.cluster.ending, not studio.cramped.is_empty())}
+    </p>
   </section>
 }

@@ -18,3 +18,4 @@ header { display: flex; align-items: center; justify-content: space-between }
 .legend li::before { content: ""; width: 18px }
 .legend .seated::before { border-top: 4px solid var(--ledge) }
 .legend .bare::before { border-top: 4px dotted var(--narrow-ledge) }
+.legend .cramped::before { border-top: 4px dashed var(--cramped-ledge) }

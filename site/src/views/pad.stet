@@ -38,6 +38,7 @@ pub view Pad() {
     <ul class="legend muted">
       <li class="seated">"Ledge, with its bud's size"</li>
       <li class="bare">"Too narrow for a bud"</li>
+      <li class="cramped">"Under 10 units of headroom"</li>
     </ul>
   </section>
 }

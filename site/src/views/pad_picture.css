@@ -11,10 +11,13 @@ path { fill: none; stroke-linejoin: round; stroke-linecap: round; vector-effect:
 
 .ledge { stroke: var(--ledge); stroke-width: 4 }
 .ledge.bare { stroke: var(--narrow-ledge); stroke-dasharray: 0 6 }
+.ledge.cramped { stroke: var(--cramped-ledge); stroke-dasharray: 6 3; stroke-linecap: butt }
 .fresh { stroke: var(--fresh); stroke-width: 2.5 }
 .handle { fill: var(--card); stroke: var(--foreground); stroke-width: 2; cursor: grab }
 .handle.picked { fill: var(--fresh) }
 
 text { font-size: 23px; text-anchor: middle }
-.size { fill: var(--ledge); font-weight: 600; stroke: var(--card); stroke-width: 7; paint-order: stroke }
+.size, text.cramped { font-weight: 600; stroke: var(--card); stroke-width: 7; paint-order: stroke }
+.size { fill: var(--ledge) }
+text.cramped { fill: var(--cramped-ledge); text-anchor: end }
 .side { fill: var(--muted-foreground); font-style: italic }

@@ -25,9 +25,11 @@ pub view PadPicture() {
     }
     <path id="profile" d={path_data([@half])}/>
     for i, ledge in find_ledges(@profile, studio.cluster.growth.grade) key i {
+      is_cramped = studio.cramped.has(ledge)
       <path
         class="ledge"
-        class.bare={not studio.cluster.seats.any(seat => seat.ledge == ledge)}
+        class.cramped={is_cramped}
+        class.bare={not is_cramped and not studio.cluster.seats.any(seat => seat.ledge == ledge)}
         d={path_data([ledge.surface(@profile).map(point_at)])}
       />
     }
@@ -37,6 +39,9 @@ pub view PadPicture() {
     }
   </g>
   for i, seat in studio.cluster.seats key i { <SizeLabel ledge={seat.ledge} size={seat.size}/> }
+  for i, ledge in studio.cramped key i {
+    <text class="cramped" x={ledge.outer.x - 8} y={28 - ledge.outer.y}>"no headroom"</text>
+  }
   <text class="side" x={-max_reach / 2} y="29">"mirrored"</text>
   <text class="side" x={max_reach / 2} y="29">"draw on this side"</text>
 }
