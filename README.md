@@ -36,7 +36,7 @@ The brief leaves the rest open. These are the page's other rules and limits.
 - A tower's base is as wide as its widest corner that's within 5 units of the ground, since so small a gap can hardly be seen.
 - A bud is as large as its ledge and the "Bud size" setting allow, and stands in the middle of the ledge. On a slope it's sunk until its outer edge touches. Only its base has to fit, so its body may overlap its neighbors. Buds of different parents can even meet in one place, and are then both counted.
 - A ledge is taken to run right round the tower, so it can also carry a bud on the front. A switch turns those off. A spire on the center line belongs to neither half.
-- A bud is drawn in front of its parent, and lower buds in front of higher ones. That decides the right half of the picture, where a right bud is in front of its left twin. The left half is its mirror image, in Stone, Ink, Print and Plot, though Stone is lit from one side. No line is added where the halves meet.
+- A bud is drawn in front of its parent, and lower buds in front of higher ones. That decides the right half of the picture. The left half is its mirror image, in Stone, Ink, Print and Plot, though Stone is lit from one side. No line is added where the halves meet.
 - No spire is under 1.5% of the main tower, and a generation that would take the cluster past 3,000 spires is left out whole. The page says why when it shows fewer generations than were asked for. The very densest towers, such as a pagoda of 2,971 spires, hold up Ink and Plot for some seconds while their lines are cut.
 - The pen draws each line that can be seen once, even one that lies on the center line. Lines that are only close together are both drawn, and a speck under 0.2 units long is left out.
 - The kept tower goes to the head of the earlier towers when you pick a tower to start from, pick an earlier one, or change one from a link. Nothing else adds to the list, and Undo and Redo leave it alone. Picking the kept tower while it's shown does nothing.
