@@ -84,3 +84,8 @@ test "the same holds where four generations of large buds reach across the cente
   sizes = Sizes { smallest: 10, largest: 60 }
   check_ink(Preset.lotus.profile(), Growth { ..sides_only, generations: 4, grade: 58, sizes })
 }
+
+test "the same holds where the point of a very flat eave only just misses a line" {
+  flared = profile_of([(126, 0), (345, 1), (97, 1), (205, 810), (97, 810), (221, 900), (0, 900)])
+  check_ink(flared, Growth { ..sides_only, grade: 60, has_front_buds: true })
+}
