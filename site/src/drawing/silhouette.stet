@@ -55,6 +55,12 @@ fn Band.covered(self, from: Point, to: Point) -> Span {
   span.keep_inside(@top - from.y, @top - to.y)
   span.keep_inside(from_reach - from.x, to_reach - to.x)
   span.keep_inside(from_reach + from.x, to_reach + to.x)
+  if span.start >= span.end { return span }
+
+  // Where a very flat side meets the top or the bottom, their rims overlap far beyond the corner.
+  widest = max(@reach, @reach_at(@top))
+  span.keep_inside(widest - from.x, widest - to.x)
+  span.keep_inside(widest + from.x, widest + to.x)
   span
 }
 
