@@ -89,3 +89,8 @@ test "the same holds where the point of a very flat eave only just misses a line
   flared = profile_of([(126, 0), (345, 1), (97, 1), (205, 810), (97, 810), (221, 900), (0, 900)])
   check_ink(flared, Growth { ..sides_only, grade: 60, has_front_buds: true })
 }
+
+test "the same holds where a line goes behind an edge that's almost parallel to it" {
+  leaning = profile_of([(187, 0), (264, 1), (291, 270), (27, 270), (0, 540), (0, 900)])
+  check_ink(leaning, Growth { ..sides_only, grade: 60 })
+}
