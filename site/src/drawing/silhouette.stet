@@ -7,7 +7,7 @@ import ./lines { Point, point_at }
 
 // A line that lies right on a silhouette's rim counts as covered, as a ledge is by a bud's base.
 // Otherwise the pen would draw it twice.
-const rim = 0.000001
+const rim = 0.0000001
 
 // `reach` is half its width at the bottom, and `flare` is what that gains for each unit of height.
 data Band { bottom: F64, top: F64, reach: F64, flare: F64 }
