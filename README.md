@@ -13,7 +13,7 @@ It's written in Stet, whose pages are experimental. It has been tried only in Ch
 
 - **Draw** over any stretch of the outline to replace it. Go out and then back in to make a ledge. A stroke that ends within 10 units of the center line makes a new tip, so one from the ground to the center line is a whole new tower. If you draw both halves, one is kept. Escape drops a stroke, and Ctrl+Z undoes one.
 - **Corners** lets you drag one corner, or drag an edge to add one. It also works by keyboard, where an arrow moves a corner by 4 units, or by 20 with Shift and 1 with Alt. The pad is 1,000 units high.
-- **For larger buds,** widen a ledge or narrow the foot. Eaves and cornices give the most room.
+- **For larger buds,** widen a ledge, narrow the foot, or raise **Lean**, which lets a bud on a narrow step be built into the wall behind it. Kandariya shows how that looks.
 - **Stone** shades each generation, and **Ink** shows the lines that a pen would draw.
 - **Plot** downloads those lines as an SVG for A4, A3 or US Letter, with a layer for each generation. **Print** gives a line drawing on one sheet.
 - The browser keeps your latest tower, and **Copy link** shares it. A tower from a link replaces yours only once you change it. A save that can't be read gives the first tower, and is set aside in the browser's storage as "tower.unread".
@@ -27,6 +27,8 @@ These three are from [SPEC.md](SPEC.md).
 2. A ledge gets a bud only if the bud's base fits on it.
 3. The left and right halves hold the same number of spires in each generation.
 
+For a bud that stands free, "its base fits" means that all of its base is on the ledge. For one that leans, it means that its parent's wall cuts away no more of the base than Lean allows, and that all the rest is on the ledge. Whatever is further in than the ledge's inner end counts as cut away.
+
 The brief leaves the rest open. These are the page's other rules and limits.
 
 - An outline may lean out, but never turns downward. Where a stroke dips, it stays level. It has at most 300 corners.
@@ -34,9 +36,15 @@ The brief leaves the rest open. These are the page's other rules and limits.
 - Where an outline doubles back along one level, only what shows from above is a ledge: the way in from its outermost corner to where it leaves that level. A fold inside the wall isn't one, and isn't drawn. A shelf with no thickness is one, and one that's drawn twice counts once.
 - A ledge needs 10 units of headroom. It gets no bud, on any face, if its own tower's stone is less than that straight above its surface at its middle. Stone that reaches exactly as far out as the middle counts, and so does a shelf with no thickness. The pad marks such a ledge "no headroom", even if it's also too narrow. An old save or link with a slit or a fold may show fewer buds than it did.
 - A tower's base is as wide as its widest corner that's within 5 units of the ground, since so small a gap can hardly be seen.
-- A bud is as large as its ledge and the "Bud size" setting allow, and stands in the middle of the ledge. On a slope it's sunk until its outer edge touches. Only its base has to fit, so its body may overlap its neighbors. Buds of different parents can even meet in one place, and are then both counted.
-- A ledge is taken to run right round the tower, so it can also carry a bud on the front. A switch turns those off. A spire on the center line belongs to neither half.
-- A bud is drawn in front of its parent, and lower buds in front of higher ones. That decides the right half of the picture. The left half is its mirror image, in Stone, Ink, Print and Plot, though Stone is lit from one side. No line is added where the halves meet.
+- A ledge's bud is the largest, in whole percents within "Bud size", that meets two limits. The ledge is at least as wide as the uncut base less the share that "Lean" gives, which is 0–80%. And the uncut base is no wider than from the ledge's outer end to its parent's center line. A ledge where the smallest bud fails either limit is too narrow.
+- If that bud's whole base fits, it stands free in the middle of the ledge, and on a slope it's sunk until its outer edge touches. Otherwise it leans: it's upright, with its base's outer edge at the ledge's outer end, and at that end's height. With Lean at 0, no bud leans.
+- A bud that leans on its parent's left or right grows no buds on its own side that faces that wall. Those count toward nothing, but a bud that's only hidden still counts.
+- Only a bud's base has to fit, so its body may overlap its neighbors. Buds of different parents can even meet in one place, and are then both counted.
+- A ledge is taken to run right round the tower, so it can also carry a bud on the front, of the same size and at the same height. One that leans is cut at the back, so it's drawn whole. A switch turns those off. A spire on the center line belongs to neither half.
+- A bud that leans on the left or right is drawn just behind its parent, with all that grows on it. Any other is in front of its parent. Within each of those two groups, lower buds are in front of higher ones. That decides the right half of the picture. The left half is its mirror image, in Stone, Ink, Print and Plot, though Stone is lit from one side. No line is added where the halves meet.
+- The pad shows a leaning bud cut off by the wall, and marks its ledge as in "33%, leans".
+- "Let buds lean" is offered under the pad when Lean is under 75%, and 75% would give more generations than are shown. It sets 75%, as one step for Undo.
+- Bare has a Lean of 75%, so that a first drawing buds. Saves, links and earlier towers from before there was a Lean open with 0. Towers that differ only in Lean are different towers, so a Bare that was saved back then gets listed when it's replaced.
 - No spire is under 1.5% of the main tower, and a generation that would take the cluster past 3,000 spires is left out whole. The page says why when it shows fewer generations than were asked for. The very densest towers, such as a pagoda of 2,971 spires, hold up Ink and Plot for some seconds while their lines are cut.
 - The pen draws each line that can be seen once, even one that lies on the center line. Lines that are only close together are both drawn, and a speck under 0.2 units long is left out.
 - The kept tower goes to the head of the earlier towers when you pick a tower to start from, pick an earlier one, or change one from a link. Nothing else adds to the list, and Undo and Redo leave it alone. Picking the kept tower while it's shown does nothing.
