@@ -37,7 +37,7 @@ pub type Cluster {
     is_whole(@generations[number], @generations[number - 1], @seats, @growth.has_front_buds)
   }
   // The ledges that show, and have the width and the headroom for a bud, have one seat each.
-  claim are_seats_of(@seats, @profile, @growth.grade, @growth.sizes) and are_apart(@seats)
+  claim are_seats_of(@seats, @profile, @growth.grade, @growth.sizes, 0) and are_apart(@seats)
   // The left and right halves hold the same number of spires in each generation.
   claim every spires in @generations { is_symmetric(spires) }
   // No spire is under 1.5% of the main tower, and there are at most 3,000. The README's numbers are
@@ -73,7 +73,7 @@ spec fn is_reason(
 pub fn grow(profile: Profile, growth: Growth) -> Cluster {
   claim result.profile == profile and result.growth == growth
 
-  seats = find_seats(profile, growth.grade, growth.sizes)
+  seats = find_seats(profile, growth.grade, growth.sizes, 0)
   var generations: List<List<Spire>> = [[main_tower]]
   var ending = Ending.complete, total = 1
   for number in 0..growth.generations {

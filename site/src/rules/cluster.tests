@@ -77,7 +77,7 @@ test "each seat of each spire gets exactly one bud to a face" (
 ) {
   cluster = grow(tower_through(seeds), growth)
   expect cluster.spire_count() <= 3000
-  seats = plain_seats(tower_through(seeds), growth.grade, growth.sizes)
+  seats = plain_seats(tower_through(seeds), growth.grade, growth.sizes, 0)
   for number in 1..cluster.generations.size {
     // This is the plain way to grow a generation, which knows nothing of twins.
     var expected = List<(Int, Int, Int, Int)>()

@@ -76,7 +76,7 @@ pub fn next_generation(
   has_front_buds: Bool,
 ) -> List<Spire> {
   proved require is_symmetric(parents) and are_paired(parents)
-  proved require foot > 0 and every seat in seats { fits(seat, foot) }
+  proved require foot > 0 and every seat in seats { fits(seat, foot, 0) }
   claim is_sound(result, parents, seats, foot) and are_paired(result)
   claim is_whole(result, parents, seats, has_front_buds)
   claim result.size == due_count(parents, seats, has_front_buds)
@@ -161,7 +161,7 @@ fn add_with_twin(
 ) {
   proved require is_symmetric(parents) and is_sound(buds, parents, seats, foot)
   proved require 0 <= origin.parent < parents.size and 0 <= origin.seat < seats.size
-  proved require foot > 0 and fits(seats[origin.seat], foot)
+  proved require foot > 0 and fits(seats[origin.seat], foot, 0)
   proved require are_paired(parents) and are_paired(buds)
   claim is_sound(buds, parents, seats, foot) and are_paired(buds)
   spec image = mirror_image(origin, parents)

@@ -3,7 +3,7 @@ import ./profile { Corner, Profile }
 import ./seats { Sizes }
 
 // `x` and `y` are in hundredths, and `size` is in percent.
-pub data PlainSeat { x: Int, y: Int, size: Int }
+pub data PlainSeat { x: Int, y: Int, size: Int, leans: Bool }
 
 // The outline as it's seen against the sky. It comes to each level, goes out as far as it ever
 // does there, and leaves.
@@ -32,9 +32,13 @@ pub fn plain_ledges(profile: Profile, grade: Int) -> List<List<Corner>> {
   stretches.filter(stretch => stretch.size > 1)
 }
 
-pub fn plain_seats(profile: Profile, grade: Int, sizes: Sizes) -> List<PlainSeat> {
+pub fn plain_foot(profile: Profile) -> Int {
   base = profile.corners.filter(corner => corner.y <= 5)
-  foot = base.map(corner => Int(corner.x)).max() else panic("a tower stands on the ground")
+  base.map(corner => Int(corner.x)).max() else panic("a tower stands on the ground")
+}
+
+pub fn plain_seats(profile: Profile, grade: Int, sizes: Sizes, lean: Int) -> List<PlainSeat> {
+  foot = plain_foot(profile)
   plain_ledges(profile, grade).filter_map(ledge => {
     (outer, inner) = (100 * Int(ledge[0].x), 100 * Int(ledge[ledge.size - 1].x))
     x = (outer + inner) / 2
@@ -42,7 +46,13 @@ pub fn plain_seats(profile: Profile, grade: Int, sizes: Sizes) -> List<PlainSeat
     for size in reverse Int(sizes.smallest)..=sizes.largest {
       outer_edge = x + foot * size
       if outer_edge <= outer {
-        return some(PlainSeat { x, y: ground_at(outer_edge, ledge), size })
+        return some(PlainSeat { x, y: ground_at(outer_edge, ledge), size, leans: false })
+      }
+
+      base = 2 * foot * size
+      inner_edge = outer - base
+      if inner_edge >= 0 and (inner - inner_edge) * 100 <= lean * base {
+        return some(PlainSeat { x: outer - base / 2, y: 100 * ledge[0].y, size, leans: true })
       }
     }
 

@@ -20,6 +20,14 @@ pub fn two_steps() -> Profile {
   profile_of([(200, 0), (200, 200), (80, 200), (80, 500), (40, 500), (0, 1000)])
 }
 
+// Its base is 480 wide. Its ledges are each 40 wide, and end 240, 200 and 160 out.
+pub fn three_steps() -> Profile {
+  profile_of([
+    (240, 0), (240, 160), (200, 160), (200, 330), (160, 330), (160, 500), (120, 500), (100, 680),
+    (60, 830), (0, 960),
+  ])
+}
+
 // Its seats are 150 and 60 out, so a bud of 40% on the upper one has a seat on the center line.
 pub fn meeting_cousins() -> Profile {
   profile_of([(50, 0), (200, 200), (100, 200), (100, 500), (20, 500), (0, 900)])

@@ -47,7 +47,7 @@ pub fn Spire.bud(self, seat: Seat, origin: Origin, twin: Int) -> Spire {
   require @can_bear(seat)
   claim result.scale < @scale and is_seated(result, self, seat, origin.face)
   claim every foot: Int {
-    if foot > 0 and fits(seat, foot) { stands_on(result, self, seat.ledge, origin.face, foot) }
+    if foot > 0 and fits(seat, foot, 0) { stands_on(result, self, seat.ledge, origin.face, foot) }
   }
 
   Spire {
