@@ -4,7 +4,7 @@ import ./generation {
 }
 import ./ledges { Grade }
 import ./profile { Profile }
-import ./seats { Seat, Sizes, are_apart, are_seats_of, find_seats }
+import ./seats { Lean, Seat, Sizes, are_apart, are_seats_of, find_seats }
 import ./spire { Spire, full_scale, is_large_enough, main_tower }
 
 // More than this would be too slow to redraw.
@@ -12,7 +12,13 @@ pub const max_spires = 3000
 
 pub type GenerationCount = Int where 0 <= it <= 4
 
-pub data Growth { generations: GenerationCount, grade: Grade, sizes: Sizes, has_front_buds: Bool }
+pub data Growth {
+  generations: GenerationCount,
+  grade: Grade,
+  sizes: Sizes,
+  lean: Lean,
+  has_front_buds: Bool,
+}
 
 // Why there are no more generations.
 pub type Ending = complete | no_seats | too_small | too_many
@@ -26,10 +32,11 @@ pub type Cluster {
   pub readonly ending: Ending,
 }
   claim @generations.size >= 1 and @generations[0] == [main_tower]
-  // Every bud has one parent, is smaller than it, and has its whole base on one of its ledges.
+  // Every bud has one parent, is smaller than it, and stands on one of its ledges, with no more of
+  // its base in the wall than Lean allows.
   claim every number in 1..@generations.size {
     every bud in @generations[number] {
-      descends_from(bud, @generations[number - 1], @seats, @profile.foot())
+      descends_from(bud, @generations[number - 1], @seats, @profile.foot(), @growth.lean)
     }
   }
   // No bud is missing, and none is there twice.
@@ -37,7 +44,8 @@ pub type Cluster {
     is_whole(@generations[number], @generations[number - 1], @seats, @growth.has_front_buds)
   }
   // The ledges that show, and have the width and the headroom for a bud, have one seat each.
-  claim are_seats_of(@seats, @profile, @growth.grade, @growth.sizes, 0) and are_apart(@seats)
+  claim are_seats_of(@seats, @profile, @growth.grade, @growth.sizes, @growth.lean)
+    and are_apart(@seats)
   // The left and right halves hold the same number of spires in each generation.
   claim every spires in @generations { is_symmetric(spires) }
   // No spire is under 1.5% of the main tower, and there are at most 3,000. The README's numbers are
@@ -73,7 +81,7 @@ spec fn is_reason(
 pub fn grow(profile: Profile, growth: Growth) -> Cluster {
   claim result.profile == profile and result.growth == growth
 
-  seats = find_seats(profile, growth.grade, growth.sizes, 0)
+  seats = find_seats(profile, growth.grade, growth.sizes, growth.lean)
   var generations: List<List<Spire>> = [[main_tower]]
   var ending = Ending.complete, total = 1
   for number in 0..growth.generations {
@@ -95,7 +103,13 @@ pub fn grow(profile: Profile, growth: Growth) -> Cluster {
       break
     }
 
-    buds = next_generation(generations[number], seats, profile.foot(), growth.has_front_buds)
+    buds = next_generation(
+      generations[number],
+      seats,
+      profile.foot(),
+      growth.lean,
+      growth.has_front_buds,
+    )
     generations.push(buds)
   }
 

@@ -1,7 +1,7 @@
-import ./model { plain_seats }
+import ./model { plain_foot, plain_seats }
 import ./profile { Corner }
-import ./samples { meeting_cousins, profile_of, sides_only, tower_through, two_steps }
-import ./spire { per_unit }
+import ./samples { meeting_cousins, profile_of, sides_only, three_steps, tower_through, two_steps }
+import ./spire { Face, per_unit }
 
 // The x, y and scale of each spire, from left to right.
 fn places(spires: [Spire]) -> List<(Int, Int, Int)> {
@@ -71,29 +71,78 @@ test "buds of two parents may meet in one place, and both are counted" {
     == [(0, 580, 1600), (0, 580, 1600)]
 }
 
-test "each seat of each spire gets exactly one bud to a face" (
-  seeds: List<Corner>,
-  growth: Growth,
-) {
-  cluster = grow(tower_through(seeds), growth)
+fn on_three_steps(lean: Lean, generations: GenerationCount) -> Cluster {
+  sizes = Sizes { smallest: 10, largest: 40 }
+  grow(three_steps(), Growth { generations, grade: 58, sizes, lean, has_front_buds: true })
+}
+
+test "buds that aren't grown, on the side that faces a wall, count toward no limit" {
+  expect generation_sizes(on_three_steps(77, 4)) == [1, 9, 63, 459, 1968]
+
+  (lean, ending) = each((75, Ending.too_small), (80, Ending.too_many))
+  cluster = on_three_steps(lean, 4)
+  expect generation_sizes(cluster) == [1, 9, 63, 459] and cluster.ending == ending
+}
+
+// The upper right bud is 20%, and leans with its middle 40 out. Its own lower bud stands free.
+test "a leaning bud grows neither free nor leaning buds toward the wall" {
+  sizes = Sizes { smallest: 10, largest: 30 }
+  cluster = grow(two_steps(), Growth { ..sides_only, sizes, lean: 50 })
+  expect places(cluster.generations[2]).filter(place => place.1 > 500)
+    == [(-68, 540, 600), (-48, 600, 400), (48, 600, 400), (68, 540, 600)]
+}
+
+// A bud of 33% has a base of 132, of which the wall takes just 75%. The third generation's scale is
+// rounded down from 359.37.
+test "rounding a leaning bud's size puts no more of its base in the wall" {
+  tower = profile_of([(200, 0), (200, 200), (167, 200), (0, 900)])
+  cluster = grow(tower, Growth { ..sides_only, generations: 3, lean: 75 })
+  (parent, bud) = (cluster.generations[2][0], cluster.generations[3][0])
+  expect (parent.scale, bud.scale) == (1089, 359) and bud.x > parent.x
+
+  (wall, half_base) = (parent.x + 167 * 100 * parent.scale, 200 * 100 * bud.scale)
+  expect (wall - (bud.x - half_base)) * 100 <= 75 * 2 * half_base
+}
+
+// A bud's parent, x, y and scale, and then its side that's to a wall: -1, 1, or 0 for neither.
+type PlainBud = (Int, Int, Int, Int, Int)
+
+fn side_to_wall(spire: Spire) -> Int {
+  Int(spire.walled_face == Face.right) - Int(spire.walled_face == Face.left)
+}
+
+fn check_buds(tower: Profile, growth: Growth) {
+  cluster = grow(tower, growth)
   expect cluster.spire_count() <= 3000
-  seats = plain_seats(tower_through(seeds), growth.grade, growth.sizes, 0)
+  (seats, foot) = (plain_seats(tower, growth.grade, growth.sizes, growth.lean), plain_foot(tower))
   for number in 1..cluster.generations.size {
     // This is the plain way to grow a generation, which knows nothing of twins.
-    var expected = List<(Int, Int, Int, Int)>()
+    var expected = List<PlainBud>()
     for position, parent in cluster.generations[number - 1] {
       for seat in seats {
         scale = parent.scale * seat.size / 100
+        lost_to_rounding = foot * (parent.scale * seat.size % 100)
         for side in -1..=1 {
-          if scale < 150 or (side == 0 and not growth.has_front_buds) { continue }
-          x = parent.x + side * seat.x * parent.scale
-          expected.push((position, x, parent.y + seat.y * parent.scale, scale))
+          is_open = if side == 0 { growth.has_front_buds } else { side != side_to_wall(parent) }
+          if scale < 150 or not is_open { continue }
+          x = parent.x + side * (seat.x * parent.scale + Int(seat.leans) * lost_to_rounding)
+          y = parent.y + seat.y * parent.scale
+          expected.push((position, x, y, scale, -side * Int(seat.leans)))
         }
       }
     }
 
     buds = cluster.generations[number]
-    found = buds.map(bud => (bud.origin?.parent else -1, bud.x, bud.y, Int(bud.scale)))
+    found =
+      buds.map(bud => (bud.origin?.parent else -1, bud.x, bud.y, Int(bud.scale), side_to_wall(bud)))
     expect found.sorted() == expected.sorted()
   }
+}
+
+test "each seat of each spire gets exactly one bud to each open face" (
+  seeds: List<Corner>,
+  growth: Growth,
+) {
+  check_buds(tower_through(seeds), Growth { ..growth, lean: 0 })
+  check_buds(tower_through(seeds), growth)
 }

@@ -25,6 +25,7 @@ pub fn Settings.growth(self) -> Growth {
     generations: @generations,
     grade: grade.round().to_int_clamped(0, 1000),
     sizes: @sizes,
+    lean: 0,
     has_front_buds: @has_front_buds,
   }
 }

@@ -1,15 +1,21 @@
 // Grows one generation of buds from the one before.
-import ./seats { Seat, fits }
+import ./seats { Lean, Seat, fits }
 import ./spire { Face, Origin, Spire, is_large_enough, is_seated, min_scale, stands_on }
 
 // The bud names one parent, is smaller than it, and stands on one of its ledges.
-pub spec fn descends_from(bud: Spire, parents: [Spire], seats: [Seat], foot: Int) -> Bool {
+pub spec fn descends_from(
+  bud: Spire,
+  parents: [Spire],
+  seats: [Seat],
+  foot: Int,
+  lean: Int,
+) -> Bool {
   origin = bud.origin else return false
   0 <= origin.parent < parents.size
     and 0 <= origin.seat < seats.size
     and bud.scale < parents[origin.parent].scale
-    and stands_on(bud, parents[origin.parent], seats[origin.seat].ledge, origin.face, foot)
-    and is_seated(bud, parents[origin.parent], seats[origin.seat], origin.face)
+    and stands_on(bud, parents[origin.parent], seats[origin.seat].ledge, origin.face, foot, lean)
+    and is_seated(bud, parents[origin.parent], seats[origin.seat], origin.face, foot)
 }
 
 // There should be a bud at this place.
@@ -17,6 +23,7 @@ spec fn is_due(origin: Origin, parents: [Spire], seats: [Seat], has_front_buds: 
   0 <= origin.parent < parents.size
     and 0 <= origin.seat < seats.size
     and (has_front_buds or origin.face != :front)
+    and parents[origin.parent].walled_face != origin.face
     and is_large_enough(parents[origin.parent], seats[origin.seat])
 }
 
@@ -45,20 +52,24 @@ pub spec fn are_paired(spires: [Spire]) -> Bool {
 }
 
 spec fn mirrors(one: Spire, other: Spire) -> Bool {
-  one.x == -other.x and one.y == other.y and one.scale == other.scale
+  one.x == -other.x and one.y == other.y and one.scale == other.scale and match one.walled_face {
+    none => other.walled_face is none
+    some(face) => face != :front and other.walled_face == opposite(face)
+  }
 }
 
-spec fn is_sound(buds: [Spire], parents: [Spire], seats: [Seat], foot: Int) -> Bool {
-  is_symmetric(buds) and every bud in buds { descends_from(bud, parents, seats, foot) }
+spec fn is_sound(buds: [Spire], parents: [Spire], seats: [Seat], foot: Int, lean: Int) -> Bool {
+  is_symmetric(buds) and every bud in buds { descends_from(bud, parents, seats, foot, lean) }
 }
 
 // How many buds a whole generation has.
 pub spec fn due_count(parents: [Spire], seats: [Seat], has_front_buds: Bool) -> Int {
-  (2 + Int(has_front_buds)) * parents.sum(parent => bearing_count(parent, seats))
+  parents.sum(parent => due_on(parent, seats, has_front_buds))
 }
 
-spec fn bearing_count(parent: Spire, seats: [Seat]) -> Int {
-  seats.count(seat => is_large_enough(parent, seat))
+spec fn due_on(parent: Spire, seats: [Seat], has_front_buds: Bool) -> Int {
+  open_faces = 1 + Int(parent.walled_face is none) + Int(has_front_buds)
+  open_faces * seats.count(seat => is_large_enough(parent, seat))
 }
 
 // How many buds `next_generation` would give.
@@ -66,43 +77,54 @@ pub fn count_buds(parents: [Spire], seats: [Seat], has_front_buds: Bool) -> Int 
   claim result == due_count(parents, seats, has_front_buds)
 
   faces = if has_front_buds { 3 } else { 2 }
-  faces * parents.sum(parent => seats.count(seat => parent.can_bear(seat)))
+  parents.sum(parent => {
+    open_faces = if parent.walled_face is none { faces } else { faces - 1 }
+    open_faces * seats.count(seat => parent.can_bear(seat))
+  })
 }
 
 pub fn next_generation(
   parents: [Spire],
   seats: [Seat],
   foot: Int,
+  lean: Lean,
   has_front_buds: Bool,
 ) -> List<Spire> {
   proved require is_symmetric(parents) and are_paired(parents)
-  proved require foot > 0 and every seat in seats { fits(seat, foot, 0) }
-  claim is_sound(result, parents, seats, foot) and are_paired(result)
+  proved require foot > 0 and every seat in seats { fits(seat, foot, lean) }
+  claim is_sound(result, parents, seats, foot, lean) and are_paired(result)
   claim is_whole(result, parents, seats, has_front_buds)
   claim result.size == due_count(parents, seats, has_front_buds)
   claim every bud in result { bud.scale >= min_scale }
 
   var buds = List<Spire>()
   for parent in 0..parents.size {
-    // The parents so far have added their buds, and the mirror images of those, and no others.
+    // The parents so far have their buds, and so do their twins, and no others.
     invariant is_grown_up_to(parent, 0, buds, parents, seats, has_front_buds)
     invariant buds.size == count_up_to(parent, parents, seats, has_front_buds)
+
+    // The first of two twins adds the buds of both.
+    Spire { twin, walled_face, .. } = parents[parent]
+    if twin < parent { continue }
 
     for seat in 0..seats.size {
       invariant is_grown_up_to(parent, seat, buds, parents, seats, has_front_buds)
       invariant buds.size
         == count_up_to(parent, parents, seats, has_front_buds)
-          + added_per_seat(parent, parents[parent].twin, has_front_buds) * bearing_count(
-            parents[parent],
-            seats[..seat],
-          )
+          + (1 + Int(twin != parent)) * due_on(parents[parent], seats[..seat], has_front_buds)
 
       if not parents[parent].can_bear(seats[seat]) { continue }
-      add_with_twin(edit buds, Origin { parent, seat, face: :right }, parents, seats, foot)
+      if walled_face != Face.right {
+        add_with_twin(edit buds, Origin { parent, seat, face: :right }, parents, seats, foot, lean)
+      }
 
-      // The first of two twins adds the front buds of both.
-      if has_front_buds and parent <= parents[parent].twin {
-        add_with_twin(edit buds, Origin { parent, seat, face: :front }, parents, seats, foot)
+      if has_front_buds {
+        add_with_twin(edit buds, Origin { parent, seat, face: :front }, parents, seats, foot, lean)
+      }
+
+      // A spire that's its own twin got its left bud with its right one.
+      if walled_face != Face.left and twin != parent {
+        add_with_twin(edit buds, Origin { parent, seat, face: :left }, parents, seats, foot, lean)
       }
     }
   }
@@ -128,27 +150,18 @@ spec fn is_grown_up_to(
 
 spec fn comes_before(origin: Origin, parent: Int, seat: Int, parents: [Spire]) -> Bool {
   twin = parents.get(origin.parent)?.twin else return false
-  turn = match origin.face {
-    :left => twin
-    :front => min(origin.parent, twin)
-    :right => origin.parent
-  }
-
+  turn = min(origin.parent, twin)
   turn < parent or (turn == parent and origin.seat < seat)
 }
 
 // How many buds there are when `next_generation` gets to this parent. If it's the second of two
-// twins, it has its front buds already.
+// twins, it has its own already.
 spec fn count_up_to(parent: Int, parents: [Spire], seats: [Seat], has_front_buds: Bool) -> Int {
   require 0 <= parent <= parents.size
 
-  has_begun = has_front_buds and parent < parents.size and parents[parent].twin < parent
+  is_second = parent < parents.size and parents[parent].twin < parent
   due_count(parents[..parent], seats, has_front_buds)
-    + if has_begun { bearing_count(parents[parent], seats) } else { 0 }
-}
-
-spec fn added_per_seat(parent: Int, twin: Int, has_front_buds: Bool) -> Int {
-  if not has_front_buds or twin < parent { 2 } else if twin == parent { 3 } else { 4 }
+    + if is_second { due_on(parents[parent], seats, has_front_buds) } else { 0 }
 }
 
 // Adds a bud and its mirror image, which grows on the opposite face of the parent's twin.
@@ -158,12 +171,13 @@ fn add_with_twin(
   parents: [Spire],
   seats: [Seat],
   foot: Int,
+  lean: Lean,
 ) {
-  proved require is_symmetric(parents) and is_sound(buds, parents, seats, foot)
+  proved require is_symmetric(parents) and is_sound(buds, parents, seats, foot, lean)
   proved require 0 <= origin.parent < parents.size and 0 <= origin.seat < seats.size
-  proved require foot > 0 and fits(seats[origin.seat], foot, 0)
+  proved require foot > 0 and fits(seats[origin.seat], foot, lean)
   proved require are_paired(parents) and are_paired(buds)
-  claim is_sound(buds, parents, seats, foot) and are_paired(buds)
+  claim is_sound(buds, parents, seats, foot, lean) and are_paired(buds)
   spec image = mirror_image(origin, parents)
   claim every other: Origin {
     count_at(other, buds) == count_at(other, old buds) + Int(other == origin or other == image)
@@ -174,10 +188,10 @@ fn add_with_twin(
   mirrored = mirror_image(origin, parents)
   position = buds.size
   if mirrored == origin {
-    buds.push(parent.bud(seat, origin, position))
+    buds.push(parent.bud(seat, foot, origin, position))
   } else {
-    buds.push(parent.bud(seat, origin, position + 1))
-    buds.push(parents[parent.twin].bud(seat, mirrored, position))
+    buds.push(parent.bud(seat, foot, origin, position + 1))
+    buds.push(parents[parent.twin].bud(seat, foot, mirrored, position))
   }
 }
 

@@ -6,6 +6,7 @@ pub const sides_only = Growth {
   generations: 2,
   grade: 0,
   sizes: Sizes { smallest: 5, largest: 60 },
+  lean: 0,
   has_front_buds: false,
 }
 

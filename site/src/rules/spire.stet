@@ -1,7 +1,7 @@
 // One spire of a cluster, and how a bud is placed on it. Everything is in whole numbers, so the
 // rules hold exactly and not just to within rounding.
 import ./ledges { Ledge }
-import ./seats { Seat, fits }
+import ./seats { Lean, Seat, fits }
 
 // The main tower's scale.
 pub const full_scale = 10_000
@@ -24,8 +24,22 @@ table Face.direction(self) -> Int {
 pub data Origin { parent: Int, seat: Int, face: Face }
 
 // `x` and `y` are the middle of its base. `twin` is the position of its mirror image in its own
-// generation, and a spire that's on the front of every ancestor is its own twin.
-pub data Spire { x: Int, y: Int, scale: Scale, twin: Int, origin: Origin? }
+// generation, and a spire that's on the front of every ancestor is its own twin. If it leans on its
+// parent's left or right, `walled_face` is its own side that faces that wall, and grows no buds.
+pub data Spire {
+  x: Int,
+  y: Int,
+  scale: Scale,
+  twin: Int,
+  origin: Origin?,
+  walled_face: Face? = none,
+}
+
+table face_to_wall(leans: Bool, on_parent: Face) -> Face? {
+  true | :left  => Face.right
+  true | :right => Face.left
+  _    | _      => none
+}
 
 pub const main_tower = Spire { x: 0, y: 0, scale: full_scale, twin: 0, origin: none }
 
@@ -43,48 +57,83 @@ pub fn Spire.can_bear(self, seat: Seat) -> Bool {
   @scale * seat.size / 100 >= min_scale
 }
 
-pub fn Spire.bud(self, seat: Seat, origin: Origin, twin: Int) -> Spire {
+pub fn Spire.bud(self, seat: Seat, foot: Int, origin: Origin, twin: Int) -> Spire {
   require @can_bear(seat)
-  claim result.scale < @scale and is_seated(result, self, seat, origin.face)
-  claim every foot: Int {
-    if foot > 0 and fits(seat, foot, 0) { stands_on(result, self, seat.ledge, origin.face, foot) }
+  claim result.scale < @scale and is_seated(result, self, seat, origin.face, foot)
+  claim every lean: Lean {
+    if foot > 0 and fits(seat, foot, lean) {
+      stands_on(result, self, seat.ledge, origin.face, foot, lean)
+    }
+  }
+
+  // The scale is rounded down. If a leaning bud shrank toward its middle, which may be inside the
+  // wall, it could lose more of its base than Lean allows. So it's placed by its outer edge.
+  scale = @scale * seat.size / 100
+  offset = if seat.leans {
+    100 * (seat.ledge.outer.x * @scale - foot * scale)
+  } else {
+    seat.x * @scale
   }
 
   Spire {
-    x: @x + origin.face.direction() * seat.x * @scale,
+    x: @x + origin.face.direction() * offset,
     y: @y + seat.y * @scale,
-    scale: @scale * seat.size / 100,
+    scale,
     twin,
     origin,
+    walled_face: face_to_wall(seat.leans, origin.face),
   }
 }
 
 // The bud is just where the seat is on this face of its parent, and has the seat's size, rounded
-// down.
-pub spec fn is_seated(bud: Spire, parent: Spire, seat: Seat, face: Face) -> Bool {
+// down. If it leans on the left or right, its outer edge is at the ledge's outer end, and its other
+// side is to the wall.
+pub spec fn is_seated(bud: Spire, parent: Spire, seat: Seat, face: Face, foot: Int) -> Bool {
+  half_base = 100 * foot * bud.scale
+  outer = 100 * seat.ledge.outer.x * parent.scale
   is_in_line = match face {
+    :left if seat.leans => bud.x - half_base == parent.x - outer
     :left => parent.x - bud.x == seat.x * parent.scale
     :front => bud.x == parent.x
+    :right if seat.leans => bud.x + half_base == parent.x + outer
     :right => bud.x - parent.x == seat.x * parent.scale
   }
 
   is_in_line
+    and (bud.walled_face == Face.left) == (seat.leans and face == :right)
+    and (bud.walled_face == Face.right) == (seat.leans and face == :left)
+    and bud.walled_face != Face.front
     and bud.y - parent.y == seat.y * parent.scale
     and 100 * bud.scale <= seat.size * parent.scale < 100 * (bud.scale + 1)
 }
 
-// The whole of the bud's base is on this ledge of the parent. It says nothing of how buds are
-// placed or sized, only where the two bases and the ledge's ends have come to be.
-pub spec fn stands_on(bud: Spire, parent: Spire, ledge: Ledge, face: Face, foot: Int) -> Bool {
+// The wall cuts away at most `lean` percent of the bud's base, and all the rest is on this ledge of
+// the parent. Even uncut, the base wouldn't pass the parent's center line. This says nothing of how
+// buds are placed or sized, only where the two bases and the ledge's ends have come to be.
+pub spec fn stands_on(
+  bud: Spire,
+  parent: Spire,
+  ledge: Ledge,
+  face: Face,
+  foot: Int,
+  lean: Int,
+) -> Bool {
   half_base = 100 * foot * bud.scale
   inner = 100 * ledge.inner.x * parent.scale
   outer = 100 * ledge.outer.x * parent.scale
-  is_within_ends = match face {
-    :left => parent.x - outer <= bud.x - half_base and bud.x + half_base <= parent.x - inner
-    :front => bud.x == parent.x and 2 * half_base <= outer - inner
-    :right => parent.x + inner <= bud.x - half_base and bud.x + half_base <= parent.x + outer
+
+  // How far out from its parent's center line the bud's middle is. A front view has no depth, so a
+  // front bud is taken to be as far forward as its ledge allows.
+  middle = match face {
+    :left => parent.x - bud.x
+    :front => outer - half_base
+    :right => bud.x - parent.x
   }
 
-  is_within_ends
+  cut_away = inner - (middle - half_base)
+  100 * cut_away <= lean * 2 * half_base
+    and middle + half_base <= outer
+    and middle - half_base >= 0
+    and (face != :front or bud.x == parent.x)
     and 100 * ledge.outer.y * parent.scale <= bud.y - parent.y <= 100 * ledge.inner.y * parent.scale
 }
