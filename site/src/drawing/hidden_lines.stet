@@ -23,8 +23,7 @@ pub fn visible_lines(layers: [Layer], profile: Profile, is_carved: Bool) -> List
 
   var by_generation = List<List<Line>>(), on_left = List<List<Line>>()
   for i, layer in layers {
-    // A bud comes after its parent, so the generations first appear in order.
-    if layer.generation == by_generation.size {
+    while by_generation.size <= layer.generation {
       by_generation.push([])
       on_left.push([])
     }

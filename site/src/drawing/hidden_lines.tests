@@ -1,11 +1,14 @@
 import ../rules/cluster { Growth, grow }
 import ../rules/presets { Preset }
 import ../rules/profile { Corner }
-import ../rules/samples { meeting_cousins, profile_of, sides_only, small_towers, tower_through }
+import ../rules/samples {
+  meeting_cousins, profile_of, sides_only, small_towers, three_steps, tower_through,
+}
 import ../rules/seats { Sizes }
 import ./ink_model { expect_right_ink }
 import ./layers { back_to_front }
 import ./lines { path_data }
+import ./segments { covers, segments_of }
 
 const main_layer = Layer { x: 0.0, y: 0.0, scale: 1.0, generation: 0 }
 
@@ -63,7 +66,14 @@ test "the same holds for the towers to start from, as the page shows them" {
 
 test "the same holds for every way that a few corners can double back" {
   set_time_limit(120s)
-  growth = Growth { ..sides_only, generations: 1, grade: 50, has_front_buds: true }
+  growth = Growth {
+    ..sides_only,
+    generations: 1,
+    grade: 50,
+    lean: each(0, 75),
+    has_front_buds: true,
+  }
+
   is_carved = each(true, false)
   for profile in small_towers(3) { check_ink(profile, growth, is_carved) }
 }
@@ -93,4 +103,37 @@ test "the same holds where the point of a very flat eave only just misses a line
 test "the same holds where a line goes behind an edge that's almost parallel to it" {
   leaning = profile_of([(187, 0), (264, 1), (291, 270), (27, 270), (0, 540), (0, 900)])
   check_ink(leaning, Growth { ..sides_only, grade: 60 })
+}
+
+const leaning_sides = Growth {
+  ..sides_only,
+  generations: 3,
+  grade: 58,
+  sizes: Sizes { smallest: 10, largest: 40 },
+  lean: 70,
+}
+
+test "the same holds on three steps, where leaning buds' walls are in line with each other" {
+  set_time_limit(120s)
+  check_ink(three_steps(), Growth {
+    ..leaning_sides,
+    lean: each(75, 80),
+    has_front_buds: each(true, false),
+  })
+}
+
+test "buds that lean on the sides have no ink inside the tower, and the lowest is in front" {
+  layers = back_to_front(grow(three_steps(), leaning_sides))
+  expect layers.size == 79 and layers.count(layer => layer.scale == 0.27) == 6
+
+  ink = visible_lines(layers, three_steps(), false)
+  outline = segments_of(tower.outline(three_steps()))
+  expect ink.size == 4
+  for lines in ink[1..] {
+    edges = lines.flat_map(line => segments_of(line))
+    expect not edges.is_empty()
+    expect not edges.any(edge => [0.01, 0.5, 0.99].any(share => covers(outline, edge.at(share))))
+  }
+
+  expect path_data(ink[1]).contains("L191.4 384.1L175.2 419.2L160 386.27")
 }

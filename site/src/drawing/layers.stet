@@ -12,18 +12,22 @@ pub data Layer { x: F64, y: F64, scale: F64, generation: Int }
 
 pub data Bounds { left: F64, right: F64, bottom: F64, top: F64 }
 
-// A bud is in front of its parent, and a bud on a lower ledge is in front of all that grows on a
-// higher one. Sorting by the ranks of each spire's ancestors, and then its own, gives just that.
+// A bud that leans on the left or right is just behind its parent, with all that grows on it, and
+// any other is in front. Either way, lower buds are in front of higher ones. So each spire is
+// sorted by the ranks of its ancestors, then its own, and then a 0 for where it comes among its own
+// buds.
 pub fn back_to_front(cluster: Cluster) -> List<Layer> {
   var ranked = List<(List<Int>, Layer)>(), parents_ranks = List<List<Int>>()
   for generation, spires in cluster.generations {
     ranks = spires.map(spire => {
       origin = spire.origin else return List<Int>()
-      parents_ranks[origin.parent]
-        + [rank(origin, cluster.generations[generation - 1][origin.parent])]
+      parent = cluster.generations[generation - 1][origin.parent]
+      is_behind = spire.walled_face is not none
+      tier = if is_behind { -1 - origin.seat } else { cluster.seats.size - origin.seat }
+      parents_ranks[origin.parent] + [3 * tier + rank_on_ledge(origin, parent)]
     })
 
-    for i, spire in spires { ranked.push((ranks[i], layer_for(spire, generation))) }
+    for i, spire in spires { ranked.push((ranks[i] + [0], layer_for(spire, generation))) }
     parents_ranks = ranks
   }
 
@@ -33,10 +37,9 @@ pub fn back_to_front(cluster: Cluster) -> List<Layer> {
 
 // Of the buds on one ledge, the front one is nearest, and then the one further from the main axis.
 // Going by the axis, and not by left and right, keeps the two halves of the picture alike.
-fn rank(origin: Origin, parent: Spire) -> Int {
+fn rank_on_ledge(origin: Origin, parent: Spire) -> Int {
   is_outer = (origin.face == :left) == (parent.x < 0)
-  on_ledge = if origin.face == :front { 2 } else if is_outer { 1 } else { 0 }
-  on_ledge - 3 * origin.seat
+  if origin.face == :front { 2 } else if is_outer { 1 } else { 0 }
 }
 
 fn layer_for(spire: Spire, generation: Int) -> Layer {

@@ -1,6 +1,7 @@
 import ../rules/cluster { Growth, grow }
 import ../rules/profile { Corner }
 import ../rules/samples { profile_of, sides_only, tower_through, two_steps }
+import ../rules/seats { Sizes }
 
 test "lower buds are in front of higher ones, and a front bud is in front of its neighbors" {
   cluster = grow(two_steps(), Growth { ..sides_only, generations: 1, has_front_buds: true })
@@ -12,6 +13,20 @@ test "a bud's own buds follow it, with the outer one in front" {
   layers = back_to_front(grow(two_steps(), sides_only))
   expect layers[..7].map(layer => "{layer.generation}:{layer.x}")
     == ["0:0", "1:-60", "2:-46", "2:-74", "1:60", "2:46", "2:74"]
+}
+
+test "buds that lean on the left or right are behind their parent, with the lower ones in front" {
+  growth = Growth { ..sides_only, generations: 1, lean: 50, has_front_buds: true }
+  expect back_to_front(grow(two_steps(), growth)).map(layer => "{layer.x},{layer.y}")
+    == ["-40,500", "40,500", "-100,200", "100,200", "0,0", "0,500", "0,200"]
+}
+
+// The lower bud stands free, and the upper one leans.
+test "all that grows on such a bud goes behind with it, and no further back than its parent" {
+  growth = Growth { ..sides_only, sizes: Sizes { smallest: 10, largest: 30 }, lean: 50 }
+  on_right = back_to_front(grow(two_steps(), growth)).filter(layer => layer.x >= 0.0)
+  expect on_right.map(layer => "{layer.generation}:{layer.x}")
+    == ["2:48", "1:40", "2:68", "0:0", "2:128", "2:152", "1:140", "2:98", "2:182"]
 }
 
 test "the extent takes in buds that rise above the main tower" {
@@ -33,8 +48,9 @@ test "every spire is drawn once, and the halves hold as many" (
   }
 }
 
-// The plain way to paint a spire and all that grows on it: first the spire, and then its buds from
-// the top down. On one ledge, the one nearer the main axis is first, and the front one is last.
+// The plain way to paint a spire and all that grows on it: first the buds that lean on its left or
+// right, then the spire, and then its other buds. Each group goes from the top down. On one ledge,
+// the one nearer the main axis is first, and the front one is last.
 fn painted(cluster: Cluster, generation: Int, position: Int) -> List<Layer> {
   spire = cluster.generations[generation][position]
   (x, y, scale) = (F64(spire.x) / 1e6, F64(spire.y) / 1e6, F64(spire.scale) / 1e4)
@@ -43,7 +59,18 @@ fn painted(cluster: Cluster, generation: Int, position: Int) -> List<Layer> {
 
   children = List.filled_by(buds.size, i => i).filter(i => buds[i].origin?.parent == position)
   in_order = children.sorted_by(i => (-buds[i].y, buds[i].x == spire.x, buds[i].x.abs(), buds[i].x))
-  own + in_order.flat_map(i => painted(cluster, generation + 1, i))
+  var behind = List<Layer>(), in_front = List<Layer>()
+  for i in in_order {
+    seat = cluster.seats[buds[i].origin?.seat else panic("a bud has a seat")]
+    family = painted(cluster, generation + 1, i)
+    if seat.leans and buds[i].x != spire.x {
+      behind.append(family)
+    } else {
+      in_front.append(family)
+    }
+  }
+
+  behind + own + in_front
 }
 
 // The model of hidden lines takes this order, and these places, on trust.
