@@ -8,6 +8,9 @@ pub const two_steps: List<(Int, Int)> = [
 
 pub const two_steps_path = "M200 0L200 200L80 200L80 500L40 500L0 1000"
 
+// The tower of samples.three_steps, in a link from before there was a Lean.
+pub const three_steps_link = "/?tower=1.3.10.40.30.1.1.240.0.240.160.200.160.200.330.160.330.160.500.120.500.100.680.60.830.0.960"
+
 pub fn point_on_pad(tab: BrowserTab, x: Int, y: Int) { tab.point_at(css("#pad"), F64(x), F64(-y)) }
 
 // Leaves the pointer down at the end of the trail.

@@ -15,6 +15,13 @@ test "the tower and its settings outlast a reload, and so does an Undo" {
   expect profile_on(tab) == two_steps_path and tab.value("Generations") == "2"
 }
 
+test "Lean reaches another tab, and outlasts a reload" {
+  (tab, other) = (open_tab(cone_link), open_tab(cone_link))
+  tab.type("Lean", "42")
+  tab.reload()
+  expect tab.value("Lean") == "42" and other.value("Lean") == "42"
+}
+
 test "a copied link shows a friend the same tower" {
   tab = open_two_steps()
   tab.click("Copy link")

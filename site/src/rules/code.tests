@@ -5,6 +5,12 @@ test "a design reads back as it was written" (seeds: List<Corner>, settings: Set
   expect decode(encode(design)) == design
 }
 
+test "a code from before there was a Lean has 0, and is written as it was" {
+  (code, lean) = each(("1.3.10.40.30.1.1.200.0.0.900", 0), ("2.80.3.10.40.30.1.1.200.0.0.900", 80))
+  design = decode(code) else panic("that's a tower")
+  expect design.settings == Settings { lean } and encode(design) == code
+}
+
 test "a code that's cut short, out of range or from another version is refused" {
   expect decode("1.3.10.40.30.1.1.200.0.0.900") is not none
   expect decode(
@@ -12,7 +18,13 @@ test "a code that's cut short, out of range or from another version is refused" 
       "",
       "1.3.10.40.30.1.1.200.0.0",
       "1.3.10.40.30.1.1.200.0.50.900",
+      "2",
+      "2.75.3.10.40.30.1",
       "2.3.10.40.30.1.1.200.0.0.900",
+      "2.81.3.10.40.30.1.1.200.0.0.900",
+      "2.-1.3.10.40.30.1.1.200.0.0.900",
+      "3.3.10.40.30.1.1.200.0.0.900",
+      "3.75.3.10.40.30.1.1.200.0.0.900",
       "1.9.10.40.30.1.1.200.0.0.900",
       "1.3.40.10.30.1.1.200.0.0.900",
       "1.3.10.100.30.1.1.200.0.0.900",

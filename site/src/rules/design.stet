@@ -1,13 +1,14 @@
 // All that a person chooses: the outline, and how it buds.
 import ./cluster { GenerationCount, Growth }
 import ./profile { Profile }
-import ./seats { Sizes }
+import ./seats { Lean, Sizes }
 
 pub type Degrees = Int where 0 <= it <= 60
 
 pub data Settings {
   generations: GenerationCount = 3,
   sizes: Sizes = Sizes { smallest: 10, largest: 40 },
+  lean: Lean = 0,
   steepest_slope: Degrees = 30,
   has_front_buds: Bool = true,
   is_carved: Bool = true,
@@ -18,6 +19,7 @@ pub data Design { profile: Profile, settings: Settings }
 pub fn Settings.growth(self) -> Growth {
   claim result.generations == @generations
     and result.sizes == @sizes
+    and result.lean == @lean
     and result.has_front_buds == @has_front_buds
 
   grade = F64(@steepest_slope).to_radians().tan() * 100.0
@@ -25,7 +27,7 @@ pub fn Settings.growth(self) -> Growth {
     generations: @generations,
     grade: grade.round().to_int_clamped(0, 1000),
     sizes: @sizes,
-    lean: 0,
+    lean: @lean,
     has_front_buds: @has_front_buds,
   }
 }

@@ -18,6 +18,15 @@ pub view Controls() {
     />
     <SizeSlider sizes={@settings.sizes} on.slide={preview(Settings { ..@settings, sizes: value })}/>
     <Slider
+      label="Lean"
+      unit="%"
+      tip="The most of a bud's base that its parent's wall may cut away. The rest has to fit on the ledge."
+      least={0}
+      most={80}
+      amount={@settings.lean}
+      on.slide={preview(Settings { ..@settings, lean: value })}
+    />
+    <Slider
       label="Steepest ledge"
       unit="°"
       tip="A slope counts as a ledge up to this angle"

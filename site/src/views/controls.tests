@@ -1,9 +1,15 @@
 import test_tabs { BrowserTab, css, open_tab }
-import ../steps { draw, open_two_steps }
+import ../steps { draw, open_two_steps, three_steps_link }
 
 with test_tabs
 
 fn rows(tab: BrowserTab) -> List<Text> { tab.texts(css(".census tbody tr")) }
+
+fn spires_drawn(tab: BrowserTab) -> List<Text> {
+  List.filled_by(tab.count(css(".spire")), i => {
+    tab.attribute(css(".spire:nth-child({i + 1})"), "transform") else ""
+  })
+}
 
 // The buds are 30% and 10% of their parent, and nothing under 1.5% is drawn. So the second
 // generation lacks 10% of 10%, and the third has only 30% of 30% of 30%.
@@ -22,9 +28,7 @@ test "each bud is drawn at its seat and its size" {
   tab.type("Generations", "1")
   tab.type("Largest bud", "20")
   tab.click("Buds on the front too")
-  drawn =
-    List.filled_by(5, i => tab.attribute(css(".spire:nth-child({i + 1})"), "transform") else "")
-  expect drawn == [
+  expect spires_drawn(tab) == [
     "translate(0 0) scale(1)",
     "translate(-60 500) scale(0.1)",
     "translate(60 500) scale(0.1)",
@@ -36,13 +40,13 @@ test "each bud is drawn at its seat and its size" {
 test "a cluster that's cut short by the buds' sizes says why, and Undo puts the thumbs back" {
   tab = open_two_steps()
   tab.type("Smallest bud", "31")
-  expect tab.texts(css(".amount")) == ["3", "31–40%", "30°"]
+  expect tab.texts(css(".amount")) == ["3", "31–40%", "0%", "30°"]
   expect tab.is_visible("No ledge is wide enough for a bud. Draw one, or narrow the foot.")
 
   tab.click("Undo")
   expect tab.value("Smallest bud") == "10"
   tab.type("Largest bud", "12")
-  expect tab.texts(css(".amount")) == ["3", "10–12%", "30°"]
+  expect tab.texts(css(".amount")) == ["3", "10–12%", "0%", "30°"]
   expect tab.is_visible("The next generation would be too small to draw.")
 }
 
@@ -65,6 +69,49 @@ test "a slope of 37° buds once it's allowed to, and Undo puts the slider back" 
   expect tab.texts(css("#pad .size")) == ["30%"]
   tab.click("Undo")
   expect tab.value("Steepest ledge") == "36"
+}
+
+test "three narrow steps bud once Lean is 17%, and Undo puts the slider back" {
+  tab = open_tab(three_steps_link)
+  expect tab.value("Lean") == "0"
+  tab.type("Lean", "16")
+  expect tab.texts(css(".census h2")) == ["1 spire"] and tab.count(css(".ledge.bare")) == 3
+  tab.type("Lean", "17")
+  expect tab.texts(css(".census h2")) == ["10 spires"] and tab.count(css(".ledge.bare")) == 0
+  tab.click("Undo")
+  expect tab.texts(css(".amount")) == ["3", "10–40%", "16%", "30°"] and tab.value("Lean") == "16"
+}
+
+test "a fourth generation of leaning buds may be too small, or too many" {
+  set_time_limit(120s)
+  tab = open_tab(three_steps_link)
+  tab.type("Generations", "4")
+  tab.type("Lean", "75")
+  expect tab.texts(css(".census h2")) == ["532 spires"]
+  expect tab.texts(css(".ending")) == ["The next generation would be too small to draw."]
+  tab.type("Lean", "77")
+  expect tab.texts(css(".census h2")) == ["2,500 spires"] and rows(tab)[4] == "4 960 48 960"
+  tab.type("Lean", "80")
+  expect tab.texts(css(".census h2")) == ["532 spires"]
+  expect tab.texts(css(".ending")) == ["The next generation would be too many to draw."]
+}
+
+test "one tower can have a bud that leans, behind it, and one that stands free, in front" {
+  tab = open_tab("/?tower=1.2.10.30.30.1.1.200.0.200.200.80.200.80.500.40.500.0.1000")
+  expect tab.texts(css(".census h2")) == ["34 spires"]
+  tab.type("Lean", each("50", "80"))
+  expect tab.texts(css(".census h2")) == ["39 spires"] and rows(tab)[2] == "2 14 4 14"
+
+  tab.type("Generations", "1")
+  expect spires_drawn(tab) == [
+    "translate(-40 500) scale(0.2)",
+    "translate(40 500) scale(0.2)",
+    "translate(0 0) scale(1)",
+    "translate(0 500) scale(0.2)",
+    "translate(-140 200) scale(0.3)",
+    "translate(140 200) scale(0.3)",
+    "translate(0 200) scale(0.3)",
+  ]
 }
 
 test "carving is on the larger spires, until it's switched off" {
@@ -100,7 +147,7 @@ test "a slider goes back if the touch is interrupted" {
 type Parting = lifted | interrupted | escaped
 
 test "however a drag of any slider ends, what's shown is what's kept" {
-  sliders = ["Generations", "Smallest bud", "Largest bud", "Steepest ledge"]
+  sliders = ["Generations", "Smallest bud", "Largest bud", "Lean", "Steepest ledge"]
   tab = open_tab("/?tower=1.3.10.40.30.1.1.200.0.0.900")
   expect tab.count(css("input[type=range]")) == sliders.size
   before = tab.texts(css(".amount"))

@@ -1,6 +1,6 @@
 import random
 import test_tabs { BrowserTab, css, open_blank_tab, open_tab }
-import ../steps { open_two_steps, profile_on, two_steps_path }
+import ../steps { open_two_steps, profile_on, three_steps_link, two_steps_path }
 
 with test_tabs
 
@@ -55,7 +55,7 @@ test "a tower outlasts picking others and a reload, and comes back as one step" 
   expect outlines_listed(tab) == [two_steps_outline]
   tab.click("Undo")
   expect tab.texts(css(".presets [aria-pressed=true]")) == ["Pidha"]
-  expect tab.texts(css(".amount")) == ["3", "10–22%", "30°"]
+  expect tab.texts(css(".amount")) == ["3", "10–22%", "0%", "30°"]
 }
 
 test "changing a link's tower lists the kept one, in every tab" {
@@ -80,6 +80,37 @@ test "picking a tower while looking at a link lists the kept one, and not the li
   tab.visit(cone_link)
   tab.click("Dravida")
   expect outlines_listed(tab) == [two_steps_outline]
+}
+
+test "towers that differ only in Lean are listed apart, and a link carries it" {
+  set_time_limit(120s)
+  tab = open_tab(three_steps_link)
+  tab.type("Lean", "70")
+  tab.click("Lotus")
+  tab.click(earlier(0))
+  tab.type("Lean", "80")
+  tab.click("Bare")
+  tab.reload()
+  expect tab.count(css(".earlier button")) == 2
+  for i, lean in [80, 70] {
+    expect tab.name_of(earlier(i))
+      == "Earlier tower {i + 1}: 3 generations, buds of 10–40%, lean of {lean}%, "
+        + "ledges up to 30°, front buds, courses and ribs"
+  }
+
+  tab.click(earlier(0))
+  tab.click("Copy link")
+  friend = open_tab("/?{(tab.copied() else "").cut('?').1 else ""}", browser: "friend")
+  expect friend.value("Lean") == "80" and friend.texts(css(".census h2")) == ["532 spires"]
+}
+
+test "a save and a list from before there was a Lean open with 0" {
+  tab = open_own_cone(45)
+  tab.store(:local, "earlier-towers", "\{\"codes\":[\"{cone_at(7)}\"]}")
+  expect tab.value("Lean") == "0"
+  tab.type("Lean", "60")
+  tab.click(earlier(0))
+  expect angle_shown(tab) == 7 and tab.value("Lean") == "0"
 }
 
 fn list_bare_at(tab: BrowserTab, degrees: Int) {

@@ -1,5 +1,5 @@
 import test_tabs { BrowserTab, css, open_tab }
-import ../steps { draw, open_two_steps, path_of, unmatched_edges }
+import ../steps { draw, edges_of, open_two_steps, path_of, unmatched_edges }
 
 with test_tabs
 
@@ -93,4 +93,25 @@ test "each layer of the file is its own mirror image, though buds cross the cent
   layers = svg.split_text("<g ").list()[1..].map(layer => values_of("d", layer).join(""))
   expect layers.map(layer => Int(unmatched_edges(layer, axis: 105).size)) == [0, 0, 0, 0, 0]
   expect layers.all(layer => not layer.is_empty())
+}
+
+// The tower is 1,000 tall, so on A4 a unit is 0.267 mm, and its foot is at (105, 282).
+test "a leaning bud is plotted only outside the tower, which keeps its whole outline" {
+  tab = open_tab("/?tower=1.1.10.40.30.0.0.200.0.200.200.160.200.160.600.0.1000")
+  tab.type("Lean", "75")
+  expect tab.texts(css(".census h2")) == ["3 spires"]
+  tab.click("Ink")
+  expect edges_of(path_of(tab, ".penwork path:last-child")) == edges_of(
+    "M200 200L200 280L184 280L184 440L160 500M-200 200L-200 280L-184 280L-184 440L-160 500"
+  )
+
+  tab.click("Plot")
+  tab.click("Download SVG")
+  svg = tab.downloads()[0].text()
+  layers = svg.split_text("<g ").list()[1..].map(layer => edges_of(values_of("d", layer).join("")))
+  tower = "M158.4 282L158.4 228.6L147.72 228.6L147.72 121.8L105 15"
+    + "L62.28 121.8L62.28 228.6L51.6 228.6L51.6 282L158.4 282"
+  buds = "M158.4 228.6L158.4 207.24L154.13 207.24L154.13 164.52L147.72 148.5"
+    + "M51.6 228.6L51.6 207.24L55.87 207.24L55.87 164.52L62.28 148.5"
+  expect layers == [edges_of(tower), edges_of(buds)]
 }

@@ -102,3 +102,15 @@ test "in stone, the right bud stops at the center line" {
   expect tab.attribute(css("[clip-path] > .spire"), "transform") == "translate(60 600) scale(0.6)"
   expect tab.attribute(css("#right-half rect"), "x") == "0"
 }
+
+test "in ink, a slope hides a leaning bud's base, but the front bud shows whole" {
+  tab = open_tab("/?tower=1.1.10.40.30.1.0.200.0.200.200.160.220.160.600.0.1000")
+  tab.type("Lean", "75")
+  expect tab.texts(css(".census h2")) == ["4 spires"]
+  tab.click("Ink")
+
+  right = "M200 200L200 280L184 288L184 440L160 500"
+  left = "M-200 200L-200 280L-184 288L-184 440L-160 500"
+  front = "M80 200L80 280L64 288L64 440L0 600L-64 440L-64 288L-80 280L-80 200L80 200"
+  expect edges_of(path_of(tab, ".penwork path:last-child")) == edges_of(right + left + front)
+}
