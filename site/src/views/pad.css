@@ -9,7 +9,7 @@ header { display: flex; align-items: center; justify-content: space-between }
 .tools { --gap: 4px }
 .hint { min-height: 2lh; margin: 0; font-size: 0.85rem }
 
-.sheet { overflow: hidden; border: 1px solid var(--border); border-radius: var(--radius); background: var(--card) }
+.sheet { container-type: size; overflow: hidden; border: 1px solid var(--border); border-radius: var(--radius); background: var(--card) }
 #pad { display: block; width: 100%; height: 100%; cursor: crosshair; touch-action: none; user-select: none; outline: none }
 .sheet:has(:focus-visible) { outline: 2px solid var(--ring) }
 

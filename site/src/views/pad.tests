@@ -1,6 +1,7 @@
 import test_tabs { css, open_tab }
 import ../steps {
-  begin_drawing, draw, open_two_steps, path_of, point_on_pad, profile_on, two_steps_path,
+  begin_drawing, draw, open_two_steps, path_of, point_on_pad, profile_on, three_steps_link,
+  two_steps_path,
 }
 
 with test_tabs
@@ -146,4 +147,39 @@ test "a ledge with stone 9 above its middle has no headroom, and isn't called to
 test "it buds if the stone is 10 above, or stops short of its middle" {
   tab = open_tab(each(slit_link(125, 210), slit_link(124, 209)))
   expect tab.texts(css(".census h2")) == ["40 spires"] and tab.count(css("#pad .cramped")) == 0
+}
+
+test "a leaning bud's ledge says so" {
+  tab = open_tab(three_steps_link)
+  tab.type("Lean", "17")
+  expect tab.texts(css("#pad .size")) == ["10%, leans", "10%, leans", "10%, leans"]
+  tab.type("Lean", "80")
+  expect tab.texts(css("#pad .size")) == ["40%, leans", "40%, leans", "33%, leans"]
+}
+
+test "the wall cuts off a bud that leans, and not one that stands free" {
+  tab = open_tab("/?tower=2.50.2.10.30.30.1.1.200.0.200.200.80.200.80.500.40.500.0.1000")
+  expect tab.texts(css("#pad .size")) == ["30%", "20%, leans"] and tab.count(css(".bud")) == 2
+  expect tab.attribute(css(`[clip-path="url(#outside-wall)"] > .bud`), "transform")
+    == "scale(0.01) translate(4000 50000) scale(20)"
+  expect path_of(tab, "#outside-wall path").ends_with("Z{path_of(tab, "#outline")}")
+}
+
+// Four steps are 12 apart at the pad's edge, and just above them is a slit.
+const crowded_link = "/?tower=2.80.1.10.40.30.1.1.100.0.360.100.340.100.340.112.320.112.320.124"
+  + ".300.124.300.136.280.136.280.150.200.150.200.155.270.155.0.900"
+
+test "labels are large enough to read, apart and on the pad, on a phone too" {
+  tab = open_tab(crowded_link)
+  tab.resize(each(320, 390, 620, 1280), 800)
+  expect tab.count(css("#pad .leans")) == 4 and tab.count(css("#pad text.cramped")) == 1
+
+  pad = tab.bounding_box(css("#pad"))
+  labels = List.filled_by(5, i => tab.bounding_box(css("#pad g > text:nth-child({i + 1})")))
+  for i, label in labels {
+    expect label.width >= 55.0 and pad.x < label.x and label.x + label.width < pad.x + pad.width
+
+    // A label's box takes in blank space. Its letters are under a sixth as high as it's long.
+    if i > 0 { expect labels[i - 1].y - label.y >= labels[0].width / 6.0 }
+  }
 }

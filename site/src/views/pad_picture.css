@@ -16,8 +16,34 @@ path { fill: none; stroke-linejoin: round; stroke-linecap: round; vector-effect:
 .handle { fill: var(--card); stroke: var(--foreground); stroke-width: 2; cursor: grab }
 .handle.picked { fill: var(--fresh) }
 
-text { font-size: 23px; text-anchor: middle }
-.size, text.cramped { font-weight: 600; stroke: var(--card); stroke-width: 7; paint-order: stroke }
-.size { fill: var(--ledge) }
+text { font-size: min(var(--type-size, 23px), 32px); text-anchor: middle }
+
+.size, text.cramped {
+  font-size: min(var(--type-size, 23px), var(--room));
+  font-weight: 600;
+  dominant-baseline: central;
+  stroke: var(--card);
+  stroke-width: 0.3em;
+  stroke-linejoin: round;
+  paint-order: stroke;
+}
+
+/* A label that would run off the pad is moved back in. */
+.size {
+  --length: 4ch;
+  fill: var(--ledge);
+  text-anchor: start;
+  transform: translateX(min(0px, var(--edge, 396px) - var(--length) - var(--x)));
+}
+
+.size.leans { --length: 10ch }
 text.cramped { fill: var(--cramped-ledge); text-anchor: end }
 .side { fill: var(--muted-foreground); font-style: italic }
+
+/* These are in the pad's units, so a smaller pad needs more of them for type of the same size. */
+@container (height < 520px) or (width < 385px) { text { --type-size: 30px } }
+@container (height < 400px) or (width < 296px) { text { --type-size: 40px } }
+
+/* A wide pad, as on a phone, shows more beside the grid. */
+@container (aspect-ratio > 0.9) { text { --edge: 482px } }
+@container (aspect-ratio > 1) { text { --edge: 536px } }

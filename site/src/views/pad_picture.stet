@@ -1,8 +1,9 @@
 // What the drawing pad shows: the profile, its mirror image, and what becomes of each ledge.
+import ../drawing/labels { room_for, spread }
 import ../drawing/lines { Point, path_data, point_at }
 import ../drawing/tower
 import ../hand
-import ../rules/ledges { Ledge, find_ledges }
+import ../rules/ledges { find_ledges }
 import ../rules/profile { max_height, max_reach }
 import ../studio
 
@@ -16,12 +17,17 @@ pub view PadPicture() {
     <path class="mirror" d={@outline}/>
     <path class="half" d={path_data([@half + [Point { x: 0.0, y: 0.0 }]])}/>
     <path class="axis" d="M0 0V{max_height}"/>
+    <clipPath id="outside-wall">
+      <path d="M-2000 0H2000V2000H-2000Z{@outline}" clip-rule="evenodd"/>
+    </clipPath>
     for i, seat in studio.cluster.seats key i {
-      <path
-        class="bud"
-        d={@outline}
-        transform="scale(0.01) translate({seat.x} {seat.y}) scale({seat.size})"
-      />
+      <g clip-path={if seat.leans { "url(#outside-wall)" } else { none }}>
+        <path
+          class="bud"
+          d={@outline}
+          transform="scale(0.01) translate({seat.x} {seat.y}) scale({seat.size})"
+        />
+      </g>
     }
     <path id="profile" d={path_data([@half])}/>
     for i, ledge in find_ledges(@profile, studio.cluster.growth.grade) key i {
@@ -33,15 +39,14 @@ pub view PadPicture() {
         d={path_data([ledge.surface(@profile).map(point_at)])}
       />
     }
+  </g>
+  <Labels/>
+  <g transform="scale(1 -1)">
     if hand.tool == :corners { <Handles/> }
     if studio.pending is some(change) {
       <path class="fresh" d={path_data([change.stretch().map(point_at)])}/>
     }
   </g>
-  for i, seat in studio.cluster.seats key i { <SizeLabel ledge={seat.ledge} size={seat.size}/> }
-  for i, ledge in studio.cramped key i {
-    <text class="cramped" x={ledge.outer.x - 8} y={28 - ledge.outer.y}>"no headroom"</text>
-  }
   <text class="side" x={-max_reach / 2} y="29">"mirrored"</text>
   <text class="side" x={max_reach / 2} y="29">"draw on this side"</text>
 }
@@ -67,8 +72,21 @@ view Grid() {
   <path class="ground" d="M{-max_reach} 0H{max_reach}"/>
 }
 
-view SizeLabel(ledge: Ledge, size: Int) {
-  <text class="size" x={min(ledge.outer.x + 36, max_reach + 10)} y={24 - ledge.outer.y}>
-    "{size}%"
-  </text>
+view Labels() {
+  live ledges =
+    (studio.cluster.seats.map(seat => seat.ledge) + studio.cramped).sorted_by(ledge => ledge.first)
+  live heights = spread(@ledges.map(ledge => ledge.outer.y - 16))
+
+  <g style.--room="{room_for(@ledges.size)}px">
+    for i, ledge in @ledges key i {
+      if studio.cluster.seats.first_where(it => it.ledge == ledge) is some(seat) {
+        x = ledge.outer.x + 12
+        <text class="size" class.leans={seat.leans} x={x} y={-@heights[i]} style.--x="{x}px">
+          if seat.leans { "{seat.size}%, leans" } else { "{seat.size}%" }
+        </text>
+      } else {
+        <text class="cramped" x={ledge.outer.x - 8} y={-@heights[i]}>"no headroom"</text>
+      }
+    }
+  </g>
 }
