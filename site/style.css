@@ -57,7 +57,7 @@
   .studio h1 { font-size: 1.1rem }
   .toolbar .word { display: none }
   .toolbar { --gap: 0px }
-  .studio > main { grid-template: 34svh max(62svh, 400px) auto / minmax(0, 1fr) }
+  .studio > main { grid-template: 34svh calc(max(62svh, 400px) + 1.2rem) auto / minmax(0, 1fr) }
 }
 
 /* A printout is one sheet, with only the elevation on it. */

@@ -29,6 +29,7 @@ pub fn draw(tab: BrowserTab, trail: [(Int, Int)]) {
 pub fn open_two_steps() -> BrowserTab {
   tab = open_tab("/")
   tab.click("Bare")
+  tab.type("Lean", "0")
   draw(tab, two_steps)
   tab
 }

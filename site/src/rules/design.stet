@@ -1,9 +1,12 @@
 // All that a person chooses: the outline, and how it buds.
-import ./cluster { GenerationCount, Growth }
+import ./cluster { Cluster, GenerationCount, Growth, grow }
 import ./profile { Profile }
 import ./seats { Lean, Sizes }
 
 pub type Degrees = Int where 0 <= it <= 60
+
+// With this much Lean, modest steps get large buds.
+pub const helpful_lean = 75
 
 pub data Settings {
   generations: GenerationCount = 3,
@@ -30,6 +33,13 @@ pub fn Settings.growth(self) -> Growth {
     lean: @lean,
     has_front_buds: @has_front_buds,
   }
+}
+
+// The cluster leans less than `helpful_lean`, and that would give it more generations.
+pub fn gains_by_leaning(cluster: Cluster) -> Bool {
+  if cluster.growth.lean >= helpful_lean or cluster.ending == :complete { return false }
+  leaning = grow(cluster.profile, Growth { ..cluster.growth, lean: helpful_lean })
+  leaning.generations.size > cluster.generations.size
 }
 
 expect Settings { steepest_slope: 45 }.growth().grade == 100

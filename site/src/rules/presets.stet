@@ -1,5 +1,5 @@
 // Towers to start from. They're loosely after their namesakes, and aren't measured drawings.
-import ./design { Design, Settings }
+import ./design { Design, Settings, helpful_lean }
 import ./profile { Corner, Profile }
 import ./seats { Sizes }
 
@@ -16,8 +16,10 @@ pub table Preset | label: Str | about: Str {
 type Stretch = List<(Int, Int)>
 
 pub fn Preset.design(self) -> Design {
-  // These two have such wide ledges that the usual buds would bury them.
   settings = match self {
+    :bare => Settings { lean: helpful_lean }
+
+    // These two have such wide ledges that the usual buds would bury them.
     :pidha => Settings { sizes: Sizes { smallest: 10, largest: 22 } }
     :lotus => Settings { sizes: Sizes { smallest: 10, largest: 36 }, has_front_buds: false }
     else => Settings {}

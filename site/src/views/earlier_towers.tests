@@ -1,5 +1,6 @@
 import random
 import test_tabs { BrowserTab, css, open_blank_tab, open_tab }
+import ../rules/code { decode }
 import ../steps { open_two_steps, profile_on, three_steps_link, two_steps_path }
 
 with test_tabs
@@ -31,7 +32,7 @@ fn angle_shown(tab: BrowserTab) -> Int {
 
 fn angle_kept(tab: BrowserTab) -> Int {
   code = tab.stored(:local, "tower") else panic("no tower is kept")
-  code.split('.').list()[4].to_int() else panic("that isn't a tower")
+  decode(code.replace("\"", ""))?.settings.steepest_slope else panic("that isn't a tower")
 }
 
 // This is all that the page saved before it had a list.
@@ -91,7 +92,7 @@ test "towers that differ only in Lean are listed apart, and a link carries it" {
   tab.type("Lean", "80")
   tab.click("Bare")
   tab.reload()
-  expect tab.count(css(".earlier button")) == 2
+  expect tab.value("Lean") == "75" and tab.count(css(".earlier button")) == 2
   for i, lean in [80, 70] {
     expect tab.name_of(earlier(i))
       == "Earlier tower {i + 1}: 3 generations, buds of 10–40%, lean of {lean}%, "

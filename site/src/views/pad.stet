@@ -1,7 +1,9 @@
 // The drawing pad, where the profile is redrawn.
 import icons { Icon }
 import ../hand { Tool }
+import ../rules/design { Settings, gains_by_leaning, helpful_lean }
 import ../rules/stroke { Spot }
+import ../studio
 import ./pad_picture { PadPicture }
 
 // The part of the plane that the pad shows, in the profile's units.
@@ -15,6 +17,8 @@ table hint(tool: Tool) -> Str {
 }
 
 pub view Pad() {
+  live offers_lean = gains_by_leaning(studio.cluster)
+
   <section class="drawing-board">
     <header><h2>"The outline"</h2><Tools/></header>
     <p id="pad-hint" class="muted hint">{hint(hand.tool)}</p>
@@ -35,12 +39,22 @@ pub view Pad() {
         <PadPicture/>
       </svg>
     </div>
-    <ul class="legend muted">
-      <li class="seated">"Ledge, with its bud's size"</li>
-      <li class="bare">"Too narrow for a bud"</li>
-      <li class="cramped">"Under 10 units of headroom"</li>
-    </ul>
+    // This takes the focus when the button goes.
+    <footer tabindex="-1">
+      <ul class="legend muted">
+        <li class="seated">"Ledge, with its bud's size"</li>
+        <li class="bare">"Too narrow for a bud"</li>
+        <li class="cramped">"Under 10 units of headroom"</li>
+      </ul>
+      if @offers_lean {
+        <button class="primary small" on.click={let_buds_lean()}>"Let buds lean"</button>
+      }
+    </footer>
   </section>
+}
+
+fn let_buds_lean() {
+  studio.make(:settings(Settings { ..studio.design.settings, lean: helpful_lean }))
 }
 
 view Tools() {

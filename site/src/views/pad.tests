@@ -122,6 +122,7 @@ test "a ledge that's drawn twice gets one seat, which is counted once" {
 test "a ledge that's gone over twice with an unsteady hand gets one bud, on top" {
   tab = open_tab("/")
   tab.click("Bare")
+  tab.type("Lean", "0")
   draw(tab, [(200, 0), (200, 200), (50, 200), (200, 203), (50, 206), (0, 900)])
   expect tab.texts(css(".census h2")) == ["40 spires"]
   expect tab.texts(css(".census tbody tr")) == ["Tower 0 1 0", "1 1 1 1", "2 4 1 4", "3 13 1 13"]
@@ -182,4 +183,67 @@ test "labels are large enough to read, apart and on the pad, on a phone too" {
     // A label's box takes in blank space. Its letters are under a sixth as high as it's long.
     if i > 0 { expect labels[i - 1].y - label.y >= labels[0].width / 6.0 }
   }
+}
+
+test "three steps are offered a Lean of 75%, which is one step for Undo" {
+  tab = open_tab(three_steps_link)
+  expect tab.value("Lean") == "0" and tab.texts(css(".census h2")) == ["1 spire"]
+  tab.click("Let buds lean")
+  expect tab.value("Lean") == "75" and not tab.is_visible("Let buds lean")
+  expect tab.is_focused(css(".drawing-board footer"))
+  expect tab.texts(css("#pad .size")) == ["33%, leans", "33%, leans", "33%, leans"]
+  expect tab.texts(css(".census h2")) == ["532 spires"]
+  expect tab.texts(css(".census tbody tr"))
+    == ["Tower 0 1 0", "1 3 3 3", "2 27 9 27", "3 216 27 216"]
+
+  tab.click("Undo")
+  expect tab.texts(css(".census h2")) == ["1 spire"] and tab.is_visible("Let buds lean")
+}
+
+// At 66% the buds are 24%, and a third generation would be under 1.5%. At 67% they're 25%.
+test "the offer stands only while 75% would give more generations" {
+  tab = open_tab(three_steps_link)
+  for (lean, is_offered) in [(17, true), (67, false), (66, true)] {
+    tab.type("Lean", "{lean}")
+    expect tab.is_visible("Let buds lean") == is_offered
+  }
+
+  tab.type("Generations", "2")
+  expect not tab.is_visible("Let buds lean")
+}
+
+// At 80% a fourth generation would be too many. At 75% much of it is too small to be grown.
+test "it isn't made above 75%, even where 75% would give more" {
+  tab = open_tab(
+    "/?tower=2.80.4.10.50.30.1.1.240.0.240.160.190.160.190.330.150.330.150.500.110.500.0.960"
+  )
+  expect tab.count(css(".census tbody tr")) == 4 and not tab.is_visible("Let buds lean")
+  tab.type("Lean", "75")
+  expect tab.count(css(".census tbody tr")) == 5
+}
+
+test "a ledge with no headroom gets no bud at any Lean, and no offer" {
+  tab = open_tab(slit_link(125, 209))
+  for lean in 0..=80 {
+    tab.type("Lean", "{lean}")
+    expect tab.texts(css(".census h2")) == ["1 spire"] and not tab.is_visible("Let buds lean")
+  }
+}
+
+test "the pad stays put as the offer comes and goes" {
+  tab = open_tab(three_steps_link)
+  tab.resize(each(320, 390, 820, 1280, 2400), 1000)  // It's tall, so that the click needn't scroll.
+  (pad, button) = (tab.bounding_box(css("#pad")), tab.bounding_box("Let buds lean"))
+  expect 0.0 < button.y - (pad.y + pad.height) < 16.0
+  tab.click("Let buds lean")
+  expect tab.bounding_box(css("#pad")) == pad
+}
+
+test "a first drawing over Bare buds, though its steps are modest" {
+  tab = open_tab("/")
+  tab.click("Bare")
+  draw(tab, [
+    (240, 0), (240, 160), (200, 160), (200, 330), (160, 330), (160, 500), (120, 500), (0, 960),
+  ])
+  expect tab.value("Lean") == "75" and tab.texts(css(".census h2")) == ["532 spires"]
 }
