@@ -14,11 +14,29 @@ test "every tower to start from has buds, but for the bare one" {
 
 test "the towers to start from have their known numbers of spires" {
   tab = open_tab("/")
-  counts = [454, 334, 118, 157, 251, 1]
+  counts = [454, 334, 118, 157, 251, 532, 1]
   for i, preset in Preset.all {
     tab.click(preset.label)
     expect tab.count(css(".spire")) == counts[i] and tab.count(css(".ledge.cramped")) == 0
   }
+}
+
+test "only Kandariya and Bare have any Lean" {
+  tab = open_tab("/")
+  for preset in Preset.all {
+    tab.click(preset.label)
+    expect tab.value("Lean") == if preset is :kandariya | :bare { "75" } else { "0" }
+  }
+}
+
+test "Kandariya has three generations of leaning buds, and nothing juts out under its crown" {
+  tab = open_tab("/")
+  tab.click("Kandariya")
+  expect tab.texts(css("#pad .size")) == ["33%, leans", "30%, leans", "30%, leans"]
+  expect tab.texts(css(".census tbody tr")).last() == "3 216 27 216"
+
+  reaches = Preset.kandariya.profile().corners.filter(it => it.y <= 868).map(it => it.x)
+  expect reaches == reaches.sorted().reversed()
 }
 
 test "on a phone or a tablet, the pad and the elevation are both in view" {

@@ -3,13 +3,14 @@ import ./design { Design, Settings, helpful_lean }
 import ./profile { Corner, Profile }
 import ./seats { Sizes }
 
-pub table Preset | label: Str | about: Str {
-  sekhari        | "Sekhari"  | "A curved spire among its echoes, as at Khajuraho"
-  bhumija        | "Bhumija"  | "Tier upon tier of little spires, as in Malwa"
-  dravida        | "Dravida"  | "A stepped pyramid under a dome, as at Mamallapuram"
-  pidha          | "Pidha"    | "A stack of sloping roofs, as in Odisha"
-  lotus          | "Lotus"    | "A fantasy whose narrow foot lets large buds fit"
-  bare           | "Bare"     | "A plain spire with no ledges, to draw your own over"
+pub table Preset | label: Str  | about: Str {
+  sekhari        | "Sekhari"   | "A curved spire among its echoes, as at Khajuraho"
+  bhumija        | "Bhumija"   | "Tier upon tier of little spires, as in Malwa"
+  dravida        | "Dravida"   | "A stepped pyramid under a dome, as at Mamallapuram"
+  pidha          | "Pidha"     | "A stack of sloping roofs, as in Odisha"
+  lotus          | "Lotus"     | "A fantasy whose narrow foot lets large buds fit"
+  kandariya      | "Kandariya" | "Half-spires that lean on narrow steps, as on Khajuraho's tallest"
+  bare           | "Bare"      | "A plain spire with no ledges, to draw your own over"
 }
 
 // Corners as (x, y), from the ground up.
@@ -17,6 +18,7 @@ type Stretch = List<(Int, Int)>
 
 pub fn Preset.design(self) -> Design {
   settings = match self {
+    :kandariya => Settings { sizes: Sizes { smallest: 20, largest: 33 }, lean: 75 }
     :bare => Settings { lean: helpful_lean }
 
     // These two have such wide ledges that the usual buds would bury them.
@@ -35,6 +37,7 @@ pub fn Preset.profile(self) -> Profile {
     :dravida => dravida()
     :pidha => pidha()
     :lotus => lotus()
+    :kandariya => kandariya()
     :bare => [curve((190, 0), (190, 560), (0, 900))]
   }
 
@@ -109,6 +112,23 @@ fn lotus() -> List<Stretch> {
     curve((48, 640), (110, 720), (44, 810)),
     curve((32, 828), (6, 870), (0, 960)),
   ]
+}
+
+// The top step is the widest, or the spire would hide the crowns of the buds that lean on it.
+fn kandariya() -> List<Stretch> {
+  [
+    [(310, 0), (310, 16), (306, 21), (306, 40)],
+    step(302, 45, 126),
+    step(246, 126, 252),
+    step(194, 252, 384),
+    curve((110, 384), (102, 730), (44, 868)),
+    crown(44, 868),
+  ]
+}
+
+// An upright wall, with a band at its top that's set back a little.
+fn step(wall: Int, floor: Int, top: Int) -> Stretch {
+  [(wall, floor), (wall, top - 22), (wall - 4, top - 17), (wall - 4, top)]
 }
 
 // A wall that flares into a cornice. The ledge is the way back in to whatever comes next.
