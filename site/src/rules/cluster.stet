@@ -46,6 +46,8 @@ pub type Cluster {
   // The ledges that show, and have the width and the headroom for a bud, have one seat each.
   claim are_seats_of(@seats, @profile, @growth.grade, @growth.sizes, @growth.lean)
     and are_apart(@seats)
+  // With no Lean, every bud stands free.
+  claim @growth.lean > 0 or every seat in @seats { not seat.leans }
   // The left and right halves hold the same number of spires in each generation.
   claim every spires in @generations { is_symmetric(spires) }
   // No spire is under 1.5% of the main tower, and there are at most 3,000. The README's numbers are

@@ -75,6 +75,9 @@ spec fn due_on(parent: Spire, seats: [Seat], has_front_buds: Bool) -> Int {
 // How many buds `next_generation` would give.
 pub fn count_buds(parents: [Spire], seats: [Seat], has_front_buds: Bool) -> Int {
   claim result == due_count(parents, seats, has_front_buds)
+  claim result > 0 or every parent in parents {
+    every seat in seats { not is_large_enough(parent, seat) }
+  }
 
   faces = if has_front_buds { 3 } else { 2 }
   parents.sum(parent => {

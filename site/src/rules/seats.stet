@@ -21,7 +21,7 @@ pub spec fn fits(seat: Seat, foot: Int, lean: Int) -> Bool {
   if seat.leans {
     return has_room(seat.ledge, foot, seat.size, lean)
       and seat.x + foot * seat.size == seat.ledge.outer.x * 100
-      and seat.y == seat.ledge.outer.y * 100
+      and seat.y == seat.ledge.outer.y * 100 <= seat.ledge.inner.y * 100
   }
 
   seat.ledge.inner.x * 100 <= seat.x - foot * seat.size

@@ -75,7 +75,7 @@ pub fn Spire.bud(self, seat: Seat, foot: Int, origin: Origin, twin: Int) -> Spir
     seat.x * @scale
   }
 
-  Spire {
+  bud = Spire {
     x: @x + origin.face.direction() * offset,
     y: @y + seat.y * @scale,
     scale,
@@ -83,6 +83,18 @@ pub fn Spire.bud(self, seat: Seat, foot: Int, origin: Origin, twin: Int) -> Spir
     origin,
     walled_face: face_to_wall(seat.leans, origin.face),
   }
+
+  prove every lean: Lean {
+    if foot > 0 and fits(seat, foot, lean) {
+      stands_on(bud, self, seat.ledge, origin.face, foot, lean)
+    }
+  } by {
+    if foot > 0 and fits(seat, foot, lean) {
+      fits_when_scaled(bud, self, seat, origin.face, foot, lean)
+    }
+  }
+
+  bud
 }
 
 // The bud is just where the seat is on this face of its parent, and has the seat's size, rounded
@@ -136,4 +148,26 @@ pub spec fn stands_on(
     and middle - half_base >= 0
     and (face != :front or bud.x == parent.x)
     and 100 * ledge.outer.y * parent.scale <= bud.y - parent.y <= 100 * ledge.inner.y * parent.scale
+}
+
+// A bud that fits the main tower's ledge fits any spire's, though its scale is rounded down.
+proof fn fits_when_scaled(
+  bud: Spire,
+  parent: Spire,
+  seat: Seat,
+  face: Face,
+  foot: Int,
+  lean: Lean,
+) {
+  require foot > 0 and fits(seat, foot, lean) and is_seated(bud, parent, seat, face, foot)
+  claim stands_on(bud, parent, seat.ledge, face, foot, lean)
+
+  spec half_base = 100 * foot * bud.scale
+  spec unrounded = foot * seat.size * parent.scale
+  spec width = seat.ledge.outer.x - seat.ledge.inner.x
+  prove half_base <= unrounded
+  prove 2 * unrounded <= 100 * seat.ledge.outer.x * parent.scale
+  prove 2 * foot * seat.size * (100 - lean) <= width * 10_000
+  prove 2 * unrounded * (100 - lean) <= width * 10_000 * parent.scale
+  prove half_base * (100 - lean) <= unrounded * (100 - lean)
 }
