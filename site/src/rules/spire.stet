@@ -162,12 +162,7 @@ proof fn fits_when_scaled(
   require foot > 0 and fits(seat, foot, lean) and is_seated(bud, parent, seat, face, foot)
   claim stands_on(bud, parent, seat.ledge, face, foot, lean)
 
-  spec half_base = 100 * foot * bud.scale
   spec unrounded = foot * seat.size * parent.scale
   spec width = seat.ledge.outer.x - seat.ledge.inner.x
-  prove half_base <= unrounded
-  prove 2 * unrounded <= 100 * seat.ledge.outer.x * parent.scale
-  prove 2 * foot * seat.size * (100 - lean) <= width * 10_000
   prove 2 * unrounded * (100 - lean) <= width * 10_000 * parent.scale
-  prove half_base * (100 - lean) <= unrounded * (100 - lean)
 }
