@@ -113,6 +113,20 @@ const leaning_sides = Growth {
   lean: 70,
 }
 
+// Generated settings mostly have little Lean.
+test "the same holds for any tower whose buds lean far" (
+  seeds: List<Corner>,
+  has_front_buds: Bool,
+) {
+  set_time_limit(120s)
+  check_ink(tower_through(seeds.first_items(6)), Growth {
+    ..sides_only,
+    grade: 60,
+    lean: 75,
+    has_front_buds,
+  })
+}
+
 test "the same holds on three steps, where leaning buds' walls are in line with each other" {
   set_time_limit(120s)
   check_ink(three_steps(), Growth {
