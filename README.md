@@ -42,7 +42,7 @@ The brief leaves the rest open. These are the page's other rules and limits.
 - Only a bud's base has to fit, so its body may overlap its neighbors. Buds of different parents can even meet in one place, and are then both counted.
 - A ledge is taken to run right round the tower, so it can also carry a bud on the front, of the same size and at the same height. One that leans is cut at the back, so it's drawn whole. A switch turns those off. A spire on the center line belongs to neither half.
 - A bud that leans on the left or right is drawn just behind its parent, with all that grows on it. Any other is in front of its parent. Within each of those two groups, lower buds are in front of higher ones. That decides the right half of the picture. The left half is its mirror image, in Stone, Ink, Print and Plot, though Stone is lit from one side. No line is added where the halves meet.
-- The pad shows a leaning bud cut off by the wall, and marks its ledge as in "33%, leans".
+- The pad shows a leaning bud cut off by the wall, and marks its ledge as in "33%, leans". Labels that would overlap or run off the pad are moved, and if there are more than 26 they may shrink to fit.
 - "Let buds lean" is offered under the pad when Lean is under 75%, and 75% would give more generations than are shown. It sets 75%, as one step for Undo.
 - Bare has a Lean of 75%, so that a first drawing buds. Saves, links and earlier towers from before there was a Lean open with 0. Towers that differ only in Lean are different towers, so a Bare that was saved back then gets listed when it's replaced.
 - No spire is under 1.5% of the main tower, and a generation that would take the cluster past 3,000 spires is left out whole. The page says why when it shows fewer generations than were asked for. The very densest towers, such as a pagoda of 2,971 spires, hold up Ink and Plot for some seconds while their lines are cut.
@@ -54,13 +54,13 @@ The brief leaves the rest open. These are the page's other rules and limits.
 
 ## What's proved, and what's only tested
 
-These are proved for every outline and setting.
+These are proved for every outline and setting, including every Lean.
 
-- The three rules hold for every cluster that can be built. Each bud names one parent in the generation before, and is smaller. Both ends of its base are within a ledge of that parent, at a height between the ledge's ends, and a front bud's base is no wider than its ledge. Each spire has a mirror image.
+- The three rules hold for every cluster that can be built. Each bud names one parent in the generation before, and is smaller. The wall cuts away no more of its base than Lean allows, and the rest is within a ledge of that parent, at a height between the ledge's ends. A front bud's base, less that share, is no wider than its ledge. No uncut base passes its parent's center line. Each spire has a mirror image.
 - Across its whole width, a ledge faces upward, is gentle enough, and has none of its own tower's wall standing on it.
 - No bud stands on a ledge with less than 10 units of headroom at its middle, measured exactly. The ledges that are listed for the pad to mark are just those with less.
-- Every ledge is found. It gets no seat if it lacks that headroom, or if the smallest bud allowed won't fit, and otherwise just one, in its middle, for the largest that does, in whole percents.
-- Each spire before the last generation has exactly one bud on each face of each seat, unless that bud would be under 1.5%, or is on the front and those are off. The bud has its seat's place, and its size to within 0.01% of the main tower. No spire has two buds in one place.
+- Every ledge is found. It gets no seat if it lacks that headroom, or if the smallest bud allowed won't fit, and otherwise just one, for the largest that does, in whole percents. That bud stands free in the ledge's middle if its whole base fits, and otherwise leans, at the height of the ledge's outer end. With Lean at 0, none leans.
+- Each spire before the last generation has exactly one bud on each face of each seat, unless that bud would be under 1.5%, is on the front and those are off, or is on a leaning bud's side that faces the wall. The bud has its seat's place, and its size to within 0.01% of the main tower. If it leans on the left or right, its outer edge is exactly at the ledge's outer end. No spire has two buds in one place.
 - No spire is under 1.5%, and there are at most 3,000.
 - A cluster has the generations that were asked for, or else fewer and the true reason: no ledge has room, every next bud would be too small, or the next generation would take it past 3,000.
 - The counts that are worked out for the table are the cluster's own, and left equals right.
@@ -72,11 +72,12 @@ The claims about a cluster are in site/src/rules/cluster.stet, mostly on its typ
 
 These are only tested.
 
-- That the definition of a ledge misses none that shows, and a bud's exact height on a slope. Ledges and seats are compared with a plain model, on generated towers, some full of slits, and on 6,912 small ones that double back in every way. Turning degrees into a grade is tried for each setting.
+- That the definition of a ledge misses none that shows, and a free bud's exact height on a slope. Ledges and seats are compared with a plain model, on generated towers, some full of slits, and on 6,912 small ones that double back in every way. Turning degrees into a grade is tried for each setting.
 - The tidying of a shaky stroke and which way it's read, that a stroke is refused only if it would leave no valid outline, where a corner stops if it can't go all the way, and adding or removing a corner.
-- All of the drawing, which uses floating point. The order of the spires is compared with a plain painter's, and the plotter's file with one worked out by hand. For Stone, points on generated towers are checked to show the nearest spire on the right, and its twin on the left.
+- All of the drawing, which uses floating point. The order of the spires, including which go behind their parents, is compared with a plain painter's, and the plotter's file with one worked out by hand. For Stone, points on generated towers are checked to show the nearest spire on the right, and its twin on the left.
 - Hidden lines. A slow model measures every edge of every spire, rims included, and finds ink that's missing, stray, doubled or in the wrong generation. It also checks that every line has its mirror image in the same generation. It's run on generated towers, on 576 small ones, and on the towers to start from with all the generations that the page shows. It takes one tower's outline and carving from the code. Rays check that the outline is just where stone meets sky, and the carving is checked by examples.
 - When a tower is added to the earlier towers, which one that is, and the order of the rest. Random picks, links, changes, undos and reloads in two tabs are compared with a plain list.
+- When "Let buds lean" is offered, and what the pad shows, including where its labels go.
 - Saving, links, undo, the keys and the gestures, including interrupted ones, by page tests that read back what's shown.
 
 ## The code
