@@ -14,6 +14,7 @@ It's written in Stet, whose pages are experimental. It has been tried only in Ch
 - **Draw** over any stretch of the outline to replace it. Go out and then back in to make a ledge. A stroke that ends within 10 units of the center line makes a new tip, so one from the ground to the center line is a whole new tower. If you draw both halves, one is kept. Escape drops a stroke, and Ctrl+Z undoes one.
 - **Corners** lets you drag one corner, or drag an edge to add one. It also works by keyboard, where an arrow moves a corner by 4 units, or by 20 with Shift and 1 with Alt. The pad is 1,000 units high.
 - **For larger buds,** widen a ledge, narrow the foot, or raise **Lean**, which lets a bud on a narrow step be built into the wall behind it. Kandariya shows how that looks.
+- **For slender buds,** raise **Bud height**, which makes them taller and no wider.
 - **Stone** shades each generation, and **Ink** shows the lines that a pen would draw.
 - **Plot** downloads those lines as an SVG for A4, A3 or US Letter, with a layer for each generation. **Print** gives a line drawing on one sheet.
 - The browser keeps your latest tower, and **Copy link** shares it. A tower from a link replaces yours only once you change it. A save that can't be read gives the first tower, and is set aside in the browser's storage as "tower.unread".
@@ -39,12 +40,15 @@ The brief leaves the rest open. These are the page's other rules and limits.
 - A ledge's bud is the largest, in whole percents within "Bud size", that meets two limits. The ledge is at least as wide as the uncut base less the share that "Lean" gives, which is 0–80%. And the uncut base is no wider than from the ledge's outer end to its parent's center line. A ledge where the smallest bud fails either limit is too narrow.
 - If that bud's whole base fits, it stands free in the middle of the ledge, and on a slope it's sunk until its outer edge touches. Otherwise it leans: it's upright, with its base's outer edge at the ledge's outer end, and at that end's height. With Lean at 0, no bud leans.
 - A bud that leans on its parent's left or right grows no buds on its own side that faces that wall. Those count toward nothing, but a bud that's only hidden still counts.
+- "Bud height" is 100–200%. It stretches every bud upward from its base, with its courses, ribs and ledges, and the buds on those ledges rise with them, so each stays seated. It doesn't compound: all generations of buds have the same proportions. The main tower isn't stretched.
+- Every other rule goes by the unstretched tower. So Bud height doesn't change which ledges bud, the sizes, leaning, the 1.5% limit, which buds are carved, the order from back to front or the counts. Stone, Ink, Print and Plot fit the whole cluster, and stretching thickens no line. The pad keeps its frame, so a tall bud may run off its top.
 - Only a bud's base has to fit, so its body may overlap its neighbors. Buds of different parents can even meet in one place, and are then both counted.
 - A ledge is taken to run right round the tower, so it can also carry a bud on the front, of the same size and at the same height. One that leans is cut at the back, so it's drawn whole. A switch turns those off. A spire on the center line belongs to neither half.
 - A bud that leans on the left or right is drawn just behind its parent, with all that grows on it. Any other is in front of its parent. Within each of those two groups, lower buds are in front of higher ones. That decides the right half of the picture. The left half is its mirror image, in Stone, Ink, Print and Plot, though Stone is lit from one side. No line is added where the halves meet.
 - The pad shows a leaning bud cut off by the wall, and marks its ledge as in "33%, leans". Labels that would overlap or run off the pad are moved, and if there are more than 26 they may shrink to fit.
-- "Let buds lean" is offered under the pad when Lean is under 75%, and 75% would give more generations than are shown. It sets 75%, as one step for Undo.
+- "Let buds lean" is offered under the pad when Lean is under 75%, and 75% would give more generations than are shown. It sets 75%, as one step for Undo. While it's offered, the note that no ledge is wide enough advises it too.
 - Bare has a Lean of 75%, so that a first drawing buds. Saves, links and earlier towers from before there was a Lean open with 0. Towers that differ only in Lean are different towers, so a Bare that was saved back then gets listed when it's replaced.
+- The towers to start from have a Bud height of 100%, and so do saves, links and earlier towers from before there was one. A tower at 100% has the spires, picture and link that it had then. Towers that differ only in Bud height are different towers, and an earlier tower's name gives it.
 - No spire is under 1.5% of the main tower, and a generation that would take the cluster past 3,000 spires is left out whole. The page says why when it shows fewer generations than were asked for. The very densest towers, such as a pagoda of 2,971 spires, hold up Ink and Plot for some seconds while their lines are cut.
 - The pen draws each line that can be seen once, even one that lies on the center line. Lines that are only close together are both drawn, and a speck under 0.2 units long is left out.
 - The kept tower goes to the head of the earlier towers when you pick a tower to start from, pick an earlier one, or change one from a link. Nothing else adds to the list, and Undo and Redo leave it alone. Picking the kept tower while it's shown does nothing.
