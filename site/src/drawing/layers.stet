@@ -1,7 +1,7 @@
 // Puts a cluster's spires in order, from the one at the back to the one in front.
 import ../rules/cluster { Cluster }
 import ../rules/profile { Profile }
-import ../rules/spire { Origin, Spire, full_scale, per_unit }
+import ../rules/spire { Origin, Spire, full_scale, per_unit, per_unit_up }
 import ./lines { Point }
 
 // Carving on anything smaller would clog into a blot.
@@ -45,7 +45,7 @@ fn rank_on_ledge(origin: Origin, parent: Spire) -> Int {
 fn layer_for(spire: Spire, generation: Int) -> Layer {
   Layer {
     x: F64(spire.x) / F64(per_unit),
-    y: F64(spire.y) / F64(per_unit),
+    y: F64(spire.y) / F64(per_unit_up),
     scale: F64(spire.scale) / F64(full_scale),
     generation,
   }

@@ -53,7 +53,7 @@ test "every spire is drawn once, and the halves hold as many" (
 // the one nearer the main axis is first, and the front one is last.
 fn painted(cluster: Cluster, generation: Int, position: Int) -> List<Layer> {
   spire = cluster.generations[generation][position]
-  (x, y, scale) = (F64(spire.x) / 1e6, F64(spire.y) / 1e6, F64(spire.scale) / 1e4)
+  (x, y, scale) = (F64(spire.x) / 1e6, F64(spire.y) / 1e8, F64(spire.scale) / 1e4)
   own: List<Layer> = [Layer { x, y, scale, generation }]
   buds = cluster.generations.get(generation + 1) else return own
 

@@ -5,7 +5,7 @@ import ./generation {
 import ./ledges { Grade }
 import ./profile { Profile }
 import ./seats { Lean, Seat, Sizes, are_apart, are_seats_of, find_seats }
-import ./spire { Spire, full_scale, is_large_enough, main_tower }
+import ./spire { Spire, Stretch, full_scale, is_large_enough, main_tower }
 
 // More than this would be too slow to redraw.
 pub const max_spires = 3000
@@ -17,6 +17,7 @@ pub data Growth {
   grade: Grade,
   sizes: Sizes,
   lean: Lean,
+  bud_height: Stretch,
   has_front_buds: Bool,
 }
 
@@ -37,6 +38,12 @@ pub type Cluster {
   claim every number in 1..@generations.size {
     every bud in @generations[number] {
       descends_from(bud, @generations[number - 1], @seats, @profile.foot(), @growth.lean)
+    }
+  }
+  // Buds of every generation are stretched alike, and the main tower isn't.
+  claim every number, spires in @generations {
+    every spire in spires {
+      spire.stretch == if number == 0 { 100 } else { @growth.bud_height }
     }
   }
   // No bud is missing, and none is there twice.
@@ -110,6 +117,7 @@ pub fn grow(profile: Profile, growth: Growth) -> Cluster {
       seats,
       profile.foot(),
       growth.lean,
+      growth.bud_height,
       growth.has_front_buds,
     )
     generations.push(buds)

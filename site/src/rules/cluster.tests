@@ -1,11 +1,11 @@
 import ./model { plain_foot, plain_seats }
 import ./profile { Corner }
 import ./samples { meeting_cousins, profile_of, sides_only, three_steps, tower_through, two_steps }
-import ./spire { Face, per_unit }
+import ./spire { Face, per_unit, per_unit_up }
 
 // The x, y and scale of each spire, from left to right.
 fn places(spires: [Spire]) -> List<(Int, Int, Int)> {
-  spires.map(spire => (spire.x / per_unit, spire.y / per_unit, Int(spire.scale))).sorted()
+  spires.map(spire => (spire.x / per_unit, spire.y / per_unit_up, Int(spire.scale))).sorted()
 }
 
 fn generation_sizes(cluster: Cluster) -> List<Int> {
@@ -73,7 +73,14 @@ test "buds of two parents may meet in one place, and both are counted" {
 
 fn on_three_steps(lean: Lean, generations: GenerationCount) -> Cluster {
   sizes = Sizes { smallest: 10, largest: 40 }
-  grow(three_steps(), Growth { generations, grade: 58, sizes, lean, has_front_buds: true })
+  grow(three_steps(), Growth {
+    generations,
+    grade: 58,
+    sizes,
+    lean,
+    bud_height: 100,
+    has_front_buds: true,
+  })
 }
 
 test "buds that aren't grown, on the side that faces a wall, count toward no limit" {
@@ -104,6 +111,31 @@ test "rounding a leaning bud's size puts no more of its base in the wall" {
   expect (wall - (bud.x - half_base)) * 100 <= 75 * 2 * half_base
 }
 
+// The lower right bud stands 200 up. Its ledges were 60 and 150 above that, and its own lower bud's
+// first ledge was 18 above that bud's base.
+test "buds rise with a stretched parent's ledges, and the stretch doesn't compound" {
+  cluster = grow(two_steps(), Growth { ..sides_only, generations: 3, bud_height: 150 })
+  expect places(cluster.generations[1]).last() == (140, 200, 3000)
+  expect places(cluster.generations[2]).filter(place => place.0 > 140)
+    == [(158, 425, 300), (182, 290, 900)]
+  expect places(cluster.generations[3]).last() == (194, 317, 270)
+  expect cluster.generations.map(spires => Int(spires[0].stretch)) == [100, 150, 150, 150]
+}
+
+test "Bud height changes nothing but how tall the buds are, and how high they stand" (
+  seeds: List<Corner>,
+  growth: Growth,
+) {
+  tall = grow(tower_through(seeds), growth)
+  plain = grow(tower_through(seeds), Growth { ..growth, bud_height: 100 })
+  expect tall.seats == plain.seats and tall.ending == plain.ending
+  expect tall.generations.map(without_heights) == plain.generations.map(without_heights)
+}
+
+fn without_heights(spires: List<Spire>) -> List<Spire> {
+  spires.map(spire => Spire { ..spire, y: 0, stretch: 100 })
+}
+
 // A bud's parent, x, y and scale, and then its side that's to a wall: -1, 1, or 0 for neither.
 type PlainBud = (Int, Int, Int, Int, Int)
 
@@ -126,7 +158,7 @@ fn check_buds(tower: Profile, growth: Growth) {
           is_open = if side == 0 { growth.has_front_buds } else { side != side_to_wall(parent) }
           if scale < 150 or not is_open { continue }
           x = parent.x + side * (seat.x * parent.scale + Int(seat.leans) * lost_to_rounding)
-          y = parent.y + seat.y * parent.scale
+          y = parent.y + seat.y * parent.scale * if number == 1 { 100 } else { growth.bud_height }
           expected.push((position, x, y, scale, -side * Int(seat.leans)))
         }
       }
@@ -144,5 +176,6 @@ test "each seat of each spire gets exactly one bud to each open face" (
   growth: Growth,
 ) {
   check_buds(tower_through(seeds), Growth { ..growth, lean: 0 })
+  check_buds(tower_through(seeds), Growth { ..growth, bud_height: 100 })
   check_buds(tower_through(seeds), growth)
 }

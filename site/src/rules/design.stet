@@ -2,6 +2,7 @@
 import ./cluster { Cluster, GenerationCount, Growth, grow }
 import ./profile { Profile }
 import ./seats { Lean, Sizes }
+import ./spire { unstretched }
 
 pub type Degrees = Int where 0 <= it <= 60
 
@@ -31,6 +32,7 @@ pub fn Settings.growth(self) -> Growth {
     grade: grade.round().to_int_clamped(0, 1000),
     sizes: @sizes,
     lean: @lean,
+    bud_height: unstretched,
     has_front_buds: @has_front_buds,
   }
 }

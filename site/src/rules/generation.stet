@@ -1,6 +1,6 @@
 // Grows one generation of buds from the one before.
 import ./seats { Lean, Seat, fits }
-import ./spire { Face, Origin, Spire, is_large_enough, is_seated, min_scale, stands_on }
+import ./spire { Face, Origin, Spire, Stretch, is_large_enough, is_seated, min_scale, stands_on }
 
 // The bud names one parent, is smaller than it, and stands on one of its ledges.
 pub spec fn descends_from(
@@ -52,7 +52,8 @@ pub spec fn are_paired(spires: [Spire]) -> Bool {
 }
 
 spec fn mirrors(one: Spire, other: Spire) -> Bool {
-  one.x == -other.x and one.y == other.y and one.scale == other.scale and match one.walled_face {
+  is_alike = one.scale == other.scale and one.stretch == other.stretch
+  one.x == -other.x and one.y == other.y and is_alike and match one.walled_face {
     none => other.walled_face is none
     some(face) => face != :front and other.walled_face == opposite(face)
   }
@@ -91,6 +92,7 @@ pub fn next_generation(
   seats: [Seat],
   foot: Int,
   lean: Lean,
+  stretch: Stretch,
   has_front_buds: Bool,
 ) -> List<Spire> {
   proved require is_symmetric(parents) and are_paired(parents)
@@ -98,7 +100,7 @@ pub fn next_generation(
   claim is_sound(result, parents, seats, foot, lean) and are_paired(result)
   claim is_whole(result, parents, seats, has_front_buds)
   claim result.size == due_count(parents, seats, has_front_buds)
-  claim every bud in result { bud.scale >= min_scale }
+  claim every bud in result { bud.scale >= min_scale and bud.stretch == stretch }
 
   var buds = List<Spire>()
   for parent in 0..parents.size {
@@ -118,16 +120,19 @@ pub fn next_generation(
 
       if not parents[parent].can_bear(seats[seat]) { continue }
       if walled_face != Face.right {
-        add_with_twin(edit buds, Origin { parent, seat, face: :right }, parents, seats, foot, lean)
+        origin = Origin { parent, seat, face: :right }
+        add_with_twin(edit buds, origin, parents, seats, foot, lean, stretch)
       }
 
       if has_front_buds {
-        add_with_twin(edit buds, Origin { parent, seat, face: :front }, parents, seats, foot, lean)
+        origin = Origin { parent, seat, face: :front }
+        add_with_twin(edit buds, origin, parents, seats, foot, lean, stretch)
       }
 
       // A spire that's its own twin got its left bud with its right one.
       if walled_face != Face.left and twin != parent {
-        add_with_twin(edit buds, Origin { parent, seat, face: :left }, parents, seats, foot, lean)
+        origin = Origin { parent, seat, face: :left }
+        add_with_twin(edit buds, origin, parents, seats, foot, lean, stretch)
       }
     }
   }
@@ -175,6 +180,7 @@ fn add_with_twin(
   seats: [Seat],
   foot: Int,
   lean: Lean,
+  stretch: Stretch,
 ) {
   proved require is_symmetric(parents) and is_sound(buds, parents, seats, foot, lean)
   proved require 0 <= origin.parent < parents.size and 0 <= origin.seat < seats.size
@@ -191,10 +197,10 @@ fn add_with_twin(
   mirrored = mirror_image(origin, parents)
   position = buds.size
   if mirrored == origin {
-    buds.push(parent.bud(seat, foot, origin, position))
+    buds.push(parent.bud(seat, foot, stretch, origin, position))
   } else {
-    buds.push(parent.bud(seat, foot, origin, position + 1))
-    buds.push(parents[parent.twin].bud(seat, foot, mirrored, position))
+    buds.push(parent.bud(seat, foot, stretch, origin, position + 1))
+    buds.push(parents[parent.twin].bud(seat, foot, stretch, mirrored, position))
   }
 }
 

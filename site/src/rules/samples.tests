@@ -7,6 +7,7 @@ pub const sides_only = Growth {
   grade: 0,
   sizes: Sizes { smallest: 5, largest: 60 },
   lean: 0,
+  bud_height: 100,
   has_front_buds: false,
 }
 

@@ -6,10 +6,18 @@ import ./seats { Lean, Seat, fits }
 // The main tower's scale.
 pub const full_scale = 10_000
 
-// How many of a spire's `x` or `y` make one of the profile's units.
+// How many of a spire's `x` make one of the profile's units.
 pub const per_unit = 100 * full_scale
 
+// Its `y` is finer, so that a bud's place on a stretched parent needs no rounding.
+pub const per_unit_up = 100 * per_unit
+
 pub type Scale = Int where 1 <= it <= full_scale
+
+// How tall a spire is for its width, as a percentage of how tall the outline is for its own.
+pub type Stretch = Int where 100 <= it <= 200
+
+pub const unstretched = 100
 
 // A ledge runs right round its tower, so it's as deep at the front as it is wide at the sides.
 pub type Face = left | front | right
@@ -30,6 +38,7 @@ pub data Spire {
   x: Int,
   y: Int,
   scale: Scale,
+  stretch: Stretch,
   twin: Int,
   origin: Origin?,
   walled_face: Face? = none,
@@ -41,7 +50,14 @@ table face_to_wall(leans: Bool, on_parent: Face) -> Face? {
   _    | _      => none
 }
 
-pub const main_tower = Spire { x: 0, y: 0, scale: full_scale, twin: 0, origin: none }
+pub const main_tower = Spire {
+  x: 0,
+  y: 0,
+  scale: full_scale,
+  stretch: unstretched,
+  twin: 0,
+  origin: none,
+}
 
 // A spire smaller than this would be under 4 mm tall on A4 paper, where a pen only makes a blot.
 pub const min_scale = 150
@@ -57,7 +73,14 @@ pub fn Spire.can_bear(self, seat: Seat) -> Bool {
   @scale * seat.size / 100 >= min_scale
 }
 
-pub fn Spire.bud(self, seat: Seat, foot: Int, origin: Origin, twin: Int) -> Spire {
+pub fn Spire.bud(
+  self,
+  seat: Seat,
+  foot: Int,
+  stretch: Stretch,
+  origin: Origin,
+  twin: Int,
+) -> Spire {
   require @can_bear(seat)
   claim result.scale < @scale and is_seated(result, self, seat, origin.face, foot)
   claim every lean: Lean {
@@ -77,8 +100,9 @@ pub fn Spire.bud(self, seat: Seat, foot: Int, origin: Origin, twin: Int) -> Spir
 
   bud = Spire {
     x: @x + origin.face.direction() * offset,
-    y: @y + seat.y * @scale,
+    y: @y + seat.y * @scale * @stretch,
     scale,
+    stretch,
     twin,
     origin,
     walled_face: face_to_wall(seat.leans, origin.face),
@@ -115,7 +139,7 @@ pub spec fn is_seated(bud: Spire, parent: Spire, seat: Seat, face: Face, foot: I
     and (bud.walled_face == Face.left) == (seat.leans and face == :right)
     and (bud.walled_face == Face.right) == (seat.leans and face == :left)
     and bud.walled_face != Face.front
-    and bud.y - parent.y == seat.y * parent.scale
+    and bud.y - parent.y == seat.y * parent.scale * parent.stretch
     and 100 * bud.scale <= seat.size * parent.scale < 100 * (bud.scale + 1)
 }
 
@@ -133,6 +157,8 @@ pub spec fn stands_on(
   half_base = 100 * foot * bud.scale
   inner = 100 * ledge.inner.x * parent.scale
   outer = 100 * ledge.outer.x * parent.scale
+  lowest = 100 * ledge.outer.y * parent.scale * parent.stretch
+  highest = 100 * ledge.inner.y * parent.scale * parent.stretch
 
   // How far out from its parent's center line the bud's middle is. A front view has no depth, so a
   // front bud is taken to be as far forward as its ledge allows.
@@ -147,7 +173,7 @@ pub spec fn stands_on(
     and middle + half_base <= outer
     and middle - half_base >= 0
     and (face != :front or bud.x == parent.x)
-    and 100 * ledge.outer.y * parent.scale <= bud.y - parent.y <= 100 * ledge.inner.y * parent.scale
+    and lowest <= bud.y - parent.y <= highest
 }
 
 // A bud that fits the main tower's ledge fits any spire's, though its scale is rounded down.
