@@ -20,7 +20,7 @@ fn check_coats(profile: Profile, growth: Growth) {
   coats = coats_of(layers, profile)
   outline = segments_of(tower.outline(profile))
   for x in [0.371, 4.137, 19.713, 61.317, 147.731] {
-    for y in 0..1400 by 37 {
+    for y in 0..14 * growth.bud_height by 37 {
       point = Point { x, y: F64(y) + 0.123 }
       nearest = layers.last_where(layer => covers(outline, layer.unplace(point)))
       expect seen_at(point, coats, outline) == nearest
@@ -41,7 +41,7 @@ test "the nearest spire shows on the right, and its twin on the left" (
 test "the same holds where a right bud's own bud stands left of the axis, and reaches back" {
   eaved = profile_of([(50, 0), (340, 200), (120, 200), (120, 600), (0, 600)])
   expect coats_of(back_to_front(grow(eaved, sides_only)), eaved).any(coat => coat.half == :left)
-  check_coats(eaved, sides_only)
+  check_coats(eaved, Growth { ..sides_only, bud_height: each(100, 200) })
 }
 
 test "the towers to start from have each spire painted once, and none cut" {

@@ -151,3 +151,49 @@ test "buds that lean on the sides have no ink inside the tower, and the lowest i
 
   expect path_data(ink[1]).contains("L191.4 384.1L175.2 419.2L160 386.27")
 }
+
+test "ink is on just what can be seen of any tower's stretched buds, leaning or not" (
+  seeds: List<Corner>,
+  has_front_buds: Bool,
+) {
+  set_time_limit(120s)
+  for (lean, bud_height) in [(0, 137), (75, 200)] {
+    check_ink(tower_through(seeds.first_items(6)), Growth {
+      ..sides_only,
+      grade: 60,
+      lean,
+      bud_height,
+      has_front_buds,
+    })
+  }
+}
+
+test "the same holds for stretched buds on every way that a few corners can double back" {
+  set_time_limit(120s)
+  growth = Growth {
+    ..sides_only,
+    generations: 1,
+    grade: 50,
+    lean: each(0, 75),
+    bud_height: 150,
+    has_front_buds: true,
+  }
+
+  for profile in small_towers(3) { check_ink(profile, growth) }
+}
+
+test "the same holds for stretched buds on the towers to start from" {
+  set_time_limit(120s)
+  design = Preset.all[each(0..Preset.all.size)].design()
+  check_ink(design.profile, Growth { ..design.settings.growth(), bud_height: 173 })
+}
+
+// The outline turns by 24° at (160, 400), and by 48° at (80, 540). Once it's stretched, even the
+// second turn is too slight to begin a course.
+test "a stretched bud has the same courses and ribs as the tower, higher up" {
+  profile = profile_of([(200, 0), (160, 400), (80, 540), (100, 600), (0, 800)])
+  bud = Layer { ..main_layer, scale: 0.5, stretch: 2.0 }
+  ink = path_data(visible_lines([bud], profile, true)[0])
+  expect ink.contains("M-40 540L40 540") and not ink.contains("M-80 400L80 400")
+  expect ink.contains("M45 0L36 400L18 540L22.5 600L0 800")
+}

@@ -66,7 +66,7 @@ fn expect_mirrored(take marks: List<Mark>) {
 
 // What lies on the axis counts too.
 fn right_of_axis(edge: Segment) -> List<Segment> {
-  axis = Segment { from: Point { x: 0.0, y: -1.0 }, to: Point { x: 0.0, y: 3000.0 } }
+  axis = Segment { from: Point { x: 0.0, y: -1.0 }, to: Point { x: 0.0, y: 4000.0 } }
   edge.cut_by([axis]).filter(piece => piece.at(0.5).x > -hair)
 }
 
@@ -151,7 +151,7 @@ fn without_repeats(lines: [Line]) -> List<List<Segment>> {
 }
 
 fn placed(point: Point, layer: Layer) -> Point {
-  Point { x: layer.x + layer.scale * point.x, y: layer.y + layer.scale * point.y }
+  Point { x: layer.x + layer.scale * point.x, y: layer.y + layer.stretch * layer.scale * point.y }
 }
 
 fn shape_of(outline: [Point]) -> Shape {

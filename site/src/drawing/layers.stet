@@ -7,8 +7,9 @@ import ./lines { Point }
 // Carving on anything smaller would clog into a blot.
 const min_carved_scale = 0.06
 
-// One spire, as it's drawn. The main tower has a scale of 1, and is generation 0.
-pub data Layer { x: F64, y: F64, scale: F64, generation: Int }
+// One spire, as it's drawn. The main tower has a scale of 1, and is generation 0. Heights are
+// multiplied by `stretch` as well as by the scale.
+pub data Layer { x: F64, y: F64, scale: F64, stretch: F64 = 1.0, generation: Int }
 
 pub data Bounds { left: F64, right: F64, bottom: F64, top: F64 }
 
@@ -47,6 +48,7 @@ fn layer_for(spire: Spire, generation: Int) -> Layer {
     x: F64(spire.x) / F64(per_unit),
     y: F64(spire.y) / F64(per_unit_up),
     scale: F64(spire.scale) / F64(full_scale),
+    stretch: F64(spire.stretch) / 100.0,
     generation,
   }
 }
@@ -55,12 +57,12 @@ pub fn Layer.can_be_carved(self) -> Bool { @scale >= min_carved_scale }
 
 // Where a point of the main tower comes to be on this spire.
 pub fn Layer.place(self, point: Point) -> Point {
-  Point { x: @x + point.x * @scale, y: @y + point.y * @scale }
+  Point { x: @x + point.x * @scale, y: @y + point.y * @scale * @stretch }
 }
 
 // The opposite of `place`.
 pub fn Layer.unplace(self, point: Point) -> Point {
-  Point { x: (point.x - @x) / @scale, y: (point.y - @y) / @scale }
+  Point { x: (point.x - @x) / @scale, y: (point.y - @y) / (@scale * @stretch) }
 }
 
 pub fn Bounds.around(a: Point, b: Point) -> Bounds {
@@ -83,7 +85,7 @@ pub fn bounds_of(layers: [Layer], profile: Profile) -> List<Bounds> {
     left: layer.x - reach * layer.scale,
     right: layer.x + reach * layer.scale,
     bottom: layer.y,
-    top: layer.y + height * layer.scale,
+    top: layer.y + height * layer.scale * layer.stretch,
   })
 }
 

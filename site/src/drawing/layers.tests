@@ -2,6 +2,8 @@ import ../rules/cluster { Growth, grow }
 import ../rules/profile { Corner }
 import ../rules/samples { profile_of, sides_only, tower_through, two_steps }
 import ../rules/seats { Sizes }
+import ./lines { point_at }
+import ./segments { hair }
 
 test "lower buds are in front of higher ones, and a front bud is in front of its neighbors" {
   cluster = grow(two_steps(), Growth { ..sides_only, generations: 1, has_front_buds: true })
@@ -33,6 +35,36 @@ test "the extent takes in buds that rise above the main tower" {
   roofed = profile_of([(100, 0), (200, 300), (0, 300)])
   layers = back_to_front(grow(roofed, Growth { ..sides_only, generations: 1 }))
   expect extent(layers, roofed) == Point { x: 220.0, y: 480.0 }
+
+  stretched = back_to_front(grow(roofed, Growth { ..sides_only, generations: 1, bud_height: 150 }))
+  expect extent(stretched, roofed) == Point { x: 220.0, y: 570.0 }
+}
+
+test "stretched buds are drawn in the same order, and as wide" (
+  seeds: List<Corner>,
+  growth: Growth,
+) {
+  tall = back_to_front(grow(tower_through(seeds), growth))
+  plain = back_to_front(grow(tower_through(seeds), Growth { ..growth, bud_height: 100 }))
+  expect tall.map(it => (it.generation, it.x, it.scale))
+    == plain.map(it => (it.generation, it.x, it.scale))
+}
+
+// The proofs stop at whole numbers, so this looks at where the bases and ledges are drawn.
+test "each bud's base is drawn at the height of its parent's ledge" (
+  seeds: List<Corner>,
+  growth: Growth,
+) {
+  cluster = grow(tower_through(seeds), growth)
+  for generation in 1..cluster.generations.size {
+    for bud in cluster.generations[generation] {
+      origin = bud.origin else panic("a bud has a parent")
+      parent = layer_for(cluster.generations[generation - 1][origin.parent], generation - 1)
+      ledge = cluster.seats[origin.seat].ledge
+      (outer, inner) = (parent.place(point_at(ledge.outer)), parent.place(point_at(ledge.inner)))
+      expect outer.y - hair <= layer_for(bud, generation).y <= inner.y + hair
+    }
+  }
 }
 
 test "every spire is drawn once, and the halves hold as many" (
@@ -54,7 +86,8 @@ test "every spire is drawn once, and the halves hold as many" (
 fn painted(cluster: Cluster, generation: Int, position: Int) -> List<Layer> {
   spire = cluster.generations[generation][position]
   (x, y, scale) = (F64(spire.x) / 1e6, F64(spire.y) / 1e8, F64(spire.scale) / 1e4)
-  own: List<Layer> = [Layer { x, y, scale, generation }]
+  stretch = if generation == 0 { 1.0 } else { F64(cluster.growth.bud_height) / 100.0 }
+  own: List<Layer> = [Layer { x, y, scale, stretch, generation }]
   buds = cluster.generations.get(generation + 1) else return own
 
   children = List.filled_by(buds.size, i => i).filter(i => buds[i].origin?.parent == position)

@@ -2,7 +2,7 @@
 import ./cluster { Cluster, GenerationCount, Growth, grow }
 import ./profile { Profile }
 import ./seats { Lean, Sizes }
-import ./spire { unstretched }
+import ./spire { Stretch, unstretched }
 
 pub type Degrees = Int where 0 <= it <= 60
 
@@ -13,6 +13,7 @@ pub data Settings {
   generations: GenerationCount = 3,
   sizes: Sizes = Sizes { smallest: 10, largest: 40 },
   lean: Lean = 0,
+  bud_height: Stretch = unstretched,
   steepest_slope: Degrees = 30,
   has_front_buds: Bool = true,
   is_carved: Bool = true,
@@ -24,6 +25,7 @@ pub fn Settings.growth(self) -> Growth {
   claim result.generations == @generations
     and result.sizes == @sizes
     and result.lean == @lean
+    and result.bud_height == @bud_height
     and result.has_front_buds == @has_front_buds
 
   grade = F64(@steepest_slope).to_radians().tan() * 100.0
@@ -32,7 +34,7 @@ pub fn Settings.growth(self) -> Growth {
     grade: grade.round().to_int_clamped(0, 1000),
     sizes: @sizes,
     lean: @lean,
-    bud_height: unstretched,
+    bud_height: @bud_height,
     has_front_buds: @has_front_buds,
   }
 }

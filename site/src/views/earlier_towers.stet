@@ -27,6 +27,7 @@ fn summary(settings: Settings) -> Text {
   [
     settings.generations.with_noun("generation", "generations"),
     "buds of {settings.sizes.smallest}–{settings.sizes.largest}%",
+    "bud height of {settings.bud_height}%",
     "lean of {settings.lean}%",
     "ledges up to {settings.steepest_slope}°",
     if settings.has_front_buds { "front buds" } else { "no front buds" },

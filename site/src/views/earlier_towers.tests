@@ -95,8 +95,8 @@ test "towers that differ only in Lean are listed apart, and a link carries it" {
   expect tab.value("Lean") == "75" and tab.count(css(".earlier button")) == 2
   for i, lean in [80, 70] {
     expect tab.name_of(earlier(i))
-      == "Earlier tower {i + 1}: 3 generations, buds of 10–40%, lean of {lean}%, "
-        + "ledges up to 30°, front buds, courses and ribs"
+      == "Earlier tower {i + 1}: 3 generations, buds of 10–40%, bud height of 100%, "
+        + "lean of {lean}%, ledges up to 30°, front buds, courses and ribs"
   }
 
   tab.click(earlier(0))
@@ -253,4 +253,13 @@ test "a tower that there was no room to save is still listed until the tab is cl
   expect angle_shown(tab) == 30 and angles_listed(tab) == [45]
   tab.click("Undo")
   expect angle_shown(tab) == 45
+}
+
+test "an earlier tower's name gives its Bud height" {
+  tab = open_tab("/?tower=3.120.0.3.10.40.30.1.1.200.0.0.900")
+  tab.type("Lean", "5")
+  tab.click("Bare")
+  expect tab.name_of(earlier(0))
+    == "Earlier tower 1: 3 generations, buds of 10–40%, bud height of 120%, lean of 5%, "
+      + "ledges up to 30°, front buds, courses and ribs"
 }
