@@ -11,6 +11,15 @@ pub const two_steps_path = "M200 0L200 200L80 200L80 500L40 500L0 1000"
 // The tower of samples.three_steps, in a link from before there was a Lean.
 pub const three_steps_link = "/?tower=1.3.10.40.30.1.1.240.0.240.160.200.160.200.330.160.330.160.500.120.500.100.680.60.830.0.960"
 
+// The same with a Lean of 75%, for `open_stretched`.
+pub const leaning_three_steps =
+  "75.3.10.40.30.1.1.240.0.240.160.200.160.200.330.160.330.160.500.120.500.100.680.60.830.0.960"
+
+// A tower with this Bud height, given its Lean and all that follows that in its code.
+pub fn open_stretched(bud_height: Int, rest: Str) -> BrowserTab {
+  open_tab("/?tower=3.{bud_height}.{rest}")
+}
+
 pub fn point_on_pad(tab: BrowserTab, x: Int, y: Int) { tab.point_at(css("#pad"), F64(x), F64(-y)) }
 
 // Leaves the pointer down at the end of the trail.

@@ -1,7 +1,7 @@
 // Puts a cluster's spires in order, from the one at the back to the one in front.
 import ../rules/cluster { Cluster }
 import ../rules/profile { Profile }
-import ../rules/spire { Origin, Spire, full_scale, per_unit, per_unit_up }
+import ../rules/spire { Origin, Spire, Stretch, full_scale, per_unit, per_unit_up }
 import ./lines { Point }
 
 // Carving on anything smaller would clog into a blot.
@@ -48,10 +48,12 @@ fn layer_for(spire: Spire, generation: Int) -> Layer {
     x: F64(spire.x) / F64(per_unit),
     y: F64(spire.y) / F64(per_unit_up),
     scale: F64(spire.scale) / F64(full_scale),
-    stretch: F64(spire.stretch) / 100.0,
+    stretch: factor_of(spire.stretch),
     generation,
   }
 }
+
+pub fn factor_of(stretch: Stretch) -> F64 { F64(stretch) / 100.0 }
 
 pub fn Layer.can_be_carved(self) -> Bool { @scale >= min_carved_scale }
 

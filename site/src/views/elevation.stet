@@ -1,7 +1,7 @@
 // The front view of the whole cluster.
 import ../drawing/coats { coats_of }
-import ../drawing/layers { Layer }
-import ../drawing/lines { path_data, point_at }
+import ../drawing/layers { Layer, factor_of }
+import ../drawing/lines { Line, path_data, point_at, stretched }
 import ../drawing/tower
 import ../studio
 
@@ -51,12 +51,12 @@ view Stonework(finish: Finish) {
   live fresh = (studio.pending?.stretch() else []).map(point_at)
   live has_fresh = not @fresh.is_empty()
   live is_carved = studio.design.settings.is_carved
+  live bud_stretch = factor_of(studio.design.settings.bud_height)
   live coats = coats_of(studio.layers, studio.design.profile)
 
   <defs>
-    <path id="fresh" d={path_data([@fresh, @fresh.map(point => point.mirrored())])} fill="none"/>
-    <path id="outline" d={path_data([tower.outline(studio.design.profile)])}/>
-    <path id="carving" d={path_data(tower.carving(studio.design.profile))} fill="none"/>
+    <Shapes prefix="" stretch={1.0} fresh={@fresh}/>
+    <Shapes prefix="bud-" stretch={@bud_stretch} fresh={@fresh}/>
     for generation in 0..=4 {
       <linearGradient id="stone-{generation}" class="generation-{generation}">
         <stop class="lit" offset="0.2"/>
@@ -79,19 +79,35 @@ view Stonework(finish: Finish) {
   </g>
 }
 
+// The buds have shapes of their own, since a transform would stretch the lines' thickness too.
+view Shapes(prefix: Literal, stretch: F64, fresh: Line) {
+  live outline = stretched(tower.outline(studio.design.profile), stretch)
+  live carving = tower.carving(studio.design.profile).map(line => stretched(line, stretch))
+  live right = stretched(fresh, stretch)
+
+  <path
+    id="{prefix}fresh"
+    d={path_data([@right, @right.map(point => point.mirrored())])}
+    fill="none"
+  />
+  <path id="{prefix}outline" d={path_data([@outline])}/>
+  <path id="{prefix}carving" d={path_data(@carving)} fill="none"/>
+}
+
 view Spire(layer: Layer, finish: Finish, is_carved: Bool, has_fresh: Bool) {
   line_width = (line_width_for(finish, layer.scale) / layer.scale).round_to(2)
+  prefix: Literal = if layer.generation == 0 { "" } else { "bud-" }
 
   <g
     class="spire generation-{layer.generation}"
     transform="translate({layer.x} {layer.y}) scale({layer.scale})"
     stroke-width={line_width}
   >
-    <use href="#outline"/>
+    <use href="#{prefix}outline"/>
     if layer.can_be_carved() {
-      if is_carved { <use href="#carving" class="carving"/> }
+      if is_carved { <use href="#{prefix}carving" class="carving"/> }
       if has_fresh {
-        <use href="#fresh" class="fresh" stroke-width={3.0 * line_width}/>
+        <use href="#{prefix}fresh" class="fresh" stroke-width={3.0 * line_width}/>
       }
     }
   </g>

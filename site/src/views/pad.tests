@@ -1,7 +1,7 @@
 import test_tabs { css, open_tab }
 import ../steps {
-  begin_drawing, draw, open_two_steps, path_of, point_on_pad, profile_on, three_steps_link,
-  two_steps_path,
+  begin_drawing, draw, open_stretched, open_two_steps, path_of, point_on_pad, profile_on,
+  three_steps_link, two_steps_path,
 }
 
 with test_tabs
@@ -164,6 +164,17 @@ test "the wall cuts off a bud that leans, and not one that stands free" {
   expect tab.attribute(css(`[clip-path="url(#outside-wall)"] > .bud`), "transform")
     == "scale(0.01) translate(4000 50000) scale(20)"
   expect path_of(tab, "#outside-wall path").ends_with("Z{path_of(tab, "#outline")}")
+}
+
+// At 30%, the lower bud's base runs from 80 to 200, and its tip is 450 above that.
+test "the pad's buds are stretched, but not its tower or its labels" {
+  tab = open_stretched(150, "0.2.10.30.30.1.1.200.0.200.200.80.200.80.500.40.500.0.1000")
+  expect profile_on(tab) == two_steps_path and tab.texts(css("#pad .size")) == ["30%", "10%"]
+  expect path_of(tab, "#pad .mirror").starts_with(two_steps_path)
+
+  lower = `.bud[transform="scale(0.01) translate(14000 20000) scale(30)"]`
+  expect path_of(tab, lower)
+    == "M200 0L200 300L80 300L80 750L40 750L0 1500L-40 750L-80 750L-80 300L-200 300L-200 0L200 0"
 }
 
 // Four steps are 12 apart at the pad's edge, and just above them is a slit.

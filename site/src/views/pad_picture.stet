@@ -1,6 +1,7 @@
 // What the drawing pad shows: the profile, its mirror image, and what becomes of each ledge.
 import ../drawing/labels { room_for, spread }
-import ../drawing/lines { Point, path_data, point_at }
+import ../drawing/layers { factor_of }
+import ../drawing/lines { Point, path_data, point_at, stretched }
 import ../drawing/tower
 import ../hand
 import ../rules/ledges { find_ledges }
@@ -11,6 +12,8 @@ pub view PadPicture() {
   live profile = studio.design.profile
   live half = @profile.corners.map(point_at)
   live outline = path_data([tower.outline(@profile)])
+  live bud_stretch = factor_of(studio.design.settings.bud_height)
+  live bud_outline = path_data([stretched(tower.outline(@profile), @bud_stretch)])
 
   <g transform="scale(1 -1)">
     <Grid/>
@@ -18,13 +21,13 @@ pub view PadPicture() {
     <path class="half" d={path_data([@half + [Point { x: 0.0, y: 0.0 }]])}/>
     <path class="axis" d="M0 0V{max_height}"/>
     <clipPath id="outside-wall">
-      <path d="M-2000 0H2000V2000H-2000Z{@outline}" clip-rule="evenodd"/>
+      <path d="M-2000 0H2000V3000H-2000Z{@outline}" clip-rule="evenodd"/>
     </clipPath>
     for i, seat in studio.cluster.seats key i {
       <g clip-path={if seat.leans { "url(#outside-wall)" } else { none }}>
         <path
           class="bud"
-          d={@outline}
+          d={@bud_outline}
           transform="scale(0.01) translate({seat.x} {seat.y}) scale({seat.size})"
         />
       </g>

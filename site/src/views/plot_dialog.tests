@@ -1,5 +1,9 @@
 import test_tabs { BrowserTab, css, open_tab }
-import ../steps { draw, edges_of, open_two_steps, path_of, unmatched_edges }
+import ../drawing/lines { Point }
+import ../steps {
+  Edge, draw, edges_of, leaning_three_steps, open_stretched, open_two_steps, path_of,
+  unmatched_edges,
+}
 
 with test_tabs
 
@@ -114,4 +118,38 @@ test "a leaning bud is plotted only outside the tower, which keeps its whole out
   buds = "M158.4 228.6L158.4 207.24L154.13 207.24L154.13 164.52L147.72 148.5"
     + "M51.6 228.6L51.6 207.24L55.87 207.24L55.87 164.52L62.28 148.5"
   expect layers == [edges_of(tower), edges_of(buds)]
+}
+
+fn plotted_layers(tab: BrowserTab) -> List<List<Edge>> {
+  tab.click("Plot")
+  tab.click("Download SVG")
+  svg = tab.downloads().last()?.text() else panic("nothing was downloaded")
+  svg.split_text("<g ").list()[1..].map(layer => edges_of(values_of("d", layer).join("")))
+}
+
+// The line and its mirror image, where they'd be on A4 in a drawing that's 1,000 tall.
+fn both_on_a4(line: [(Int, Int)]) -> List<Edge> {
+  halves = [1.0, -1.0].map(side => line.map(((x, y)) => {
+    Point { x: 105.0 + side * 0.267 * F64(x), y: 282.0 - 0.267 * F64(y) }
+  }))
+
+  edges_of(path_data(halves))
+}
+
+test "a stretched bud is plotted where it clears the wall, and the tower is as it was" {
+  rest = "75.1.10.40.30.0.0.200.0.200.200.160.200.160.600.0.1000"
+  tower = plotted_layers(open_tab("/?tower=2.{rest}"))[0]
+  expect plotted_layers(open_stretched(150, rest))
+    == [tower, both_on_a4([(200, 200), (200, 320), (184, 320), (184, 560), (120, 800), (104, 740)])]
+  expect plotted_layers(open_stretched(200, rest))
+    == [tower, both_on_a4([(200, 200), (200, 360), (184, 360), (184, 680), (120, 1000), (80, 800)])]
+}
+
+// The top buds' tips are 80.8 out and 1,133.6 up, and that height fills the 267 mm of A4.
+test "buds that are stretched above the tower are plotted within the margins" {
+  set_time_limit(120s)
+  ends = plotted_layers(open_stretched(200, leaning_three_steps))
+    .flat_map(edges => edges.flat_map(((a, b)) => [a, b]))
+  expect ends.all(((x, y)) => 1500 <= x <= 19500 and 1500 <= y <= 28200)
+  expect ends.has((12403, 1500))
 }

@@ -1,10 +1,13 @@
-import test_tabs { css, open_tab, wait }
+import test_tabs { BrowserTab, css, open_tab, wait }
 import ../drawing/hidden_lines { visible_lines }
 import ../drawing/layers { back_to_front }
-import ../drawing/lines { path_data }
+import ../drawing/lines { Point, path_data }
 import ../rules/cluster { grow }
 import ../rules/presets { Preset }
-import ../steps { begin_drawing, draw, edges_of, open_two_steps, path_of, unmatched_edges }
+import ../steps {
+  begin_drawing, draw, edges_of, open_stretched, open_two_steps, path_of, leaning_three_steps,
+  unmatched_edges,
+}
 
 with test_tabs
 
@@ -113,4 +116,71 @@ test "in ink, a slope hides a leaning bud's base, but the front bud shows whole"
   left = "M-200 200L-200 280L-184 288L-184 440L-160 500"
   front = "M80 200L80 280L64 288L64 440L0 600L-64 440L-64 288L-80 280L-80 200L80 200"
   expect edges_of(path_of(tab, ".penwork path:last-child")) == edges_of(right + left + front)
+}
+
+// The middle of each spire's base and its tip, as Stone shows them. Its scale has to be the same
+// both ways, or its lines would be thicker across than up.
+fn spires_in_stone(tab: BrowserTab) -> List<(Point, Point)> {
+  List.filled_by(tab.count(css(".spire")), i => {
+    spire = ".spire:nth-child({i + 1})"
+    transform = tab.attribute(css(spire), "transform") else ""
+    numbers = transform.replace("translate(", "").replace(") scale(", " ").replace(")", "")
+    [x, y, scale] =
+      numbers.split(' ').list().filter_map(it => it.to_float()) else panic("{transform}")
+    shape = tab.attribute(css("{spire} > use:first-child"), "href") else ""
+    top = F64(edges_of(path_of(tab, shape)).map(((a, b)) => max(a.1, b.1)).max() else 0) / 100.0
+    (Point { x, y }, Point { x, y: (y + top * scale).round_to(6) })
+  })
+}
+
+fn upright(x: F64, base: F64, tip: F64) -> (Point, Point) {
+  (Point { x, y: base }, Point { x, y: tip })
+}
+
+test "in stone, buds are stretched from their bases, and carry their own buds up" {
+  tab = open_stretched(150, "0.2.10.30.30.1.1.200.0.200.200.80.200.80.500.40.500.0.1000")
+  spires = spires_in_stone(tab)
+  expect spires.size == 34 and spires[0] == upright(0.0, 0.0, 1000.0)
+  expect spires.has(upright(140.0, 200.0, 650.0)) and spires.has(upright(182.0, 290.0, 425.0))
+  expect path_of(tab, "#bud-outline").starts_with("M200 0L200 300L80 300L80 750L40 750L0 1500")
+  expect path_of(tab, "#bud-carving").starts_with("M-80 300L80 300M-40 750L40 750M90 0L90 300")
+  expect tab.count(css(`.carving[href="#bud-carving"]`)) == 6 + 9
+  expect tab.attribute(css(".generation-0 > .carving"), "href") == "#carving"
+}
+
+test "a stretched bud's slope still buds, though it's now steeper than is allowed" {
+  tab = open_stretched(200, "0.2.10.30.30.1.1.200.0.200.200.80.260.80.500.0.1000")
+  spires = spires_in_stone(tab)
+  expect spires.size == 13 and tab.texts(css(".census h2")) == ["13 spires"]
+  expect spires.has(upright(140.0, 200.0, 800.0)) and spires.has(upright(182.0, 320.0, 500.0))
+}
+
+test "a correction is pointed out where it is on the stretched buds" {
+  tab = open_stretched(150, "0.1.10.30.30.1.1.200.0.200.200.80.200.80.500.40.500.0.1000")
+  begin_drawing(tab, [(120, 312), (120, 488)])
+  expect path_of(tab, "#fresh") == "M120 312L120 488M-120 312L-120 488"
+  expect path_of(tab, "#bud-fresh") == "M120 468L120 732M-120 468L-120 732"
+  expect tab.count(css(`.generation-1 > [href="#bud-fresh"]`)) == 6
+}
+
+test "the frame takes in the tip of a stretched bud, in stone and in ink" {
+  set_time_limit(120s)
+  tab = open_stretched(200, leaning_three_steps)
+  spires = spires_in_stone(tab)
+  expect spires.size == 532 and spires.has(upright(80.8, 500.0, 1133.6))
+  expect spires.all(((_, tip)) => tip.y <= 1133.6)
+  expect tab.attribute(css("#elevation"), "viewBox")?.starts_with("-380 -1173.6") == true
+
+  tab.click("Ink")
+  expect path_of(tab, ".penwork path:nth-child(2)").contains("L80.8 1133.6")
+}
+
+test "so does a printout of either" {
+  set_time_limit(120s)
+  tab = open_stretched(200, leaning_three_steps)
+  (button, work) = each(("Stone", ".stonework"), ("Ink", ".penwork"))
+  tab.click(button)
+  tab.set_printing(true)
+  (drawn, stage) = (tab.bounding_box(css(work)), tab.bounding_box(css(".stage")))
+  expect stage.y < drawn.y and drawn.y + drawn.height < stage.y + stage.height
 }
