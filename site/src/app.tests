@@ -21,11 +21,12 @@ test "the towers to start from have their known numbers of spires" {
   }
 }
 
-test "only Kandariya and Bare have any Lean" {
+test "only Kandariya and Bare have any Lean, and none has stretched buds" {
   tab = open_tab("/")
   for preset in Preset.all {
     tab.click(preset.label)
     expect tab.value("Lean") == if preset is :kandariya | :bare { "75" } else { "0" }
+    expect tab.value("Bud height") == "100"
   }
 }
 
@@ -58,6 +59,7 @@ test "Tab brings up every tip that a mouse can" {
 
   expect tips.size == tab.count(css("[data-tip]:not(:disabled)"))
   expect tips.has("A slope counts as a ledge up to this angle")
+  expect tips.has("Makes every bud taller, and no wider. The main tower isn't stretched.")
 }
 
 test "the page goes on working when nothing can be saved" {

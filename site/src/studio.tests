@@ -15,11 +15,12 @@ test "the tower and its settings outlast a reload, and so does an Undo" {
   expect profile_on(tab) == two_steps_path and tab.value("Generations") == "2"
 }
 
-test "Lean reaches another tab, and outlasts a reload" {
+test "Lean or Bud height reaches another tab, and outlasts a reload" {
   (tab, other) = (open_tab(cone_link), open_tab(cone_link))
-  tab.type("Lean", "42")
+  (slider, amount) = each(("Lean", "42"), ("Bud height", "142"))
+  tab.type(slider, amount)
   tab.reload()
-  expect tab.value("Lean") == "42" and other.value("Lean") == "42"
+  expect tab.value(slider) == amount and other.value(slider) == amount
 }
 
 test "a copied link shows a friend the same tower" {

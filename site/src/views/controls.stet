@@ -18,6 +18,15 @@ pub view Controls() {
     />
     <SizeSlider sizes={@settings.sizes} on.slide={preview(Settings { ..@settings, sizes: value })}/>
     <Slider
+      label="Bud height"
+      unit="%"
+      tip="Makes every bud taller, and no wider. The main tower isn't stretched."
+      least={100}
+      most={200}
+      amount={@settings.bud_height}
+      on.slide={preview(Settings { ..@settings, bud_height: value })}
+    />
+    <Slider
       label="Lean"
       unit="%"
       tip="The most of a bud's base that its parent's wall may cut away. The rest has to fit on the ledge."

@@ -1,5 +1,5 @@
 import test_tabs { BrowserTab, css, open_tab }
-import ../steps { draw, open_two_steps, three_steps_link }
+import ../steps { draw, open_two_steps, path_of, three_steps_link }
 
 with test_tabs
 
@@ -40,13 +40,13 @@ test "each bud is drawn at its seat and its size" {
 test "a cluster that's cut short by the buds' sizes says why, and Undo puts the thumbs back" {
   tab = open_two_steps()
   tab.type("Smallest bud", "31")
-  expect tab.texts(css(".amount")) == ["3", "31–40%", "0%", "30°"]
+  expect tab.texts(css(".amount")) == ["3", "31–40%", "100%", "0%", "30°"]
   expect tab.is_visible("No ledge is wide enough for a bud. Draw one, or narrow the foot.")
 
   tab.click("Undo")
   expect tab.value("Smallest bud") == "10"
   tab.type("Largest bud", "12")
-  expect tab.texts(css(".amount")) == ["3", "10–12%", "0%", "30°"]
+  expect tab.texts(css(".amount")) == ["3", "10–12%", "100%", "0%", "30°"]
   expect tab.is_visible("The next generation would be too small to draw.")
 }
 
@@ -79,7 +79,8 @@ test "three narrow steps bud once Lean is 17%, and Undo puts the slider back" {
   tab.type("Lean", "17")
   expect tab.texts(css(".census h2")) == ["10 spires"] and tab.count(css(".ledge.bare")) == 0
   tab.click("Undo")
-  expect tab.texts(css(".amount")) == ["3", "10–40%", "16%", "30°"] and tab.value("Lean") == "16"
+  expect tab.texts(css(".amount")) == ["3", "10–40%", "100%", "16%", "30°"]
+    and tab.value("Lean") == "16"
 }
 
 test "a fourth generation of leaning buds may be too small, or too many" {
@@ -112,6 +113,39 @@ test "one tower can have a bud that leans, behind it, and one that stands free, 
     "translate(140 200) scale(0.3)",
     "translate(0 200) scale(0.3)",
   ]
+}
+
+test "dragging Bud height stretches the buds as it goes, changes no count, and is undone as one step" {
+  tab = open_tab("/?tower=1.2.10.30.30.1.1.200.0.200.200.80.200.80.500.40.500.0.1000")
+  counts = rows(tab)
+  expect tab.texts(css(".amount")) == ["2", "10–30%", "100%", "0%", "30°"]
+
+  slider = tab.bounding_box("Bud height")
+  tab.point_at("Bud height", slider.width - 1.0, slider.height / 2.0)
+  tab.pointer_down()
+  expect tab.value("Bud height") == "200" and path_of(tab, "#bud-outline").contains("L0 2000L")
+  tab.point_at("Bud height", slider.width / 2.0, slider.height / 2.0)
+  tab.pointer_up()
+  expect tab.texts(css(".amount")) == ["2", "10–30%", "150%", "0%", "30°"]
+  expect spires_drawn(tab).has("translate(182 290) scale(0.09)")
+  expect tab.texts(css(".census h2")) == ["34 spires"] and rows(tab) == counts
+  expect tab.texts(css("#pad .size")) == ["30%", "10%"] and tab.count(css(".carving")) == 1 + 6 + 9
+
+  tab.click("Undo")
+  expect tab.value("Bud height") == "100"
+    and path_of(tab, "#bud-outline") == path_of(tab, "#outline")
+  expect spires_drawn(tab).has("translate(182 260) scale(0.09)")
+}
+
+test "stretched buds whose widths are under 1.5% are still too small" {
+  set_time_limit(120s)
+  tab = open_tab(three_steps_link)
+  tab.click("Let buds lean")
+  tab.type("Bud height", "200")
+  expect tab.texts(css(".census h2")) == ["532 spires"]
+  tab.type("Generations", "4")
+  expect tab.texts(css(".census h2")) == ["532 spires"] and tab.value("Bud height") == "200"
+  expect tab.texts(css(".ending")) == ["The next generation would be too small to draw."]
 }
 
 test "carving is on the larger spires, until it's switched off" {
@@ -147,7 +181,7 @@ test "a slider goes back if the touch is interrupted" {
 type Parting = lifted | interrupted | escaped
 
 test "however a drag of any slider ends, what's shown is what's kept" {
-  sliders = ["Generations", "Smallest bud", "Largest bud", "Lean", "Steepest ledge"]
+  sliders = ["Generations", "Smallest bud", "Largest bud", "Bud height", "Lean", "Steepest ledge"]
   tab = open_tab("/?tower=1.3.10.40.30.1.1.200.0.0.900")
   expect tab.count(css("input[type=range]")) == sliders.size
   before = tab.texts(css(".amount"))

@@ -56,7 +56,7 @@ test "a tower outlasts picking others and a reload, and comes back as one step" 
   expect outlines_listed(tab) == [two_steps_outline]
   tab.click("Undo")
   expect tab.texts(css(".presets [aria-pressed=true]")) == ["Pidha"]
-  expect tab.texts(css(".amount")) == ["3", "10–22%", "0%", "30°"]
+  expect tab.texts(css(".amount")) == ["3", "10–22%", "100%", "0%", "30°"]
 }
 
 test "changing a link's tower lists the kept one, in every tab" {
@@ -100,8 +100,7 @@ test "towers that differ only in Lean are listed apart, and a link carries it" {
   }
 
   tab.click(earlier(0))
-  tab.click("Copy link")
-  friend = open_tab("/?{(tab.copied() else "").cut('?').1 else ""}", browser: "friend")
+  friend = open_tab(copy_link(tab), browser: "friend")
   expect friend.value("Lean") == "80" and friend.texts(css(".census h2")) == ["532 spires"]
 }
 
@@ -112,6 +111,43 @@ test "a save and a list from before there was a Lean open with 0" {
   tab.type("Lean", "60")
   tab.click(earlier(0))
   expect angle_shown(tab) == 7 and tab.value("Lean") == "0"
+}
+
+fn copy_link(tab: BrowserTab) -> Text {
+  tab.click("Copy link")
+  "/?{(tab.copied() else "").cut('?').1 else ""}"
+}
+
+test "towers that differ only in Bud height are listed apart, and a link carries it" {
+  set_time_limit(120s)
+  tab = open_tab(three_steps_link)
+  tab.type("Bud height", "120")
+  tab.click("Lotus")
+  expect tab.value("Bud height") == "100"
+  tab.click(earlier(0))
+  tab.type("Bud height", "140")
+  tab.click("Bare")
+  tab.reload()
+  outlines = outlines_listed(tab)
+  expect outlines.size == 2 and outlines[0] == outlines[1]
+  for i, height in [140, 120] {
+    expect tab.name_of(earlier(i)).contains(", bud height of {height}%, ")
+  }
+
+  tab.click(earlier(0))
+  friend = open_tab(copy_link(tab), browser: "friend")
+  expect friend.value("Bud height") == "140" and friend.value("Lean") == "0"
+  friend.type("Bud height", "100")
+  expect copy_link(friend) == three_steps_link
+}
+
+test "a save and a list from before there was a Bud height open with 100%" {
+  tab = open_own_cone(45)
+  tab.store(:local, "earlier-towers", "\{\"codes\":[\"2.60.3.10.40.7.1.1.200.0.0.900\"]}")
+  expect tab.value("Bud height") == "100"
+  tab.type("Bud height", "160")
+  tab.click(earlier(0))
+  expect tab.value("Lean") == "60" and tab.value("Bud height") == "100"
 }
 
 fn list_bare_at(tab: BrowserTab, degrees: Int) {
