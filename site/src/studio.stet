@@ -9,7 +9,7 @@ import ./drawing/hidden_lines { visible_lines }
 import ./drawing/layers { back_to_front, extent }
 import ./rules/change { Change }
 import ./rules/cluster { grow }
-import ./rules/design { Design }
+import ./rules/design { Design, gains_by_leaning }
 import ./rules/earlier { SavedList, headed_by, read_list }
 import ./rules/headroom { cramped_ledges }
 import ./rules/presets { Preset }
@@ -36,6 +36,7 @@ pub live design = match @pending {
 
 pub live cluster = grow(@design.profile, @design.settings.growth())
 pub live cramped = cramped_ledges(@design.profile, @cluster.growth.grade)
+pub live offers_lean = gains_by_leaning(@cluster)
 pub live layers = back_to_front(@cluster)
 pub live size = extent(@layers, @design.profile)
 pub live pen_lines = visible_lines(@layers, @design.profile, @design.settings.is_carved)

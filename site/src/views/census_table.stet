@@ -3,12 +3,13 @@ import ../rules/census { census }
 import ../rules/cluster { Ending }
 import ../studio
 
-table explanation(ending: Ending, has_cramped_ledge: Bool) -> Str {
-  :complete  | _     => ""
-  :no_seats  | false => "No ledge is wide enough for a bud. Draw one, or narrow the foot."
-  :no_seats  | true  => "No ledge has room for a bud. Open up one that has no headroom, or draw another."
-  :too_small | _     => "The next generation would be too small to draw."
-  :too_many  | _     => "The next generation would be too many to draw."
+table explanation(ending: Ending, has_cramped_ledge: Bool, offers_lean: Bool) -> Str {
+  :complete  | _     | _     => ""
+  :no_seats  | false | true  => "No ledge is wide enough for a bud. Let buds lean, widen a ledge, or narrow the foot."
+  :no_seats  | false | false => "No ledge is wide enough for a bud. Draw one, or narrow the foot."
+  :no_seats  | true  | _     => "No ledge has room for a bud. Open up one that has no headroom, or draw another."
+  :too_small | _     | _     => "The next generation would be too small to draw."
+  :too_many  | _     | _     => "The next generation would be too many to draw."
 }
 
 pub view CensusTable() {
@@ -34,7 +35,7 @@ pub view CensusTable() {
       }
     </data_table.Table>
     <p class="muted ending" role="status">
-      {explanation(studio.cluster.ending, not studio.cramped.is_empty())}
+      {explanation(studio.cluster.ending, not studio.cramped.is_empty(), studio.offers_lean)}
     </p>
   </section>
 }

@@ -41,13 +41,40 @@ test "a cluster that's cut short by the buds' sizes says why, and Undo puts the 
   tab = open_two_steps()
   tab.type("Smallest bud", "31")
   expect tab.texts(css(".amount")) == ["3", "31–40%", "100%", "0%", "30°"]
-  expect tab.is_visible("No ledge is wide enough for a bud. Draw one, or narrow the foot.")
+  expect tab.is_visible(
+    "No ledge is wide enough for a bud. Let buds lean, widen a ledge, or narrow the foot."
+  )
 
   tab.click("Undo")
   expect tab.value("Smallest bud") == "10"
   tab.type("Largest bud", "12")
   expect tab.texts(css(".amount")) == ["3", "10–12%", "100%", "0%", "30°"]
   expect tab.is_visible("The next generation would be too small to draw.")
+}
+
+test "the note advises leaning only while that's offered" {
+  tab = open_tab(three_steps_link)
+  expect tab.is_visible("Let buds lean")
+  expect tab.texts(css(".ending"))
+    == ["No ledge is wide enough for a bud. Let buds lean, widen a ledge, or narrow the foot."]
+
+  tab.click("Bare")
+  for lean in ["75", "0"] {
+    tab.type("Lean", lean)
+    expect not tab.is_visible("Let buds lean")
+    expect tab.texts(css(".ending"))
+      == ["No ledge is wide enough for a bud. Draw one, or narrow the foot."]
+  }
+}
+
+// The lower ledge is a slit, and the upper one is too narrow unless its bud leans.
+test "the note on headroom is the same while leaning is offered" {
+  tab = open_tab(
+    "/?tower=1.3.10.40.30.1.1.200.0.200.200.50.200.50.205.200.205.200.400.170.400.0.900"
+  )
+  expect tab.is_visible("Let buds lean")
+  expect tab.texts(css(".ending"))
+    == ["No ledge has room for a bud. Open up one that has no headroom, or draw another."]
 }
 
 // Three wide ledges on a narrow foot make 1 + 9 + 81 + 729 spires, and then 6,561 more.

@@ -1,7 +1,7 @@
 // The drawing pad, where the profile is redrawn.
 import icons { Icon }
 import ../hand { Tool }
-import ../rules/design { Settings, gains_by_leaning, helpful_lean }
+import ../rules/design { Settings, helpful_lean }
 import ../rules/stroke { Spot }
 import ../studio
 import ./pad_picture { PadPicture }
@@ -17,8 +17,6 @@ table hint(tool: Tool) -> Str {
 }
 
 pub view Pad() {
-  live offers_lean = gains_by_leaning(studio.cluster)
-
   <section class="drawing-board">
     <header><h2>"The outline"</h2><Tools/></header>
     <p id="pad-hint" class="muted hint">{hint(hand.tool)}</p>
@@ -46,7 +44,7 @@ pub view Pad() {
         <li class="bare">"Too narrow for a bud"</li>
         <li class="cramped">"Under 10 units of headroom"</li>
       </ul>
-      if @offers_lean {
+      if studio.offers_lean {
         <button class="primary small" on.click={let_buds_lean()}>"Let buds lean"</button>
       }
     </footer>
