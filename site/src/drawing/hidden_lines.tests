@@ -188,6 +188,26 @@ test "the same holds for stretched buds on the towers to start from" {
   check_ink(design.profile, Growth { ..design.settings.growth(), bud_height: 173 })
 }
 
+// These totals were taken from the program as it was before there was a Bud height.
+test "at 100%, the towers to start from have the ink that they had" {
+  totals = Preset.all.map(preset => {
+    design = preset.design()
+    layers = back_to_front(grow(design.profile, design.settings.growth()))
+    lines = visible_lines(layers, design.profile, true).flat_map(it => it)
+    "{lines.size} lines, {lines.sum(line => length(line)).to_fixed(2)} long"
+  })
+
+  expect totals == [
+    "4716 lines, 78448.03 long",
+    "3453 lines, 75966.19 long",
+    "1292 lines, 53009.26 long",
+    "1545 lines, 57482.24 long",
+    "2144 lines, 60489.71 long",
+    "2023 lines, 46131.32 long",
+    "2 lines, 4050.69 long",
+  ]
+}
+
 // The outline turns by 24° at (160, 400), and by 48° at (80, 540). Once it's stretched, even the
 // second turn is too slight to begin a course.
 test "a stretched bud has the same courses and ribs as the tower, higher up" {
