@@ -58,9 +58,10 @@ The brief leaves the rest open. These are the page's other rules and limits.
 
 ## What's proved, and what's only tested
 
-These are proved for every outline and setting, including every Lean.
+These are proved for every outline and setting, including every Lean and Bud height.
 
 - The three rules hold for every cluster that can be built. Each bud names one parent in the generation before, and is smaller. The wall cuts away no more of its base than Lean allows, and the rest is within a ledge of that parent, at a height between the ledge's ends. A front bud's base, less that share, is no wider than its ledge. No uncut base passes its parent's center line. Each spire has a mirror image.
+- Every bud of every generation is stretched by just the Bud height, and the main tower isn't. Each bud stays seated: its base is at its seat on its parent's ledge, where that ledge is once the parent has been stretched.
 - Across its whole width, a ledge faces upward, is gentle enough, and has none of its own tower's wall standing on it.
 - No bud stands on a ledge with less than 10 units of headroom at its middle, measured exactly. The ledges that are listed for the pad to mark are just those with less.
 - Every ledge is found. It gets no seat if it lacks that headroom, or if the smallest bud allowed won't fit, and otherwise just one, for the largest that does, in whole percents. That bud stands free in the ledge's middle if its whole base fits, and otherwise leans, at the height of the ledge's outer end. With Lean at 0, none leans.
@@ -77,9 +78,10 @@ The claims about a cluster are in site/src/rules/cluster.stet, mostly on its typ
 These are only tested.
 
 - That the definition of a ledge misses none that shows, and a free bud's exact height on a slope. Ledges and seats are compared with a plain model, on generated towers, some full of slits, and on 6,912 small ones that double back in every way. Turning degrees into a grade is tried for each setting.
+- That Bud height changes nothing else. Generated clusters are compared with the same ones at 100%, for their seats, sizes, leaning, counts and order. At 100%, the towers to start from are checked to have as many pen lines as they had before there was a Bud height, and as much ink.
 - The tidying of a shaky stroke and which way it's read, that a stroke is refused only if it would leave no valid outline, where a corner stops if it can't go all the way, and adding or removing a corner.
-- All of the drawing, which uses floating point. The order of the spires, including which go behind their parents, is compared with a plain painter's, and the plotter's file with one worked out by hand. For Stone, points on generated towers are checked to show the nearest spire on the right, and its twin on the left.
-- Hidden lines. A slow model measures every edge of every spire, rims included, and finds ink that's missing, stray, doubled or in the wrong generation. It also checks that every line has its mirror image in the same generation. It's run on generated towers, on 576 small ones, and on the towers to start from with all the generations that the page shows. It takes one tower's outline and carving from the code. Rays check that the outline is just where stone meets sky, and the carving is checked by examples.
+- All of the drawing, which uses floating point. The order of the spires, including which go behind their parents, is compared with a plain painter's, and the plotter's file with one worked out by hand. For Stone, points on generated towers are checked to show the nearest spire on the right, and its twin on the left. Stretched buds are checked to be drawn at the height of their ledges, and by examples to fit the frame and the sheet.
+- Hidden lines. A slow model measures every edge of every spire, rims included, and finds ink that's missing, stray, doubled or in the wrong generation. It also checks that every line has its mirror image in the same generation. It's run on generated towers, on 576 small ones, and on the towers to start from with all the generations that the page shows, each with and without stretched buds. It takes one tower's outline and carving from the code. Rays check that the outline is just where stone meets sky, and the carving is checked by examples.
 - When a tower is added to the earlier towers, which one that is, and the order of the rest. Random picks, links, changes, undos and reloads in two tabs are compared with a plain list.
 - When "Let buds lean" is offered, and what the pad shows, including where its labels go.
 - Saving, links, undo, the keys and the gestures, including interrupted ones, by page tests that read back what's shown.
