@@ -28,6 +28,8 @@ These three are from [SPEC.md](SPEC.md).
 2. A ledge gets a bud only if the bud's base fits on it.
 3. The left and right halves hold the same number of spires in each generation.
 
+"Smaller" goes by width. A first-generation bud is taller than the main tower if its size times Bud height is over 100%, as with 60% and 200%.
+
 For a bud that stands free, "its base fits" means that all of its base is on the ledge. For one that leans, it means that its parent's wall cuts away no more of the base than Lean allows, and that all the rest is on the ledge. Whatever is further in than the ledge's inner end counts as cut away.
 
 The brief leaves the rest open. These are the page's other rules and limits.
@@ -58,28 +60,45 @@ The brief leaves the rest open. These are the page's other rules and limits.
 
 ## What's proved, and what's only tested
 
-These are proved for every outline and setting, including every Lean and Bud height.
+These are proved for every outline and setting, including every Lean and Bud height. The proofs are about the numbers behind the picture. Showing them on the page is only tested.
 
-- The three rules hold for every cluster that can be built. Each bud names one parent in the generation before, and is smaller. The wall cuts away no more of its base than Lean allows, and the rest is within a ledge of that parent, at a height between the ledge's ends. A front bud's base, less that share, is no wider than its ledge. No uncut base passes its parent's center line. Each spire has a mirror image.
-- Every bud of every generation is stretched by just the Bud height, and the main tower isn't. Each bud stays seated: its base is at its seat on its parent's ledge, where that ledge is once the parent has been stretched.
-- Across its whole width, a ledge faces upward, is gentle enough, and has none of its own tower's wall standing on it.
-- No bud stands on a ledge with less than 10 units of headroom at its middle, measured exactly. The ledges that are listed for the pad to mark are just those with less.
-- Every ledge is found. It gets no seat if it lacks that headroom, or if the smallest bud allowed won't fit, and otherwise just one, for the largest that does, in whole percents. That bud stands free in the ledge's middle if its whole base fits, and otherwise leans, at the height of the ledge's outer end. With Lean at 0, none leans.
-- Each spire before the last generation has exactly one bud on each face of each seat, unless that bud would be under 1.5%, is on the front and those are off, or is on a leaning bud's side that faces the wall. The bud has its seat's place, and its size to within 0.01% of the main tower. If it leans on the left or right, its outer edge is exactly at the ledge's outer end. No spire has two buds in one place.
-- No spire is under 1.5%, and there are at most 3,000.
-- A cluster has the generations that were asked for, or else fewer and the true reason: no ledge has room, every next bud would be too small, or the next generation would take it past 3,000.
-- The counts that are worked out for the table are the cluster's own, and left equals right.
-- When a tidied stroke is accepted, the outline has all of the stroke's corners, and every old corner that's more than 12 units below or above it, out of a height of 1,000. No other corner is left at the heights that it covers, but for a tip on the center line. A stroke that makes a new tip drops what's above it.
-- Moving a corner always leaves a valid outline, and moves no other corner. It goes just where it's asked to, whenever that would be valid.
-- A tower that's added to the earlier towers is first among them, and is there once. There are at most twelve. Another goes only to make room in a full list, and is then the last that wasn't just picked.
+**The three rules**
 
-The claims about a cluster are in site/src/rules/cluster.stet, mostly on its type. The proofs stop at whole numbers, and say nothing of what's drawn. They take the steepest grade as given, and "every ledge" means every one by the definition in ledges.stet. They're about calls that return: an index or a sum that the compiler can't show to be safe is checked at run time.
+- Every bud has exactly one parent, in the generation before, and is narrower than it. It isn't proved to be shorter, and a large bud with a high Bud height is taller than the main tower.
+- Every bud's base fits on a ledge of its parent. The wall cuts away no more than Lean allows, and the rest is on the ledge. Even uncut, the base would fit between the ledge's outer end and the parent's center line.
+- Every spire has a mirror image, so the halves hold the same number in each generation. The counts that are worked out for the table are right.
 
-These are only tested.
+**Which ledges bud**
 
-- That the definition of a ledge misses none that shows, and a free bud's exact height on a slope. Ledges and seats are compared with a plain model, on generated towers, some full of slits, and on 6,912 small ones that double back in every way. Turning degrees into a grade is tried for each setting.
-- That Bud height changes nothing else. Generated clusters are compared with the same ones at 100%, for their seats, sizes, leaning, counts and order. At 100%, the towers to start from are checked to have as many pen lines as they had before there was a Bud height, and as much ink.
-- The tidying of a shaky stroke and which way it's read, that a stroke is refused only if it would leave no valid outline, where a corner stops if it can't go all the way, and adding or removing a corner.
+- A ledge faces upward, is gentle enough, and has none of its own tower's wall standing on it. Every stretch that the rules above call a ledge is found. That those rules miss no ledge that you can see is only tested.
+- A ledge with less than 10 units of headroom at its middle, on the outline as you drew it, gets no bud. Just those ledges are picked to be marked "no headroom".
+- Any other ledge gets the largest bud that's allowed and fits, in whole percents, or none if the smallest won't fit. On a smaller spire, that size is right to within 0.01% of the main tower.
+- A ledge with room has exactly one bud on the left, one on the right and one on the front, on every spire but those of the last generation. A bud is left out only if it would be under 1.5%, if it's on the front and those are off, or if it's on the side of a leaning bud that faces the wall. No spire has two buds in one place.
+
+**Where buds stand**
+
+- A bud whose whole base fits stands free, over the middle of its ledge. Its base is at a height between the ledge's two ends. That it touches a sloping ledge, and doesn't hover or sink too far, is only tested.
+- Any other bud leans, at the height of the ledge's outer end. On the left or right, its base's outer edge is exactly at that end. With Lean at 0, no bud leans.
+- Every bud is stretched by just the Bud height, and the main tower isn't. The buds on a stretched parent rise with its ledges.
+
+**Limits**
+
+- No spire is under 1.5% of the main tower, and there are at most 3,000.
+- A cluster has fewer generations than were asked for only if no ledge has room, every next bud would be too small, or the next generation would take it past 3,000. It records the true reason. The note that gives it is only tested.
+
+**Changing the outline, and earlier towers**
+
+- A stroke is first tidied into a few corners. That step is only tested, and it misreads some strokes, as [REVIEWS.md](REVIEWS.md) shows. If the stroke is accepted, those corners replace the old ones at the heights that they cover. Every old corner more than 12 units below or above them is kept, except that a new tip drops all that's above it.
+- Moving a corner moves no other, and never breaks the rules for an outline. The corner goes just where it's asked to, whenever those rules allow.
+- A tower that's added to the earlier towers comes first, and is listed once. The list holds at most twelve. Another tower goes only to make room in a full list, and is then the last that wasn't just picked.
+
+The claims about a cluster are in site/src/rules/cluster.stet. The proofs don't rule out an error that stops a change part way, since an index or a sum that the compiler can't show to be safe is checked as the page runs.
+
+**Only tested**
+
+- Ledges and the places of their buds are compared with a plain model, on generated towers, some full of slits, and on 6,912 small ones that double back in every way. Turning "Steepest ledge" from degrees into the slope that the proofs use is tried for each setting.
+- That Bud height changes nothing else. Generated clusters are compared with the same ones at 100%, for their ledges, sizes, leaning, counts and order. At 100%, the towers to start from are checked to have as many pen lines as they had before there was a Bud height, and as much ink.
+- Which half of a stroke is kept and which way it's read, how it's joined to the old outline, that it's refused only if it would break the rules for an outline, where a corner stops if it can't go all the way, and adding or removing a corner.
 - All of the drawing, which uses floating point. The order of the spires, including which go behind their parents, is compared with a plain painter's, and the plotter's file with one worked out by hand. For Stone, points on generated towers are checked to show the nearest spire on the right, and its twin on the left. Stretched buds are checked to be drawn at the height of their ledges, and by examples to fit the frame and the sheet.
 - Hidden lines. A slow model measures every edge of every spire, rims included, and finds ink that's missing, stray, doubled or in the wrong generation. It also checks that every line has its mirror image in the same generation. It's run on generated towers, on 576 small ones, and on the towers to start from with all the generations that the page shows, each with and without stretched buds. It takes one tower's outline and carving from the code. Rays check that the outline is just where stone meets sky, and the carving is checked by examples.
 - When a tower is added to the earlier towers, which one that is, and the order of the rest. Random picks, links, changes, undos and reloads in two tabs are compared with a plain list.
