@@ -15,6 +15,9 @@ pub const three_steps_link = "/?tower=1.3.10.40.30.1.1.240.0.240.160.200.160.200
 pub const leaning_three_steps =
   "75.3.10.40.30.1.1.240.0.240.160.200.160.200.330.160.330.160.500.120.500.100.680.60.830.0.960"
 
+// For `open_stretched`, a tower that's 1,000 tall, with buds of 60% at 200 and of 30% at 500.
+pub const large_buds = "0.2.10.60.30.0.0.100.0.200.200.80.200.80.500.20.500.0.1000"
+
 // A tower with this Bud height, given its Lean and all that follows that in its code.
 pub fn open_stretched(bud_height: Int, rest: Str) -> BrowserTab {
   open_tab("/?tower=3.{bud_height}.{rest}")

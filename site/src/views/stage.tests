@@ -5,8 +5,8 @@ import ../drawing/lines { Point, path_data }
 import ../rules/cluster { grow }
 import ../rules/presets { Preset }
 import ../steps {
-  begin_drawing, draw, edges_of, open_stretched, open_two_steps, path_of, leaning_three_steps,
-  unmatched_edges,
+  begin_drawing, draw, edges_of, open_stretched, open_two_steps, path_of, large_buds,
+  leaning_three_steps, unmatched_edges,
 }
 
 with test_tabs
@@ -122,7 +122,8 @@ test "in ink, a slope hides a leaning bud's base, but the front bud shows whole"
 // both ways, or its lines would be thicker across than up.
 fn spires_in_stone(tab: BrowserTab) -> List<(Point, Point)> {
   List.filled_by(tab.count(css(".spire")), i => {
-    spire = ".spire:nth-child({i + 1})"
+    coat = ".stonework > :nth-child({i + 1})"
+    spire = ":is({coat}.spire, {coat} > .spire)"
     transform = tab.attribute(css(spire), "transform") else ""
     numbers = transform.replace("translate(", "").replace(") scale(", " ").replace(")", "")
     [x, y, scale] =
@@ -146,6 +147,30 @@ test "in stone, buds are stretched from their bases, and carry their own buds up
   expect path_of(tab, "#bud-carving").starts_with("M-80 300L80 300M-40 750L40 750M90 0L90 300")
   expect tab.count(css(`.carving[href="#bud-carving"]`)) == 6 + 9
   expect tab.attribute(css(".generation-0 > .carving"), "href") == "#carving"
+}
+
+test "a bud stops short of its parent's height, and the others get the full Bud height" {
+  tab = open_stretched(200, large_buds)
+  expect tab.value("Bud height") == "200" and tab.texts(css("#pad .size")) == ["60%", "30%"]
+  spires = spires_in_stone(tab)
+  expect tab.texts(css(".census h2")) == ["21 spires"] and spires.has(upright(140.0, 200.0, 1196.0))
+  expect spires.has(upright(224.0, 399.2, 1119.2)) and spires.has(upright(50.0, 500.0, 1100.0))
+
+  tab.click("Copy link")
+  expect tab.copied()?.ends_with("?tower=3.200.{large_buds}") == true
+}
+
+test "it stops at the highest whole percent that leaves it shorter" {
+  tab = open_stretched(200, large_buds)
+  (slider, amount, tip) = each(
+    ("Bud height", 167, 1196.0),
+    ("Bud height", 166, 1196.0),
+    ("Bud height", 165, 1190.0),
+    ("Largest bud", 50, 1195.0),
+    ("Largest bud", 49, 1180.0),
+  )
+  tab.type(slider, "{amount}")
+  expect spires_in_stone(tab).has(upright(140.0, 200.0, tip))
 }
 
 test "a stretched bud's slope still buds, though it's now steeper than is allowed" {
