@@ -1,8 +1,10 @@
 // Grows one generation of buds from the one before.
 import ./seats { Lean, Seat, fits }
-import ./spire { Face, Origin, Spire, Stretch, is_large_enough, is_seated, min_scale, stands_on }
+import ./spire {
+  Face, Origin, Spire, Stretch, is_large_enough, is_seated, is_smaller, min_scale, stands_on,
+}
 
-// The bud names one parent, is smaller than it, and stands on one of its ledges.
+// The bud names one parent, is narrower and shorter than it, and stands on one of its ledges.
 pub spec fn descends_from(
   bud: Spire,
   parents: [Spire],
@@ -13,7 +15,7 @@ pub spec fn descends_from(
   origin = bud.origin else return false
   0 <= origin.parent < parents.size
     and 0 <= origin.seat < seats.size
-    and bud.scale < parents[origin.parent].scale
+    and is_smaller(bud, parents[origin.parent])
     and stands_on(bud, parents[origin.parent], seats[origin.seat].ledge, origin.face, foot, lean)
     and is_seated(bud, parents[origin.parent], seats[origin.seat], origin.face, foot)
 }

@@ -82,7 +82,7 @@ pub fn Spire.bud(
   twin: Int,
 ) -> Spire {
   require @can_bear(seat)
-  claim result.scale < @scale and is_seated(result, self, seat, origin.face, foot)
+  claim is_smaller(result, self) and is_seated(result, self, seat, origin.face, foot)
   claim every lean: Lean {
     if foot > 0 and fits(seat, foot, lean) {
       stands_on(result, self, seat.ledge, origin.face, foot, lean)
@@ -119,6 +119,11 @@ pub fn Spire.bud(
   }
 
   bud
+}
+
+// The bud is both narrower and shorter than its parent.
+pub spec fn is_smaller(bud: Spire, parent: Spire) -> Bool {
+  bud.scale < parent.scale and bud.scale * bud.stretch < parent.scale * parent.stretch
 }
 
 // The bud is just where the seat is on this face of its parent, and has the seat's size, rounded
