@@ -28,7 +28,7 @@ These three are from [SPEC.md](SPEC.md).
 2. A ledge gets a bud only if the bud's base fits on it.
 3. The left and right halves hold the same number of spires in each generation.
 
-"Smaller" goes by width. A first-generation bud is taller than the main tower if its size times Bud height is over 100%, as with 60% and 200%.
+"Smaller" means both narrower and shorter, at any Bud height.
 
 For a bud that stands free, "its base fits" means that all of its base is on the ledge. For one that leans, it means that its parent's wall cuts away no more of the base than Lean allows, and that all the rest is on the ledge. Whatever is further in than the ledge's inner end counts as cut away.
 
@@ -42,7 +42,8 @@ The brief leaves the rest open. These are the page's other rules and limits.
 - A ledge's bud is the largest, in whole percents within "Bud size", that meets two limits. The ledge is at least as wide as the uncut base less the share that "Lean" gives, which is 0–80%. And the uncut base is no wider than from the ledge's outer end to its parent's center line. A ledge where the smallest bud fails either limit is too narrow.
 - If that bud's whole base fits, it stands free in the middle of the ledge, and on a slope it's sunk until its outer edge touches. Otherwise it leans: it's upright, with its base's outer edge at the ledge's outer end, and at that end's height. With Lean at 0, no bud leans.
 - A bud that leans on its parent's left or right grows no buds on its own side that faces that wall. Those count toward nothing, but a bud that's only hidden still counts.
-- "Bud height" is 100–200%. It stretches every bud upward from its base, with its courses, ribs and ledges, and the buds on those ledges rise with them, so each stays seated. It doesn't compound: all generations of buds have the same proportions. The main tower isn't stretched.
+- "Bud height" is 100–200%. It stretches every bud upward from its base, with its courses, ribs and ledges, and the buds on those ledges rise with them, so each stays seated. It doesn't compound from one generation to the next. The main tower isn't stretched.
+- If Bud height would make a bud as tall as its parent, or taller, that bud is stretched only by the highest whole percent that leaves it shorter. So on the main tower a 60% bud stops at 166%, and a 50% bud at 199%. The buds on it, and all others, get the full Bud height. The slider and the link keep what was set.
 - Every other rule goes by the unstretched tower. So Bud height doesn't change which ledges bud, the sizes, leaning, the 1.5% limit, which buds are carved, the order from back to front or the counts. Stone, Ink, Print and Plot fit the whole cluster, and stretching thickens no line. The pad keeps its frame, so a tall bud may run off its top.
 - Only a bud's base has to fit, so its body may overlap its neighbors. Buds of different parents can even meet in one place, and are then both counted.
 - A ledge is taken to run right round the tower, so it can also carry a bud on the front, of the same size and at the same height. One that leans is cut at the back, so it's drawn whole. A switch turns those off. A spire on the center line belongs to neither half.
@@ -64,7 +65,7 @@ These are proved for every outline and setting, including every Lean and Bud hei
 
 **The three rules**
 
-- Every bud has exactly one parent, in the generation before, and is narrower than it. It isn't proved to be shorter, and a large bud with a high Bud height is taller than the main tower.
+- Every bud has exactly one parent, in the generation before, and is both narrower and shorter than it.
 - Every bud's base fits on a ledge of its parent. The wall cuts away no more than Lean allows, and the rest is on the ledge. Even uncut, the base would fit between the ledge's outer end and the parent's center line.
 - Every spire has a mirror image, so the halves hold the same number in each generation. The counts that are worked out for the table are right.
 
@@ -79,7 +80,7 @@ These are proved for every outline and setting, including every Lean and Bud hei
 
 - A bud whose whole base fits stands free, over the middle of its ledge. Its base is at a height between the ledge's two ends. That it touches a sloping ledge, and doesn't hover or sink too far, is only tested.
 - Any other bud leans, at the height of the ledge's outer end. On the left or right, its base's outer edge is exactly at that end. With Lean at 0, no bud leans.
-- Every bud is stretched by just the Bud height, and the main tower isn't. The buds on a stretched parent rise with its ledges.
+- Every bud is stretched by just the Bud height, or else by the highest whole percent that leaves it shorter than its parent. The main tower isn't stretched. The buds on a stretched parent rise with its ledges.
 
 **Limits**
 

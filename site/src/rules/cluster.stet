@@ -1,6 +1,6 @@
 // A tower with all of its buds. The claims on Cluster are the rules that the page has to keep.
 import ./generation {
-  count_buds, descends_from, due_count, is_symmetric, is_whole, next_generation,
+  count_buds, descends_from, due_count, is_stretched, is_symmetric, is_whole, next_generation,
 }
 import ./ledges { Grade }
 import ./profile { Profile }
@@ -40,10 +40,11 @@ pub type Cluster {
       descends_from(bud, @generations[number - 1], @seats, @profile.foot(), @growth.lean)
     }
   }
-  // Buds of every generation are stretched alike, and the main tower isn't.
-  claim every number, spires in @generations {
-    every spire in spires {
-      spire.stretch == if number == 0 { 100 } else { @growth.bud_height }
+  // The main tower isn't stretched. A bud gets the Bud height, or all of it that leaves it shorter
+  // than its parent.
+  claim main_tower.stretch == 100 and every number in 1..@generations.size {
+    every bud in @generations[number] {
+      is_stretched(bud, @generations[number - 1], @growth.bud_height)
     }
   }
   // No bud is missing, and none is there twice.

@@ -122,6 +122,17 @@ test "buds rise with a stretched parent's ledges, and the stretch doesn't compou
   expect cluster.generations.map(spires => Int(spires[0].stretch)) == [100, 150, 150, 150]
 }
 
+test "at every size and Bud height, only a bud on the main tower is held back" {
+  tower = profile_of([(100, 0), (200, 200), (80, 200), (80, 500), (20, 500), (0, 1000)])
+  for largest in 45..=60 {
+    for bud_height in 100..=200 {
+      growth = Growth { ..sides_only, sizes: Sizes { smallest: 10, largest }, bud_height }
+      check_buds(tower, growth)
+      expect grow(tower, growth).generations[2].all(bud => bud.stretch == bud_height)
+    }
+  }
+}
+
 test "Bud height changes nothing but how tall the buds are, and how high they stand" (
   seeds: List<Corner>,
   growth: Growth,
@@ -136,8 +147,9 @@ fn without_heights(spires: List<Spire>) -> List<Spire> {
   spires.map(spire => Spire { ..spire, y: 0, stretch: 100 })
 }
 
-// A bud's parent, x, y and scale, and then its side that's to a wall: -1, 1, or 0 for neither.
-type PlainBud = (Int, Int, Int, Int, Int)
+// A bud's parent, x, y, scale and stretch, and then its side that's to a wall: -1, 1, or 0 for
+// neither.
+type PlainBud = (Int, Int, Int, Int, Int, Int)
 
 fn side_to_wall(spire: Spire) -> Int {
   Int(spire.walled_face == Face.right) - Int(spire.walled_face == Face.left)
@@ -154,19 +166,24 @@ fn check_buds(tower: Profile, growth: Growth) {
       for seat in seats {
         scale = parent.scale * seat.size / 100
         lost_to_rounding = foot * (parent.scale * seat.size % 100)
+        var stretch = Int(growth.bud_height)
+        while scale * stretch >= parent.scale * parent.stretch { stretch -= 1 }
         for side in -1..=1 {
           is_open = if side == 0 { growth.has_front_buds } else { side != side_to_wall(parent) }
           if scale < 150 or not is_open { continue }
           x = parent.x + side * (seat.x * parent.scale + Int(seat.leans) * lost_to_rounding)
-          y = parent.y + seat.y * parent.scale * if number == 1 { 100 } else { growth.bud_height }
-          expected.push((position, x, y, scale, -side * Int(seat.leans)))
+          y = parent.y + seat.y * parent.scale * parent.stretch
+          expected.push((position, x, y, scale, stretch, -side * Int(seat.leans)))
         }
       }
     }
 
     buds = cluster.generations[number]
-    found =
-      buds.map(bud => (bud.origin?.parent else -1, bud.x, bud.y, Int(bud.scale), side_to_wall(bud)))
+    found = buds.map(bud => {
+      parent = bud.origin?.parent else -1
+      (parent, bud.x, bud.y, Int(bud.scale), Int(bud.stretch), side_to_wall(bud))
+    })
+
     expect found.sorted() == expected.sorted()
   }
 }

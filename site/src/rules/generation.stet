@@ -1,7 +1,8 @@
 // Grows one generation of buds from the one before.
 import ./seats { Lean, Seat, fits }
 import ./spire {
-  Face, Origin, Spire, Stretch, is_large_enough, is_seated, is_smaller, min_scale, stands_on,
+  Face, Origin, Spire, Stretch, is_fully_stretched, is_large_enough, is_seated, is_smaller,
+  min_scale, stands_on,
 }
 
 // The bud names one parent, is narrower and shorter than it, and stands on one of its ledges.
@@ -18,6 +19,12 @@ pub spec fn descends_from(
     and is_smaller(bud, parents[origin.parent])
     and stands_on(bud, parents[origin.parent], seats[origin.seat].ledge, origin.face, foot, lean)
     and is_seated(bud, parents[origin.parent], seats[origin.seat], origin.face, foot)
+}
+
+// The bud is stretched as far as the Bud height and its own parent allow.
+pub spec fn is_stretched(bud: Spire, parents: [Spire], bud_height: Int) -> Bool {
+  origin = bud.origin else return false
+  0 <= origin.parent < parents.size and is_fully_stretched(bud, parents[origin.parent], bud_height)
 }
 
 // There should be a bud at this place.
@@ -94,7 +101,7 @@ pub fn next_generation(
   seats: [Seat],
   foot: Int,
   lean: Lean,
-  stretch: Stretch,
+  bud_height: Stretch,
   has_front_buds: Bool,
 ) -> List<Spire> {
   proved require is_symmetric(parents) and are_paired(parents)
@@ -102,7 +109,9 @@ pub fn next_generation(
   claim is_sound(result, parents, seats, foot, lean) and are_paired(result)
   claim is_whole(result, parents, seats, has_front_buds)
   claim result.size == due_count(parents, seats, has_front_buds)
-  claim every bud in result { bud.scale >= min_scale and bud.stretch == stretch }
+  claim every bud in result {
+    bud.scale >= min_scale and is_stretched(bud, parents, bud_height)
+  }
 
   var buds = List<Spire>()
   for parent in 0..parents.size {
@@ -123,18 +132,18 @@ pub fn next_generation(
       if not parents[parent].can_bear(seats[seat]) { continue }
       if walled_face != Face.right {
         origin = Origin { parent, seat, face: :right }
-        add_with_twin(edit buds, origin, parents, seats, foot, lean, stretch)
+        add_with_twin(edit buds, origin, parents, seats, foot, lean, bud_height)
       }
 
       if has_front_buds {
         origin = Origin { parent, seat, face: :front }
-        add_with_twin(edit buds, origin, parents, seats, foot, lean, stretch)
+        add_with_twin(edit buds, origin, parents, seats, foot, lean, bud_height)
       }
 
       // A spire that's its own twin got its left bud with its right one.
       if walled_face != Face.left and twin != parent {
         origin = Origin { parent, seat, face: :left }
-        add_with_twin(edit buds, origin, parents, seats, foot, lean, stretch)
+        add_with_twin(edit buds, origin, parents, seats, foot, lean, bud_height)
       }
     }
   }
@@ -182,13 +191,15 @@ fn add_with_twin(
   seats: [Seat],
   foot: Int,
   lean: Lean,
-  stretch: Stretch,
+  bud_height: Stretch,
 ) {
   proved require is_symmetric(parents) and is_sound(buds, parents, seats, foot, lean)
   proved require 0 <= origin.parent < parents.size and 0 <= origin.seat < seats.size
   proved require foot > 0 and fits(seats[origin.seat], foot, lean)
   proved require are_paired(parents) and are_paired(buds)
+  proved require every bud in buds { is_stretched(bud, parents, bud_height) }
   claim is_sound(buds, parents, seats, foot, lean) and are_paired(buds)
+  claim every bud in buds { is_stretched(bud, parents, bud_height) }
   spec image = mirror_image(origin, parents)
   claim every other: Origin {
     count_at(other, buds) == count_at(other, old buds) + Int(other == origin or other == image)
@@ -199,10 +210,10 @@ fn add_with_twin(
   mirrored = mirror_image(origin, parents)
   position = buds.size
   if mirrored == origin {
-    buds.push(parent.bud(seat, foot, stretch, origin, position))
+    buds.push(parent.bud(seat, foot, bud_height, origin, position))
   } else {
-    buds.push(parent.bud(seat, foot, stretch, origin, position + 1))
-    buds.push(parents[parent.twin].bud(seat, foot, stretch, mirrored, position))
+    buds.push(parent.bud(seat, foot, bud_height, origin, position + 1))
+    buds.push(parents[parent.twin].bud(seat, foot, bud_height, mirrored, position))
   }
 }
 

@@ -73,16 +73,25 @@ pub fn Spire.can_bear(self, seat: Seat) -> Bool {
   @scale * seat.size / 100 >= min_scale
 }
 
+// The seat's bud gets the Bud height, or else the most that leaves it shorter than this spire.
+pub fn Spire.stretch_on(self, seat: Seat, bud_height: Stretch) -> Stretch {
+  require @can_bear(seat)
+
+  scale = @scale * seat.size / 100
+  min(bud_height, (@scale * @stretch - 1) / scale)
+}
+
 pub fn Spire.bud(
   self,
   seat: Seat,
   foot: Int,
-  stretch: Stretch,
+  bud_height: Stretch,
   origin: Origin,
   twin: Int,
 ) -> Spire {
   require @can_bear(seat)
   claim is_smaller(result, self) and is_seated(result, self, seat, origin.face, foot)
+  claim is_fully_stretched(result, self, bud_height)
   claim every lean: Lean {
     if foot > 0 and fits(seat, foot, lean) {
       stands_on(result, self, seat.ledge, origin.face, foot, lean)
@@ -102,7 +111,7 @@ pub fn Spire.bud(
     x: @x + origin.face.direction() * offset,
     y: @y + seat.y * @scale * @stretch,
     scale,
-    stretch,
+    stretch: @stretch_on(seat, bud_height),
     twin,
     origin,
     walled_face: face_to_wall(seat.leans, origin.face),
@@ -124,6 +133,13 @@ pub fn Spire.bud(
 // The bud is both narrower and shorter than its parent.
 pub spec fn is_smaller(bud: Spire, parent: Spire) -> Bool {
   bud.scale < parent.scale and bud.scale * bud.stretch < parent.scale * parent.stretch
+}
+
+// The bud has the Bud height, or has less because one more percent would make it as tall as its
+// parent.
+pub spec fn is_fully_stretched(bud: Spire, parent: Spire, bud_height: Int) -> Bool {
+  bud.stretch == bud_height
+    or (bud.stretch < bud_height and bud.scale * (bud.stretch + 1) >= parent.scale * parent.stretch)
 }
 
 // The bud is just where the seat is on this face of its parent, and has the seat's size, rounded

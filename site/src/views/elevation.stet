@@ -52,11 +52,15 @@ view Stonework(finish: Finish) {
   live has_fresh = not @fresh.is_empty()
   live is_carved = studio.design.settings.is_carved
   live bud_stretch = factor_of(studio.design.settings.bud_height)
+  live held_back = Set.of(studio.layers.filter_map(layer => held_back_to(layer, @bud_stretch)))
   live coats = coats_of(studio.layers, studio.design.profile)
 
   <defs>
     <Shapes prefix="" stretch={1.0} fresh={@fresh}/>
     <Shapes prefix="bud-" stretch={@bud_stretch} fresh={@fresh}/>
+    for percent in @held_back {
+      <Shapes prefix="bud-{percent}-" stretch={F64(percent) / 100.0} fresh={@fresh}/>
+    }
     for generation in 0..=4 {
       <linearGradient id="stone-{generation}" class="generation-{generation}">
         <stop class="lit" offset="0.2"/>
@@ -68,19 +72,44 @@ view Stonework(finish: Finish) {
   </defs>
   <g class="stonework">
     for i, coat in @coats key i {
+      prefix = prefix_for(coat.layer, @bud_stretch)
       if coat.half is some(half) {
         <g clip-path={if half == :left { "url(#left-half)" } else { "url(#right-half)" }}>
-          <Spire layer={coat.layer} finish={finish} is_carved={@is_carved} has_fresh={@has_fresh}/>
+          <Spire
+            layer={coat.layer}
+            prefix={prefix}
+            finish={finish}
+            is_carved={@is_carved}
+            has_fresh={@has_fresh}
+          />
         </g>
       } else {
-        <Spire layer={coat.layer} finish={finish} is_carved={@is_carved} has_fresh={@has_fresh}/>
+        <Spire
+          layer={coat.layer}
+          prefix={prefix}
+          finish={finish}
+          is_carved={@is_carved}
+          has_fresh={@has_fresh}
+        />
       }
     }
   </g>
 }
 
-// The buds have shapes of their own, since a transform would stretch the lines' thickness too.
-view Shapes(prefix: Literal, stretch: F64, fresh: Line) {
+// The percent that a bud is stretched by, if its parent keeps it from the full Bud height.
+fn held_back_to(layer: Layer, bud_stretch: F64) -> Int? {
+  if layer.generation == 0 or layer.stretch == bud_stretch { return none }
+  (layer.stretch * 100.0).round().to_int()
+}
+
+// What the ids of this spire's shapes begin with.
+fn prefix_for(layer: Layer, bud_stretch: F64) -> HtmlName {
+  if held_back_to(layer, bud_stretch) is some(percent) { return "bud-{percent}-" }
+  if layer.generation == 0 { "" } else { "bud-" }
+}
+
+// Each stretch has shapes of its own, since a transform would stretch the lines' thickness too.
+view Shapes(prefix: HtmlName, stretch: F64, fresh: Line) {
   live outline = stretched(tower.outline(studio.design.profile), stretch)
   live carving = tower.carving(studio.design.profile).map(line => stretched(line, stretch))
   live right = stretched(fresh, stretch)
@@ -94,9 +123,8 @@ view Shapes(prefix: Literal, stretch: F64, fresh: Line) {
   <path id="{prefix}carving" d={path_data(@carving)} fill="none"/>
 }
 
-view Spire(layer: Layer, finish: Finish, is_carved: Bool, has_fresh: Bool) {
+view Spire(layer: Layer, prefix: HtmlName, finish: Finish, is_carved: Bool, has_fresh: Bool) {
   line_width = (line_width_for(finish, layer.scale) / layer.scale).round_to(2)
-  prefix: Literal = if layer.generation == 0 { "" } else { "bud-" }
 
   <g
     class="spire generation-{layer.generation}"

@@ -1,7 +1,7 @@
 import test_tabs { css, open_tab }
 import ../steps {
-  begin_drawing, draw, open_stretched, open_two_steps, path_of, point_on_pad, profile_on,
-  three_steps_link, two_steps_path,
+  begin_drawing, draw, large_buds, open_stretched, open_two_steps, path_of, point_on_pad,
+  profile_on, three_steps_link, two_steps_path,
 }
 
 with test_tabs
@@ -175,6 +175,14 @@ test "the pad's buds are stretched, but not its tower or its labels" {
   lower = `.bud[transform="scale(0.01) translate(14000 20000) scale(30)"]`
   expect path_of(tab, lower)
     == "M200 0L200 300L80 300L80 750L40 750L0 1500L-40 750L-80 750L-80 300L-200 300L-200 0L200 0"
+}
+
+// At 60% and 30%, these tips are 1,196 and 1,100 above the ground.
+test "a bud on the pad stops short of the tower's height too" {
+  tab = open_stretched(200, large_buds)
+  lower = `.bud[transform="scale(0.01) translate(14000 20000) scale(60)"]`
+  upper = `.bud[transform="scale(0.01) translate(5000 50000) scale(30)"]`
+  expect path_of(tab, lower).contains("L0 1660L") and path_of(tab, upper).contains("L0 2000L")
 }
 
 // Four steps are 12 apart at the pad's edge, and just above them is a slit.

@@ -6,14 +6,14 @@ import ../drawing/tower
 import ../hand
 import ../rules/ledges { find_ledges }
 import ../rules/profile { max_height, max_reach }
+import ../rules/spire { main_tower }
 import ../studio
 
 pub view PadPicture() {
   live profile = studio.design.profile
   live half = @profile.corners.map(point_at)
-  live outline = path_data([tower.outline(@profile)])
-  live bud_stretch = factor_of(studio.design.settings.bud_height)
-  live bud_outline = path_data([stretched(tower.outline(@profile), @bud_stretch)])
+  live points = tower.outline(@profile)
+  live outline = path_data([@points])
 
   <g transform="scale(1 -1)">
     <Grid/>
@@ -24,10 +24,11 @@ pub view PadPicture() {
       <path d="M-2000 0H2000V3000H-2000Z{@outline}" clip-rule="evenodd"/>
     </clipPath>
     for i, seat in studio.cluster.seats key i {
+      stretch = factor_of(main_tower.stretch_on(seat, studio.design.settings.bud_height))
       <g clip-path={if seat.leans { "url(#outside-wall)" } else { none }}>
         <path
           class="bud"
-          d={@bud_outline}
+          d={path_data([stretched(@points, stretch)])}
           transform="scale(0.01) translate({seat.x} {seat.y}) scale({seat.size})"
         />
       </g>

@@ -1,7 +1,7 @@
 import test_tabs { BrowserTab, css, open_tab }
 import ../drawing/lines { Point }
 import ../steps {
-  Edge, draw, edges_of, leaning_three_steps, open_stretched, open_two_steps, path_of,
+  Edge, draw, edges_of, large_buds, leaning_three_steps, open_stretched, open_two_steps, path_of,
   unmatched_edges,
 }
 
@@ -152,4 +152,10 @@ test "buds that are stretched above the tower are plotted within the margins" {
     .flat_map(edges => edges.flat_map(((a, b)) => [a, b]))
   expect ends.all(((x, y)) => 1500 <= x <= 19500 and 1500 <= y <= 28200)
   expect ends.has((12403, 1500))
+}
+
+// The lower buds' tips, 140 out and 1,196 up, are the highest, and that fills the 267 mm of A4.
+test "a bud that stops short of its parent's height is plotted so" {
+  buds = plotted_layers(open_stretched(200, large_buds))[1]
+  expect buds.any(((a, b)) => a == (13625, 1500) or b == (13625, 1500))
 }

@@ -160,6 +160,15 @@ test "a bud stops short of its parent's height, and the others get the full Bud 
   expect tab.copied()?.ends_with("?tower=3.200.{large_buds}") == true
 }
 
+test "ink has those tips too, and so does a printout" {
+  tab = open_stretched(200, large_buds)
+  tab.click("Ink")
+  tab.set_printing(each(false, true))
+  expect tab.attribute(css("#elevation"), "viewBox")?.contains(" -1236 ") == true
+  expect path_of(tab, ".penwork path:nth-child(2)").contains("140 1196")
+  expect path_of(tab, ".penwork path:nth-child(3)").contains("224 1119.2")
+}
+
 test "it stops at the highest whole percent that leaves it shorter" {
   tab = open_stretched(200, large_buds)
   (slider, amount, tip) = each(
