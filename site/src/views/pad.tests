@@ -35,6 +35,15 @@ test "a correction reaches the buds while it's still being drawn" {
   expect tab.count(css(".fresh")) == 0
 }
 
+test "a wall that's redrawn from one ledge to the next keeps both, and is one step for Undo" {
+  tab = open_tab("/?tower=1.3.10.40.30.1.1.200.0.200.200.80.200.80.500.40.500.0.1000")
+  draw(tab, [(83, 196), (60, 350), (77, 505)])
+  expect profile_on(tab) == "M200 0L200 200L80 200L60 350L80 500L40 500L0 1000"
+  expect tab.texts(css(".census h2")) == ["61 spires"]
+  tab.click("Undo")
+  expect profile_on(tab) == two_steps_path
+}
+
 test "a stroke is undone and redone as one step, and a mere click isn't a step" {
   tab = open_two_steps()
   draw(tab, wider_wall)

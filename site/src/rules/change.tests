@@ -1,0 +1,49 @@
+// Strokes, from the pointer's trail to the outline that's left.
+import ./cluster { grow }
+import ./code { decode }
+import ./samples { corners_at }
+
+type Places = List<(Int, Int)>
+
+fn linked(code: Str) -> Design { decode(code) else panic("that isn't a tower") }
+
+fn drawn_on(design: Design, trail: [(Int, Int)]) -> Design {
+  Change.stroke(trail.map(((x, y)) => Spot { x, y })).applied_to(design)
+}
+
+// The outline, without the corners that lie along a straight edge.
+fn shape_of(design: Design) -> Places {
+  var shape: Places = []
+  for corner in design.profile.corners {
+    (x, y) = (Int(corner.x), Int(corner.y))
+    if shape is [.., (x0, y0), (x1, y1)] {
+      is_in_line = (x1 - x0) * (y - y1) == (y1 - y0) * (x - x1)
+      if is_in_line and (x1 - x0) * (x - x1) >= 0 { _ = shape.pop() }
+    }
+
+    shape.push((x, y))
+  }
+
+  shape
+}
+
+fn spires_of(design: Design) -> Int { grow(design.profile, design.settings.growth()).spire_count() }
+
+const one_step = "2.75.3.10.40.30.1.1.200.0.200.300.180.300.180.600.0.900"
+
+test "tracing a wall changes nothing, though the hand is a little off the ledge's corner" {
+  trail = each(
+    [(180, 300), (180, 500)],
+    [(180, 500), (180, 300)],
+    [(180, 312), (180, 500)],
+    [(183, 294), (180, 500)],
+    [(200, 100), (200, 295)],
+  )
+  traced = drawn_on(linked(one_step), trail)
+  expect shape_of(traced) == shape_of(linked(one_step)) and spires_of(traced) == 11
+}
+
+test "a stroke that's further from the corner is joined to the outline 12 units off" {
+  expect drawn_on(linked(one_step), [(150, 300), (150, 500)]).profile.corners
+    == corners_at([(200, 0), (200, 288), (150, 300), (150, 500), (180, 512), (180, 600), (0, 900)])
+}
