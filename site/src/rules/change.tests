@@ -1,7 +1,8 @@
 // Strokes, from the pointer's trail to the outline that's left.
 import ./cluster { grow }
 import ./code { decode }
-import ./samples { corners_at }
+import ./model { plain_ledges }
+import ./samples { corners_at, profile_of }
 
 type Places = List<(Int, Int)>
 
@@ -46,4 +47,42 @@ test "tracing a wall changes nothing, though the hand is a little off the ledge'
 test "a stroke that's further from the corner is joined to the outline 12 units off" {
   expect drawn_on(linked(one_step), [(150, 300), (150, 500)]).profile.corners
     == corners_at([(200, 0), (200, 288), (150, 300), (150, 500), (180, 512), (180, 600), (0, 900)])
+}
+
+// How far a hand is from where it means to be, which is always under 12 units.
+type Miss = Int where -8 <= it <= 8
+data Slip { x: Miss, y: Miss }
+
+fn Slip.from(self, corner: Corner) -> (Int, Int) { (corner.x + @x, corner.y + @y) }
+
+// Three ledges, 200 apart in height, each of any width and either level or sloping.
+fn storeyed(seeds: [Corner]) -> Design {
+  var places: Places = [(200, 0)]
+  for i, seed in seeds {
+    (outer, width, level) = (100 + seed.x * 97 % 201, 1 + seed.y * 33 % 100, 200 * (i + 1))
+    places += [(outer, level), (outer - width, level + seed.x % 3 * width / 10)]
+  }
+
+  Design { profile: profile_of(places + [(0, 1000)]), settings: Settings {} }
+}
+
+test "redrawing any wall from one ledge to the next leaves every ledge as it was" (
+  seeds: (Corner, Corner, Corner),
+  start: (Slip, Slip),
+  end: (Slip, Slip),
+  bulge: Miss,
+) {
+  design = storeyed([seeds.0, seeds.1, seeds.2])
+  ledges = plain_ledges(design.profile, 58)
+  expect ledges.size == 3
+  for i in 1..3 {
+    (inner, outer) = (ledges[i - 1][1], ledges[i][0])
+    middle = ((inner.x + outer.x) / 2 + 2 * bulge, (inner.y + outer.y) / 2)
+
+    // The hand may waver at either end.
+    trail = [start.0.from(inner), start.1.from(inner), middle, end.0.from(outer), end.1.from(outer)]
+    for way in [trail.list(), trail.reversed()] {
+      expect plain_ledges(drawn_on(design, way).profile, 58) == ledges
+    }
+  }
 }
