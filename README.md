@@ -35,6 +35,8 @@ For a bud that stands free, "its base fits" means that all of its base is on the
 The brief leaves the rest open. These are the page's other rules and limits.
 
 - An outline may lean out, but never turns downward. Where a stroke dips, it stays level. It has at most 300 corners.
+- If a stroke's lower end is within 12 units of a ledge's inner end, or its upper end is within 12 units of a ledge's outer end, it's taken to be at that corner, and that ledge is left as it was. So redrawing a wall from one ledge to the next keeps both. The distance is in a straight line, and the nearest such corner wins, even between the two ends of a stroke that's across one narrow ledge. An end that makes a new foot or tip isn't moved. Any other end is joined to the old outline 12 units below or above it.
+- Such a stroke goes no lower than the ledge that it leaves, and no higher than the one that it reaches, and a level roof goes to its ledge's height. A waver within 12 units of the corner is ignored. A stroke that runs on along the ledge for longer than that does widen it, or cover it.
 - A ledge is an unbroken stretch that runs inward, no more steeply than the "Steepest ledge" setting. That angle is rounded to a whole percent of grade, which moves it by less than a third of a degree.
 - Where an outline doubles back along one level, only what shows from above is a ledge: the way in from its outermost corner to where it leaves that level. A fold inside the wall isn't one, and isn't drawn. A shelf with no thickness is one, and one that's drawn twice counts once.
 - A ledge needs 10 units of headroom. It gets no bud, on any face, if its own tower's stone is less than that straight above its surface at its middle. Stone that reaches exactly as far out as the middle counts, and so does a shelf with no thickness. The pad marks such a ledge "no headroom", even if it's also too narrow. An old save or link with a slit or a fold may show fewer buds than it did.
@@ -89,7 +91,9 @@ These are proved for every outline and setting, including every Lean and Bud hei
 
 **Changing the outline, and earlier towers**
 
-- A stroke is first tidied into a few corners. That step is only tested, and it misreads some strokes, as [REVIEWS.md](REVIEWS.md) shows. If the stroke is accepted, those corners replace the old ones at the heights that they cover. Every old corner more than 12 units below or above them is kept, except that a new tip drops all that's above it.
+- A stroke is first tidied into a few corners. That step is only tested, and it misreads some strokes, as [REVIEWS.md](REVIEWS.md) shows.
+- A tidied stroke's end that's within 12 units of a ledge's corner, as above, is moved to the nearest such corner, unless the other end's ledge is in the way. Every corner of that ledge, and beyond it, stays just where it was. A stroke with no such end isn't moved. Where the rest of a moved stroke goes, and so that it doesn't widen or cover the ledge, is only tested.
+- If the stroke is accepted, its corners then replace the old ones at the heights that they cover. Every old corner more than 12 units below or above them is kept, except that a new tip drops all that's above it.
 - Moving a corner moves no other, and never breaks the rules for an outline. The corner goes just where it's asked to, whenever those rules allow.
 - A tower that's added to the earlier towers comes first, and is listed once. The list holds at most twelve. Another tower goes only to make room in a full list, and is then the last that wasn't just picked.
 

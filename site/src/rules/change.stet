@@ -2,6 +2,7 @@
 // go, so that it can be shown as it goes, dropped at any moment, and undone in one step.
 import ./corner_edits { add_corner, move_corner, remove_corner }
 import ./design { Design, Settings }
+import ./joins { fitted }
 import ./profile { Corner }
 import ./redraw { redraw }
 import ./stroke { Spot, read_trail }
@@ -17,7 +18,8 @@ pub type Change =
 // This fails with a Flaw if the change wouldn't leave a tower.
 pub fn Change.applied_to(self, design: Design) -> Design {
   profile = match self {
-    :stroke(trail) => redraw(design.profile, read_trail(trail) else return design)
+    :stroke(trail) =>
+      redraw(design.profile, read_trail(trail) else return design, design.settings.growth().grade)
     :move_corner(index, to) => move_corner(design.profile, index, to)
     :add_corner(index, at) => add_corner(design.profile, index, at)
     :remove_corner(index) => remove_corner(design.profile, index)
@@ -29,9 +31,8 @@ pub fn Change.applied_to(self, design: Design) -> Design {
 }
 
 // The part of the outline that the change is working on, to point out on every spire.
-pub fn Change.stretch(self) -> List<Corner> {
-  match self {
-    :stroke(trail) => read_trail(trail) else []
-    else => []
-  }
+pub fn Change.stretch(self, design: Design) -> List<Corner> {
+  :stroke(trail) = self else return []
+  drawn = read_trail(trail) else return []
+  fitted(drawn, design.profile, design.settings.growth().grade)
 }

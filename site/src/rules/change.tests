@@ -86,3 +86,74 @@ test "redrawing any wall from one ledge to the next leaves every ledge as it was
     }
   }
 }
+
+fn shape_after(code: Str, trail: [(Int, Int)]) -> Places { shape_of(drawn_on(linked(code), trail)) }
+
+test "an end is taken to the corner from just those places that are within 12 units" {
+  before = shape_of(linked(one_step))
+  for x in -13..=13 {
+    for y in -13..=13 {
+      for (wall, far_end) in [(180, 500), (200, 100)] {
+        design = drawn_on(linked(one_step), [(wall + x, 300 + y), (wall, far_end)])
+        if x * x + y * y <= 144 {
+          expect shape_of(design) == before
+        } else {
+          expect design.profile.corners.has(Corner(wall + x, 300 + y))
+        }
+      }
+    }
+  }
+}
+
+test "the nearer of two corners wins" {
+  steps = "1.3.10.40.30.1.1.200.0.200.300.180.300.180.310.174.310.174.600.0.900"
+  expect shape_after(steps, [(179, 303), (100, 500)])[..4]
+    == [(200, 0), (200, 300), (180, 300), (100, 500)]
+  expect shape_after(steps, [(176, 307), (100, 500)])[2..6]
+    == [(180, 300), (180, 310), (174, 310), (100, 500)]
+}
+
+test "tracing a wall keeps a shelf that ends where the slope under it does" {
+  shelf = "1.3.10.40.30.1.1.200.0.200.280.100.300.150.300.100.300.100.600.0.900"
+  expect shape_after(shelf, [(100, 300), (100, 500)]) == shape_of(linked(shelf))
+}
+
+test "a slope is joined only if it's gentle enough to be a ledge" {
+  corners = "1.1.200.0.200.300.160.330.160.600.0.900"
+  expect shape_after("1.3.10.40.37.{corners}", [(163, 333), (160, 500)])[2] == (160, 330)
+  expect shape_after("1.3.10.40.36.{corners}", [(163, 333), (160, 500)])[2] == (172, 321)
+}
+
+test "an end that makes a new foot or tip isn't moved" {
+  low_step = "1.3.10.40.30.1.1.200.0.200.8.150.8.150.600.0.900"
+  expect shape_after(low_step, [(145, 10), (150, 300)])[0] == (145, 0)
+
+  knob = "1.3.10.40.30.1.1.200.0.16.600.4.600.0.900"
+  expect shape_after(knob, [(200, 0), (10, 595)]) == [(200, 0), (10, 595), (0, 595)]
+}
+
+test "a wall that's traced up to a flat roof keeps the roof" {
+  block = "1.3.10.40.30.1.1.150.0.150.445.0.445"
+  expect shape_after(block, [(150, 100), (153, each(438, 452))]) == [(150, 0), (150, 445), (0, 445)]
+}
+
+test "a level stroke from a ledge's corner goes on at the ledge's height" {
+  expect shape_after(one_step, [(183, 294), (120, 296)])[..3] == [(200, 0), (200, 300), (120, 300)]
+  expect shape_after(one_step, [(260, 304), (203, 304)])[2..4] == [(260, 300), (180, 300)]
+
+  level = each(294, 306)
+  expect shape_after(one_step, [(183, level), (0, level)]) == [(200, 0), (200, 300), (0, 300)]
+}
+
+test "a stroke across a narrow ledge is joined by just one end" {
+  narrow = "1.3.10.40.30.1.1.200.0.200.300.192.300.192.600.0.900"
+  for trail in [[(191, 294), (201, 307)], [(191, 293), (201, 306)]] {
+    expect drawn_on(linked(narrow), trail).profile.corners.has(Corner(200, 300))
+  }
+}
+
+test "the stretch that's pointed out is where the stroke will be" {
+  trail = [Spot { x: 183, y: 294 }, Spot { x: 150, y: 500 }]
+  expect Change.stroke(trail.list()).stretch(linked(one_step))
+    == corners_at([(180, 300), (150, 500)])
+}

@@ -76,7 +76,7 @@ pub spec fn is_below(lower: Ledge, upper: Ledge, corners: [Corner]) -> Bool {
     and lower.inner.y <= upper.outer.y
 }
 
-fn is_gentle(from: Corner, to: Corner, grade: Grade) -> Bool {
+pub fn is_gentle(from: Corner, to: Corner, grade: Grade) -> Bool {
   run = Int(from.x) - to.x
   rise = Int(to.y) - from.y
   run > 0 and rise * 100 <= grade * run

@@ -1,7 +1,9 @@
 // Replaces a stretch of a profile with a new stroke.
+import ./joins { Joins, fitted, joins_of }
+import ./ledges { Grade }
 import ./profile { Corner, Profile }
 
-// The old outline is cut this far above and below a stroke, and joined to its ends.
+// Where a stroke doesn't end at a ledge, the old outline is cut this far off, and joined to it.
 pub const join_gap = 12
 
 // A stroke that ends this near the axis is taken to touch it.
@@ -9,8 +11,10 @@ pub const snap = 10
 
 // The stroke, which runs upward, becomes the outline at the heights that it covers. If it ends on
 // the axis, that's the tower's new tip. This fails if what's left wouldn't be a tower.
-pub fn redraw(profile: Profile, stroke: [Corner]) -> Profile {
-  require stroke.size > 0
+pub fn redraw(profile: Profile, drawn: [Corner], grade: Grade) -> Profile {
+  require drawn.size > 0
+  spec joins = joins_of(drawn[0], drawn[drawn.size - 1], profile, grade)
+  spec stroke = fitted(drawn, profile, grade)
   spec start = stroke[0]
   spec end = stroke[stroke.size - 1]
 
@@ -24,6 +28,19 @@ pub fn redraw(profile: Profile, stroke: [Corner]) -> Profile {
     }
   }
 
+  // Nor does it disturb a ledge that it's joined to, or anything beyond that.
+  claim if succeeds and joins.lower is some(ledge) {
+    ledge.last < result.corners.size
+      and every i in 0..=ledge.last { result.corners[i] == profile.corners[i] }
+  }
+
+  claim if succeeds and joins.upper is some(ledge) {
+    added = result.corners.size - profile.corners.size
+    ledge.first + added >= 0 and every i in ledge.first..profile.corners.size {
+      result.corners[i + added] == profile.corners[i]
+    }
+  }
+
   claim if succeeds {
     every corner in stroke { result.corners.has(corner) }
   }
@@ -31,13 +48,32 @@ pub fn redraw(profile: Profile, stroke: [Corner]) -> Profile {
   // Nothing is left of the stretch that was drawn over, nor of what was above a new tip.
   claim if succeeds {
     every corner in result.corners {
-      if corner.y >= start.y and (corner.y <= end.y or end.x <= 10) {
+      is_past_start = if joins.lower is none { corner.y >= start.y } else { corner.y > start.y }
+      is_before_end = if joins.upper is none {
+        corner.y <= end.y or end.x <= 10
+      } else {
+        corner.y < end.y
+      }
+
+      if is_past_start and is_before_end {
         stroke.has(corner) or corner == Corner { x: 0, y: end.y }
       }
     }
   }
 
-  Profile(part_below(profile, stroke[0]) + stroke + part_above(profile, stroke[stroke.size - 1]))
+  Joins { lower, upper } = joins_of(drawn[0], drawn[drawn.size - 1], profile, grade)
+  patch = fitted(drawn, profile, grade)
+  below = match lower {
+    some(ledge) => profile.corners[..ledge.last].list()
+    none => part_below(profile, patch[0])
+  }
+
+  above = match upper {
+    some(ledge) => profile.corners[ledge.first + 1..].list()
+    none => part_above(profile, patch[patch.size - 1])
+  }
+
+  Profile(below + patch + above)
 }
 
 fn part_below(profile: Profile, start: Corner) -> List<Corner> {

@@ -48,7 +48,7 @@ view Penwork() {
 
 // Each spire is painted over those behind it.
 view Stonework(finish: Finish) {
-  live fresh = (studio.pending?.stretch() else []).map(point_at)
+  live fresh = studio.fresh.map(point_at)
   live has_fresh = not @fresh.is_empty()
   live is_carved = studio.design.settings.is_carved
   live bud_stretch = factor_of(studio.design.settings.bud_height)

@@ -47,8 +47,8 @@ pub view PadPicture() {
   <Labels/>
   <g transform="scale(1 -1)">
     if hand.tool == :corners { <Handles/> }
-    if studio.pending is some(change) {
-      <path class="fresh" d={path_data([change.stretch().map(point_at)])}/>
+    if studio.pending is not none {
+      <path class="fresh" d={path_data([studio.fresh.map(point_at)])}/>
     }
   </g>
   <text class="side" x={-max_reach / 2} y="29">"mirrored"</text>
