@@ -2,6 +2,7 @@
 import ./cluster { grow }
 import ./code { decode }
 import ./model { plain_ledges }
+import ./presets { Preset }
 import ./samples { corners_at, profile_of }
 
 type Places = List<(Int, Int)>
@@ -156,4 +157,23 @@ test "the stretch that's pointed out is where the stroke will be" {
   trail = [Spot { x: 183, y: 294 }, Spot { x: 150, y: 500 }]
   expect Change.stroke(trail.list()).stretch(linked(one_step))
     == corners_at([(180, 300), (150, 500)])
+}
+
+fn on_bare(trail: [(Int, Int)]) -> Design { drawn_on(Preset.bare.design(), trail) }
+
+const bare_wall: Places = [(190, 0), (186, 155), (174, 302), (155, 439)]
+
+test "a roof that sags makes a flat top, with nothing above it" {
+  roofed = on_bare(
+    each(
+      [(145, 500), (0, 493)],
+      [(145, 500), (0, 492)],
+      [(145, 500), (0, 470)],
+      [(145, 500), (0, 450)],
+      [(0, 492), (145, 500)],
+      [(-145, 500), (0, 492)],
+    )
+  )
+  expect roofed.profile.corners == corners_at(bare_wall + [(145, 488), (145, 500), (0, 500)])
+  expect spires_of(roofed) == 40
 }
