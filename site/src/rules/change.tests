@@ -177,3 +177,34 @@ test "a roof that sags makes a flat top, with nothing above it" {
   expect roofed.profile.corners == corners_at(bare_wall + [(145, 488), (145, 500), (0, 500)])
   expect spires_of(roofed) == 40
 }
+
+// How a trail comes from the pointer. It may have only its corners, or a point every few units.
+data Manner { is_backward: Bool, is_on_left: Bool, is_slow: Bool }
+
+fn Manner.draw(self, corners: [(Int, Int)]) -> Places {
+  var trail: Places = [corners[0]]
+  for i in 1..corners.size {
+    (x0, y0) = corners[i - 1]
+    (x1, y1) = corners[i]
+    steps = if @is_slow { 1 + max((x1 - x0).abs(), (y1 - y0).abs()) / 4 } else { 1 }
+    for step in 1..=steps {
+      trail.push((x0 + (x1 - x0) * step / steps, y0 + (y1 - y0) * step / steps))
+    }
+  }
+
+  if @is_backward { trail.reverse() }
+  trail.map(((x, y)) => (if @is_on_left { -x } else { x }, y))
+}
+
+type Sag = Int where 1 <= it <= 50
+
+test "any roof that sags by up to 50 is level with its outer end, and is the top" (
+  seed: Corner,
+  sag: Sag,
+  waver: Miss,
+  manner: Manner,
+) {
+  (x, y) = (20 + seed.x * 97 % 341, 150 + seed.y * 7 % 700)
+  roofed = on_bare(manner.draw([(x, y), (x / 2, y + min(waver, 7)), (0, y - sag)]))
+  expect roofed.profile.corners.filter(corner => corner.y >= y) == corners_at([(x, y), (0, y)])
+}
