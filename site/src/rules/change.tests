@@ -208,3 +208,18 @@ test "any roof that sags by up to 50 is level with its outer end, and is the top
   roofed = on_bare(manner.draw([(x, y), (x / 2, y + min(waver, 7)), (0, y - sag)]))
   expect roofed.profile.corners.filter(corner => corner.y >= y) == corners_at([(x, y), (0, y)])
 }
+
+test "a stroke that rises further from the axis is no roof" (manner: Manner) {
+  expect shape_of(on_bare(manner.draw([(145, 500), (0, 449)]))).last() == (0, 900)
+}
+
+test "nor is a short wall from a ledge by the axis to the next" (manner: Manner) {
+  necked = "1.3.10.40.30.1.1.200.0.100.500.5.500.60.540.20.540.0.700"
+  expect shape_after(necked, manner.draw([(5, 500), (60, 540)])) == shape_of(linked(necked))
+}
+
+test "a sagging roof may be drawn over a flat one, or from a ledge's inner end" {
+  block = "1.3.10.40.30.1.1.150.0.150.445.0.445"
+  expect shape_after(block, [(150, 445), (0, 440)]) == [(150, 0), (150, 445), (0, 445)]
+  expect shape_after(one_step, [(183, 306), (0, 270)]) == [(200, 0), (200, 300), (0, 300)]
+}

@@ -21,19 +21,28 @@ const shortest_stroke = 12
 pub data Spot { x: Int, y: Int }
 
 // A trail may be drawn on either half. Whatever strays onto the other half stops at the axis.
-pub fn read_trail(trail: [Spot]) -> List<Corner>? {
+// One that's known to be a wall is never taken for a roof.
+pub fn read_trail(trail: [Spot], is_wall: Bool = false) -> List<Corner>? {
   side = if trail.sum(spot => spot.x) < 0 { -1 } else { 1 }
   corners = trail.map(spot => Corner(spot.x * side, spot.y))
   start = try corners.first()
   if corners.all(corner => distance(corner, start) < F64(shortest_stroke)) { return none }
 
-  tidy(corners)
+  tidy(corners, is_wall)
 }
 
 // The result runs upward whichever way the trail was drawn. Where the trail dips, it stays level.
-pub fn tidy(trail: [Corner]) -> List<Corner> {
+pub fn tidy(trail: [Corner], is_wall: Bool = false) -> List<Corner> {
   if trail.is_empty() { return [] }
-  var rising = if runs_upward(trail) { trail.list() } else { trail.reversed() }
+  var rising = if runs_upward(trail, is_wall) { trail.list() } else { trail.reversed() }
+
+  // A waver doesn't lift a sagging roof above its outer end.
+  eaves = rising[0].y
+  if roof_end(rising) is some(end) and rising[end].y < eaves {
+    if rising[..end].all(corner => corner.y < eaves + level_rise) {
+      for i in 0..end { rising[i].y = eaves }
+    }
+  }
 
   // If it begins by coming down the axis, the outline starts from the bottom of that.
   on_axis = rising.find_where(corner => corner.x > snap) else 0
@@ -50,9 +59,36 @@ pub fn tidy(trail: [Corner]) -> List<Corner> {
 }
 
 // A level trail is read from the outside in, so that it makes a ledge and not an eave.
-fn runs_upward(trail: [Corner]) -> Bool {
+fn runs_upward(trail: [Corner], is_wall: Bool) -> Bool {
+  if not is_wall {
+    if roof_end(trail) is not none { return true }
+    if roof_end(trail.reversed()) is not none { return false }
+  }
+
   rise = rise_of(trail)
   if rise.abs() < level_rise { trail[0].x >= trail[trail.size - 1].x } else { rise > 0 }
+}
+
+// Where a trail that starts off the axis gets to it for good, if that's high enough to be the top.
+fn roof_end(trail: [Corner]) -> Int? {
+  arrival = 1 + try trail.find_last_where(corner => corner.x > snap)
+  if trail[0].x <= snap or arrival == trail.size { return none }
+
+  end = innermost_from(arrival, trail)
+  if trail[end].y >= trail[0].y - roof_sag { end } else { none }
+}
+
+// The corner that's nearest the axis, from this one until the trail turns to run along the axis. A
+// narrow roof may do all of its sagging on the way in.
+fn innermost_from(index: Int, trail: [Corner]) -> Int {
+  var innermost = index
+  for i in index + 1..trail.size {
+    (inward, rise) = (Int(trail[index].x) - trail[i].x, Int(trail[i].y) - trail[index].y)
+    if rise.abs() >= level_rise + roof_sag * inward / snap { break }
+    if trail[i].x < trail[innermost].x { innermost = i }
+  }
+
+  innermost
 }
 
 // A trail may go back along the axis to any height. So what's drawn off the axis decides, unless
