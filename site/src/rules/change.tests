@@ -223,3 +223,17 @@ test "a sagging roof may be drawn over a flat one, or from a ledge's inner end" 
   expect shape_after(block, [(150, 445), (0, 440)]) == [(150, 0), (150, 445), (0, 445)]
   expect shape_after(one_step, [(183, 306), (0, 270)]) == [(200, 0), (200, 300), (0, 300)]
 }
+
+test "a triangle that's closed along the ground is only a triangle" {
+  triangle = on_bare(
+    each([(-200, 0), (0, 900), (200, 0), (-200, 0)], [(200, 0), (-200, 0), (0, 900), (200, 0)])
+  )
+  expect triangle.profile.corners == corners_at([(200, 0), (0, 900)]) and spires_of(triangle) == 1
+}
+
+test "a half that's closed down the axis and along the ground is the whole tower" {
+  half: Places = [(200, 0), (200, 250), (110, 250), (0, 600)]
+  trail = half + [(0, 0), (200, 0)]
+  tower = on_bare(each(trail, trail.reversed()))
+  expect tower.profile.corners == corners_at(half) and spires_of(tower) == 28
+}
