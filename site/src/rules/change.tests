@@ -237,3 +237,39 @@ test "a half that's closed down the axis and along the ground is the whole tower
   tower = on_bare(each(trail, trail.reversed()))
   expect tower.profile.corners == corners_at(half) and spires_of(tower) == 28
 }
+
+// The right half of a tower, from its foot to its tip.
+fn half_through(seeds: [Corner], height: Int) -> Places {
+  wall = seeds.first_items(6).map(seed => (30 + seed.x * 97 % 330, 40 + seed.y * 7 % (height - 60)))
+  [(200, 0)].list() + wall.sorted_by(place => place.1) + [(0, height)]
+}
+
+// A left half to go with a right one, from the tip down, at this percent of its width.
+fn left_of(half: [(Int, Int)], percent: Int) -> Places {
+  half.reversed().map(((x, y)) => (-x * percent / 100, y))
+}
+
+type Percent = Int where 70 <= it <= 130
+
+test "a line that only closes the shape makes no difference, first or last" (
+  seeds: List<Corner>,
+  tip: Corner,
+  left: Percent?,
+  slips: (Slip, Slip, Slip),
+  manner: Manner,
+) {
+  height = 200 + tip.y * 7 % 800
+  var shape = half_through(seeds, height)
+  if left is some(percent) { shape += left_of(shape, percent)[1..] }
+
+  // This goes from the shape's end back to its start, with an unsteady hand.
+  var closing: Places = [shape[shape.size - 1]]
+  if left is none { closing.push((slips.0.x, height / 2)) }
+  closing += [slips.1.from(Corner(0, 4)), slips.2.from(Corner(100, 4)), shape[0]]
+
+  open = on_bare(manner.draw(shape)).profile
+  for split in 0..closing.size {
+    closed = closing[split..closing.size - 1].list() + shape + closing[1..=split]
+    expect on_bare(manner.draw(closed)).profile == open
+  }
+}
