@@ -35,6 +35,7 @@ For a bud that stands free, "its base fits" means that all of its base is on the
 The brief leaves the rest open. These are the page's other rules and limits.
 
 - An outline may lean out, but never turns downward. Where a stroke dips, it stays level. It has at most 300 corners.
+- A line along the ground or the center line that only closes a shape makes no difference, whether it's drawn first or last. It has to stay within 12 units of the ground, or 10 of the center line. One that goes up the center line past the tip is a mast. If a stroke is on the ground at the center line partway through, it's cut there, and the part that takes in the most stone is kept.
 - A stroke that has one end on the center line, no more than 50 units below its other end, makes a new top, whichever way it's drawn. So a flat roof may sag by up to 50 units, and is then level, at the height of its outer end. It stays so unless it rises 8 units or more above that end on the way. A stroke that rises by more than 50 from the center line is a wall, and so is any stroke from one ledge to the next.
 - If a stroke's lower end is within 12 units of a ledge's inner end, or its upper end is within 12 units of a ledge's outer end, it's taken to be at that corner, and that ledge is left as it was. So redrawing a wall from one ledge to the next keeps both. The distance is in a straight line, and the nearest such corner wins, even between the two ends of a stroke that's across one narrow ledge. An end that makes a new foot or tip isn't moved. Any other end is joined to the old outline 12 units below or above it.
 - Such a stroke goes no lower than the ledge that it leaves, and no higher than the one that it reaches, and a level roof goes to its ledge's height. A waver within 12 units of the corner is ignored. A stroke that runs on along the ledge for longer than that does widen it, or cover it.

@@ -273,3 +273,18 @@ test "a line that only closes the shape makes no difference, first or last" (
     expect on_bare(manner.draw(closed)).profile == open
   }
 }
+
+test "a house that's begun at its eaves, with its floor drawn midway, is a house" (manner: Manner) {
+  house: Places = [(-200, 300), (0, 900), (200, 300), (200, 0), (-200, 0), (-200, 300)]
+  expect shape_of(on_bare(manner.draw(house))) == [(200, 0), (200, 300), (0, 900)]
+}
+
+test "a closing line may run on up the wall that it began" (manner: Manner) {
+  closed: Places = [(200, 0), (200, 250), (0, 600), (0, 0), (200, 0), (200, 40)]
+  expect shape_of(on_bare(manner.draw(closed))) == [(200, 0), (200, 250), (0, 600)]
+}
+
+test "a roof that's closed down the axis is the same roof" (sag: Sag, manner: Manner) {
+  roof: Places = [(145, 500), (0, 500 - sag)]
+  expect on_bare(manner.draw(roof + [(4, 300), (0, 0)])) == on_bare(roof)
+}

@@ -23,18 +23,67 @@ pub data Spot { x: Int, y: Int }
 // A trail may be drawn on either half. Whatever strays onto the other half stops at the axis.
 // One that's known to be a wall is never taken for a roof.
 pub fn read_trail(trail: [Spot], is_wall: Bool = false) -> List<Corner>? {
-  side = if trail.sum(spot => spot.x) < 0 { -1 } else { 1 }
+  shape = without_base(trail)
+  side = side_of(shape)
   corners = trail.map(spot => Corner(spot.x * side, spot.y))
   start = try corners.first()
   if corners.all(corner => distance(corner, start) < F64(shortest_stroke)) { return none }
 
-  tidy(corners, is_wall)
+  tidy(shape.map(spot => Corner(spot.x * side, spot.y)), is_wall)
+}
+
+// A line along the ground only closes the shape, if it comes first or last or gets to the axis.
+// This cuts those out, and keeps the largest part that's left.
+fn without_base(trail: [Spot]) -> List<Spot> {
+  runs = trail.chunks_by(spot => spot.y <= ground_snap)
+  if runs.size <= 1 { return trail.list() }
+
+  var parts: List<List<Spot>> = [[]]
+  for i, run in runs {
+    lowest = run.map(spot => spot.y).min() else panic("no run is empty")
+    meets_axis = run.any(spot => spot.x <= snap) and run.any(spot => spot.x >= -snap)
+    if lowest <= ground_snap and (i == 0 or i == runs.size - 1 or meets_axis) {
+      parts[parts.size - 1].push(Spot { ..run[0], y: lowest })
+      parts.push([Spot { ..run[run.size - 1], y: lowest }])
+    } else {
+      parts[parts.size - 1].extend(run)
+    }
+  }
+
+  parts.max_by(part => (bulk_of(part), part.size)) else panic("there's a part")
+}
+
+// About twice the area between a trail and the axis. A line along the axis has none.
+fn bulk_of(trail: [Spot]) -> Int {
+  var bulk = 0
+  for i in 1..trail.size {
+    (from, to) = (trail[i - 1], trail[i])
+    bulk += (reach_of(from).abs() + reach_of(to).abs()) * (to.y - from.y).abs()
+  }
+
+  bulk
+}
+
+// How far out a spot is, to the left or right, or 0 if it's taken to be on the axis.
+fn reach_of(spot: Spot) -> Int {
+  if spot.x.abs() > snap { spot.x } else { 0 }
+}
+
+// -1 for a trail that's mostly on the left, or else 1. What's along the axis only breaks a tie.
+fn side_of(trail: [Spot]) -> Int {
+  if (trail.sum(reach_of), trail.sum(spot => spot.x)) < (0, 0) { -1 } else { 1 }
 }
 
 // The result runs upward whichever way the trail was drawn. Where the trail dips, it stays level.
 pub fn tidy(trail: [Corner], is_wall: Bool = false) -> List<Corner> {
   if trail.is_empty() { return [] }
   var rising = if runs_upward(trail, is_wall) { trail.list() } else { trail.reversed() }
+
+  // If it ends by going down the axis, the outline stops at the top of that.
+  if arrival_of(rising) is some(arrival) {
+    top = arrival + (rising[arrival..].find_max_by(corner => corner.y) else panic("it arrives"))
+    rising.truncate(innermost_from(top, rising) + 1)
+  }
 
   // A waver doesn't lift a sagging roof above its outer end.
   eaves = rising[0].y
@@ -71,11 +120,14 @@ fn runs_upward(trail: [Corner], is_wall: Bool) -> Bool {
 
 // Where a trail that starts off the axis gets to it for good, if that's high enough to be the top.
 fn roof_end(trail: [Corner]) -> Int? {
-  arrival = 1 + try trail.find_last_where(corner => corner.x > snap)
-  if trail[0].x <= snap or arrival == trail.size { return none }
+  end = innermost_from(try arrival_of(trail), trail)
+  if trail[0].x > snap and trail[end].y >= trail[0].y - roof_sag { end } else { none }
+}
 
-  end = innermost_from(arrival, trail)
-  if trail[end].y >= trail[0].y - roof_sag { end } else { none }
+// Where a trail that has been off the axis comes to it for the last time, if it ends there.
+fn arrival_of(trail: [Corner]) -> Int? {
+  arrival = 1 + try trail.find_last_where(corner => corner.x > snap)
+  if arrival < trail.size { arrival } else { none }
 }
 
 // The corner that's nearest the axis, from this one until the trail turns to run along the axis. A

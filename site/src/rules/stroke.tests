@@ -64,10 +64,11 @@ test "a half is read the same, however the pointer gets to it or leaves it" (
   })
 
   // The way down is cut off at any height, or else comes first, from a little above the tip.
+  cut = down.find_where(spot => spot.y <= end.y) else down.size
   var trail = if starts_at_tip {
     [Spot { x: 0, y: tip.y + end.y % 50 }].list() + down + half
   } else {
-    half + down.filter(spot => spot.y > end.y) + [Spot { x: 0, y: min(end.y, tip.y) }]
+    half + down[..cut] + [Spot { x: 0, y: min(end.y, tip.y) }]
   }
 
   if is_backward { trail.reverse() }
