@@ -288,3 +288,23 @@ test "a roof that's closed down the axis is the same roof" (sag: Sag, manner: Ma
   roof: Places = [(145, 500), (0, 500 - sag)]
   expect on_bare(manner.draw(roof + [(4, 300), (0, 0)])) == on_bare(roof)
 }
+
+// What's above Bare's wall once this is drawn on it, and how many spires there are then.
+fn top_after(trail: [(Int, Int)]) -> (Places, Int) {
+  design = on_bare(trail)
+  expect shape_of(design)[..4] == bare_wall
+  (shape_of(design)[4..].list(), spires_of(design))
+}
+
+test "a low dome that's drawn across both halves has one of them made the top" {
+  expect top_after([(-150, 540), (-80, 585), (0, 600), (100, 585), (170, 570)])
+    == ([(130, 558), (170, 570), (0, 600)], 40)
+  expect top_after([(-60, 530), (0, 600), (120, 570)]) == ([(130, 558), (120, 570), (0, 600)], 40)
+}
+
+test "so has one whose top is off the axis" {
+  expect top_after([(-150, 500), (20, 600), (170, 570)]).0
+    == [(130, 558), (170, 570), (20, 600), (0, 600)]
+  expect top_after([(-100, 540), (-40, 615), (0, 600), (170, 570)]).0
+    == [(130, 558), (170, 570), (0, 600)]
+}
