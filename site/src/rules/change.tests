@@ -308,3 +308,21 @@ test "so has one whose top is off the axis" {
   expect top_after([(-100, 540), (-40, 615), (0, 600), (170, 570)]).0
     == [(130, 558), (170, 570), (0, 600)]
 }
+
+// Half of a low top, from its outer end in to the axis. It may sag, or be highest off the axis.
+fn low_half(seed: Corner, bulge: Miss, tip: Int) -> Places {
+  (width, rise) = (60 + seed.x * 97 % 301, seed.y * 7 % 151 - 50)
+  [(width, tip - rise), (width / 2, tip + 3 * bulge), (0, tip)]
+}
+
+test "any low top that's drawn across both halves is just what one half alone would be" (
+  seeds: (Corner, Corner),
+  bulges: (Miss, Miss),
+  manner: Manner,
+) {
+  right = low_half(seeds.0, bulges.0, 600)
+  left = left_of(low_half(seeds.1, bulges.1, 600), 100)
+  whole = on_bare(manner.draw(right + left[1..]))
+  expect whole == on_bare(manner.draw(right)) or whole == on_bare(manner.draw(left))
+  expect whole.profile.height() <= 650
+}
