@@ -35,6 +35,7 @@ For a bud that stands free, "its base fits" means that all of its base is on the
 The brief leaves the rest open. These are the page's other rules and limits.
 
 - An outline may lean out, but never turns downward. Where a stroke dips, it stays level. It has at most 300 corners.
+- If a stroke goes over the top and on into the other half, the half that has more of the stroke is kept, just as if it had been drawn alone, along with any mast on the center line. The other half has to get more than 10 units out. It also has to end no higher than where it crossed, or else over 50 units out and at most 50 higher. Whatever else strays across stops at the center line.
 - A line along the ground or the center line that only closes a shape makes no difference, whether it's drawn first or last. It has to stay within 12 units of the ground, or 10 of the center line. One that goes up the center line past the tip is a mast. If a stroke is on the ground at the center line partway through, it's cut there, and the part that takes in the most stone is kept.
 - A stroke that has one end on the center line, no more than 50 units below its other end, makes a new top, whichever way it's drawn. So a flat roof may sag by up to 50 units, and is then level, at the height of its outer end. It stays so unless it rises 8 units or more above that end on the way. A stroke that rises by more than 50 from the center line is a wall, and so is any stroke from one ledge to the next.
 - If a stroke's lower end is within 12 units of a ledge's inner end, or its upper end is within 12 units of a ledge's outer end, it's taken to be at that corner, and that ledge is left as it was. So redrawing a wall from one ledge to the next keeps both. The distance is in a straight line, and the nearest such corner wins, even between the two ends of a stroke that's across one narrow ledge. An end that makes a new foot or tip isn't moved. Any other end is joined to the old outline 12 units below or above it.
@@ -93,7 +94,7 @@ These are proved for every outline and setting, including every Lean and Bud hei
 
 **Changing the outline, and earlier towers**
 
-- A stroke is first tidied into a few corners. That step is only tested, and it misreads some strokes, as [REVIEWS.md](REVIEWS.md) shows.
+- A stroke is first tidied into a few corners. That step is only tested.
 - A tidied stroke's end that's within 12 units of a ledge's corner, as above, is moved to the nearest such corner, unless the other end's ledge is in the way. Every corner of that ledge, and beyond it, stays just where it was. A stroke with no such end isn't moved. Where the rest of a moved stroke goes, and so that it doesn't widen or cover the ledge, is only tested.
 - If the stroke is accepted, its corners then replace the old ones at the heights that they cover. Every old corner more than 12 units below or above them is kept, except that a new tip drops all that's above it.
 - Moving a corner moves no other, and never breaks the rules for an outline. The corner goes just where it's asked to, whenever those rules allow.
@@ -105,7 +106,8 @@ The claims about a cluster are in site/src/rules/cluster.stet. The proofs don't 
 
 - Ledges and the places of their buds are compared with a plain model, on generated towers, some full of slits, and on 6,912 small ones that double back in every way. Turning "Steepest ledge" from degrees into the slope that the proofs use is tried for each setting.
 - That Bud height changes nothing else. Generated clusters are compared with the same ones at 100%, for their ledges, sizes, leaning, counts and order. At 100%, the towers to start from are checked to have as many pen lines as they had before there was a Bud height, and as much ink.
-- Which half of a stroke is kept and which way it's read, how it's joined to the old outline, that it's refused only if it would break the rules for an outline, where a corner stops if it can't go all the way, and adding or removing a corner.
+- Sagging roofs, closing lines and tops that are drawn across both halves, by generated strokes that go either way, on either half, quickly or slowly. Walls are redrawn between generated ledges, with a wavering hand.
+- Which half of a stroke is kept and which way it's read, how it's joined to the old outline away from a ledge, that it's refused only if it would break the rules for an outline, where a corner stops if it can't go all the way, and adding or removing a corner.
 - All of the drawing, which uses floating point. The order of the spires, including which go behind their parents, is compared with a plain painter's, and the plotter's file with one worked out by hand. For Stone, points on generated towers are checked to show the nearest spire on the right, and its twin on the left. Stretched buds are checked to be drawn at the height of their ledges, and by examples to fit the frame and the sheet.
 - Hidden lines. A slow model measures every edge of every spire, rims included, and finds ink that's missing, stray, doubled or in the wrong generation. It also checks that every line has its mirror image in the same generation. It's run on generated towers, on 576 small ones, and on the towers to start from with all the generations that the page shows, each with and without stretched buds. It takes one tower's outline and carving from the code. Rays check that the outline is just where stone meets sky, and the carving is checked by examples.
 - When a tower is added to the earlier towers, which one that is, and the order of the rest. Random picks, links, changes, undos and reloads in two tabs are compared with a plain list.

@@ -303,8 +303,7 @@ test "a low dome that's drawn across both halves has one of them made the top" {
 }
 
 test "so has one whose top is off the axis" {
-  expect top_after([(-150, 500), (20, 600), (170, 570)]).0
-    == [(130, 558), (170, 570), (20, 600), (0, 600)]
+  expect top_after([(-150, 500), (20, 600), (170, 570)]).0 == [(130, 558), (170, 570), (0, 600)]
   expect top_after([(-100, 540), (-40, 615), (0, 600), (170, 570)]).0
     == [(130, 558), (170, 570), (0, 600)]
 }
@@ -325,4 +324,13 @@ test "any low top that's drawn across both halves is just what one half alone wo
   whole = on_bare(manner.draw(right + left[1..]))
   expect whole == on_bare(manner.draw(right)) or whole == on_bare(manner.draw(left))
   expect whole.profile.height() <= 650
+}
+
+test "a stroke that only overshoots the axis has its tip where it ends" (manner: Manner) {
+  expect on_bare(manner.draw([(150, 500), (-20, 560)])).profile.height() == 560
+}
+
+test "a mast between the two halves is kept, though it's a little off the axis" (manner: Manner) {
+  trail: Places = [(200, 0), (0, 800), (-3, 900), (-4, 800), (-200, 0)]
+  expect on_bare(manner.draw(trail)).profile.height() == 900
 }

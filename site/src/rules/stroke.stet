@@ -11,6 +11,9 @@ const level_rise = 8
 // A flat roof that's drawn by hand may sag by this much.
 const roof_sag = 50
 
+// A trail that's still rising this far past the axis has only overshot it.
+const longest_overshoot = 50
+
 // A trail that's this low was meant to be on the ground.
 const ground_snap = 12
 
@@ -20,7 +23,7 @@ const shortest_stroke = 12
 // Somewhere that the pointer has been, on either side of the axis, and perhaps off the pad.
 pub data Spot { x: Int, y: Int }
 
-// A trail may be drawn on either half. Whatever strays onto the other half stops at the axis.
+// A trail may be drawn on either half, or on both. Whatever only strays across stops at the axis.
 // One that's known to be a wall is never taken for a roof.
 pub fn read_trail(trail: [Spot], is_wall: Bool = false) -> List<Corner>? {
   shape = without_base(trail)
@@ -29,7 +32,26 @@ pub fn read_trail(trail: [Spot], is_wall: Bool = false) -> List<Corner>? {
   start = try corners.first()
   if corners.all(corner => distance(corner, start) < F64(shortest_stroke)) { return none }
 
-  tidy(shape.map(spot => Corner(spot.x * side, spot.y)), is_wall)
+  // The other half may come first or last.
+  facing = shape.map(spot => Spot { ..spot, x: spot.x * side })
+  half = without_other_half(without_other_half(facing).reversed()).reversed()
+  tidy(half.map(spot => Corner(spot.x, spot.y)), is_wall)
+}
+
+// If a trail goes over the top and on to draw the left half, this ends it at the axis.
+fn without_other_half(trail: [Spot]) -> List<Spot> {
+  last_out = trail.find_last_where(spot => spot.x > snap) else return trail.list()
+  over = last_out + (trail[last_out..].find_where(spot => spot.x < -snap) else return trail.list())
+  inside = trail[..over].find_last_where(spot => spot.x >= 0) else panic("it was on the right")
+  (from, to, end) = (trail[inside], trail[inside + 1], trail[trail.size - 1])
+  top = from.y + (to.y - from.y) * from.x / (from.x - to.x)
+
+  // The other half of a dome comes down, and that of a sagging roof goes far out.
+  is_half = end.y <= top or (end.x < -longest_overshoot and end.y <= top + roof_sag)
+  if not is_half or top < trail[0].y - roof_sag { return trail.list() }
+
+  has_mast = trail[inside + 1..over].any(spot => spot.y > top + snap)
+  if has_mast { trail[..over].list() } else { trail[..=inside].list() + [Spot { x: 0, y: top }] }
 }
 
 // A line along the ground only closes the shape, if it comes first or last or gets to the axis.
