@@ -14,6 +14,11 @@ pub view PadPicture() {
   live half = @profile.corners.map(point_at)
   live points = tower.outline(@profile)
   live outline = path_data([@points])
+  live stretches =
+    studio.cluster.seats.map(seat => main_tower.stretch_on(seat, studio.design.settings.bud_height))
+  live bud_outlines = Map.of(Set.of(@stretches).keys(), stretch => {
+    (stretch, path_data([stretched(@points, factor_of(stretch))]))
+  })
 
   <g transform="scale(1 -1)">
     <Grid/>
@@ -24,11 +29,10 @@ pub view PadPicture() {
       <path d="M-2000 0H2000V3000H-2000Z{@outline}" clip-rule="evenodd"/>
     </clipPath>
     for i, seat in studio.cluster.seats key i {
-      stretch = factor_of(main_tower.stretch_on(seat, studio.design.settings.bud_height))
       <g clip-path={if seat.leans { "url(#outside-wall)" } else { none }}>
         <path
           class="bud"
-          d={path_data([stretched(@points, stretch)])}
+          d={@bud_outlines.get(@stretches[i])}
           transform="scale(0.01) translate({seat.x} {seat.y}) scale({seat.size})"
         />
       </g>
