@@ -11,13 +11,13 @@ It's written in Stet, whose pages are experimental. It has been tried only in Ch
 
 ## Using it
 
-- **Draw** over any stretch of the outline to replace it. Go out and then back in to make a ledge. A stroke that ends within 10 units of the center line makes a new tip, so one from the ground to the center line is a whole new tower. If you draw both halves, one is kept. Escape drops a stroke, and Ctrl+Z undoes one.
+- **Draw** over any stretch of the outline to replace it. Go out and then back in to make a ledge. A stroke that ends within 10 units of the center line makes a new tip, so one from the ground to the center line is a whole new tower. If you draw both halves, one is kept. Escape drops a stroke, and Ctrl+Z undoes one. Undo holds 200 steps, and each press of an arrow key is one.
 - **Corners** lets you drag one corner, or drag an edge to add one. It also works by keyboard, where an arrow moves a corner by 4 units, or by 20 with Shift and 1 with Alt. The pad is 1,000 units high.
 - **For larger buds,** widen a ledge, narrow the foot, or raise **Lean**, which lets a bud on a narrow step be built into the wall behind it. Kandariya shows how that looks.
 - **For slender buds,** raise **Bud height**, which makes them taller and no wider.
 - **Stone** shades each generation, and **Ink** shows the lines that a pen would draw.
 - **Plot** downloads those lines as an SVG for A4, A3 or US Letter, with a layer for each generation. **Print** gives a line drawing on one sheet.
-- The browser keeps your latest tower, and **Copy link** shares it. A tower from a link replaces yours only once you change it. A save that can't be read gives the first tower, and is set aside in the browser's storage as "tower.unread".
+- The browser keeps your latest tower, and **Copy link** shares it. A tower from a link replaces yours only once you change it. A tab that shows a link follows a change made in another tab. A save that can't be read gives the first tower, and is set aside in the browser's storage as "tower.unread".
 - **Earlier towers** lists the towers that others replaced, with the latest first. Picking one brings back its outline and settings as one step for Undo, and it stays listed. The list outlasts a reload and is the same in every tab. One that can't be read is set aside as "earlier-towers.unread".
 
 ## The rules that it keeps
