@@ -1,6 +1,7 @@
 // Strokes, from the pointer's trail to the outline that's left.
 import ./cluster { grow }
 import ./code { decode }
+import ./ledges { find_ledges }
 import ./model { plain_ledges }
 import ./presets { Preset }
 import ./samples { corners_at, profile_of }
@@ -333,4 +334,23 @@ test "a stroke that only overshoots the axis has its tip where it ends" (manner:
 test "a mast between the two halves is kept, though it's a little off the axis" (manner: Manner) {
   trail: Places = [(200, 0), (0, 800), (-3, 900), (-4, 800), (-200, 0)]
   expect on_bare(manner.draw(trail)).profile.height() == 900
+}
+
+fn expect_ledges_to_outlast_tracing(design: Design, manner: Manner) {
+  ledges = find_ledges(design.profile, 58)
+  for i in 1..ledges.size {
+    wall = design.profile.corners[ledges[i - 1].last..=ledges[i].first]
+    traced = drawn_on(design, manner.draw(wall.map(corner => (Int(corner.x), Int(corner.y)))))
+    after = plain_ledges(traced.profile, 58)
+    expect plain_ledges(design.profile, 58).all(ledge => after.has(ledge))
+  }
+}
+
+test "tracing any wall of the towers to start from keeps their ledges" (manner: Manner) {
+  for preset in Preset.all { expect_ledges_to_outlast_tracing(preset.design(), manner) }
+}
+
+test "so does tracing an overhang that's all but level" (manner: Manner) {
+  slit = "1.3.10.40.30.1.1.200.0.200.200.50.200.150.206.100.206.0.900"
+  expect_ledges_to_outlast_tracing(linked(slit), manner)
 }
