@@ -95,7 +95,7 @@ These are proved for every outline and setting, including every Lean and Bud hei
 **Changing the outline, and earlier towers**
 
 - A stroke is first tidied into a few corners. That step is only tested.
-- A tidied stroke's end that's within 12 units of a ledge's corner, as above, is moved to the nearest such corner, unless the other end's ledge is in the way. Every corner of that ledge, and beyond it, stays just where it was. A stroke with no such end isn't moved. Where the rest of a moved stroke goes, and so that it doesn't widen or cover the ledge, is only tested.
+- A tidied stroke's end that's within 12 units of a ledge's corner, as above, is moved to the nearest such corner, unless the other end's ledge is in the way. Every corner of that ledge, and beyond it, stays just where it was. A stroke with no such end isn't moved. That the rest of a moved stroke is in its place, and doesn't widen or cover the ledge, is only tested.
 - If the stroke is accepted, its corners then replace the old ones at the heights that they cover. Every old corner more than 12 units below or above them is kept, except that a new tip drops all that's above it.
 - Moving a corner moves no other, and never breaks the rules for an outline. The corner goes just where it's asked to, whenever those rules allow.
 - A tower that's added to the earlier towers comes first, and is listed once. The list holds at most twelve. Another tower goes only to make room in a full list, and is then the last that wasn't just picked.

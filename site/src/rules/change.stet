@@ -40,7 +40,7 @@ pub fn Change.stretch(self, design: Design) -> List<Corner> {
   fitted(drawn, design.profile, design.settings.growth().grade)
 }
 
-// A trail from one ledge to the next is a wall, even if it's short and starts by the axis.
+// A trail from one ledge to the next is a wall, however little it rises.
 fn stroke_on(design: Design, trail: [Spot]) -> List<Corner>? {
   ends = [try trail.first(), try trail.last()].map(spot => Corner(spot.x.abs(), spot.y))
   [low, high] = ends.sorted_by(corner => corner.y) else panic("a trail has two ends")

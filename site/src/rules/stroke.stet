@@ -24,7 +24,7 @@ const shortest_stroke = 12
 pub data Spot { x: Int, y: Int }
 
 // A trail may be drawn on either half, or on both. Whatever only strays across stops at the axis.
-// One that's known to be a wall is never taken for a roof.
+// One that's known to be a wall is never taken for a roof or a ledge.
 pub fn read_trail(trail: [Spot], is_wall: Bool = false) -> List<Corner>? {
   shape = without_base(trail)
   side = side_of(shape)
@@ -131,10 +131,9 @@ pub fn tidy(trail: [Corner], is_wall: Bool = false) -> List<Corner> {
 
 // A level trail is read from the outside in, so that it makes a ledge and not an eave.
 fn runs_upward(trail: [Corner], is_wall: Bool) -> Bool {
-  if not is_wall {
-    if roof_end(trail) is not none { return true }
-    if roof_end(trail.reversed()) is not none { return false }
-  }
+  if is_wall { return trail[0].y <= trail[trail.size - 1].y }
+  if roof_end(trail) is not none { return true }
+  if roof_end(trail.reversed()) is not none { return false }
 
   rise = rise_of(trail)
   if rise.abs() < level_rise { trail[0].x >= trail[trail.size - 1].x } else { rise > 0 }
