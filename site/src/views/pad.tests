@@ -110,6 +110,24 @@ test "a half that's closed by coming back down the center line is the same half"
   expect profile_on(tab) == "M200 0L150 400L0 800"
 }
 
+test "a sagging roof, a closed triangle and a low dome each leave nothing of the old top" {
+  tab = open_tab("/")
+  tab.click("Bare")
+  wall = "M190 0L186 155L174 302L155 439"
+  draw(tab, [(145, 500), (0, 492)])
+  expect profile_on(tab) == "{wall}L145 488L145 500L0 500"
+  expect tab.texts(css(".census h2")) == ["40 spires"]
+
+  tab.click("Undo")
+  draw(tab, [(-200, 0), (0, 900), (200, 0), (-200, 0)])
+  expect profile_on(tab) == "M200 0L0 900" and tab.texts(css(".census h2")) == ["1 spire"]
+
+  tab.click("Undo")
+  draw(tab, [(-150, 540), (-80, 585), (0, 600), (100, 585), (170, 570)])
+  expect profile_on(tab) == "{wall}L130 558L170 570L0 600"
+  expect tab.texts(css(".census h2")) == ["40 spires"]
+}
+
 test "only the part of a ledge that shows is marked, and gets a bud" {
   tab = open_two_steps()
   draw(tab, [(200, 0), (200, 200), (50, 200), (120, 200), (120, 400), (0, 900)])
