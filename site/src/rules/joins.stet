@@ -57,9 +57,14 @@ fn ledge_reached(end: Corner, profile: Profile, grade: Grade) -> Ledge? {
 // `start` is a stroke's lower end, and `end` is its upper one.
 pub fn joins_of(start: Corner, end: Corner, profile: Profile, grade: Grade) -> Joins {
   // Each end is joined to its nearest ledge. If those are out of order, just one end is.
-  spec nearest =
-    Joins { lower: ledge_left(start, profile, grade), upper: ledge_reached(end, profile, grade) }
-  claim if nearest.lower is some(left) and nearest.upper is some(reached) and left.last >= reached.first {
+  spec nearest = Joins {
+    lower: ledge_left(start, profile, grade),
+    upper: ledge_reached(end, profile, grade),
+  }
+
+  claim if nearest.lower is some(left)
+      and nearest.upper is some(reached)
+      and left.last >= reached.first {
     result == Joins { ..nearest, upper: none } or result == Joins { ..nearest, lower: none }
   } else {
     result == nearest
