@@ -1,4 +1,5 @@
 import test_tabs { css, open_tab, role, wait }
+import ./links { Link, cone }
 import ./rules/presets { Preset }
 
 with test_tabs
@@ -49,7 +50,7 @@ test "on a phone or a tablet, the pad and the elevation are both in view" {
 }
 
 test "Tab brings up every tip that a mouse can" {
-  tab = open_tab("/?tower=1.0.10.40.30.1.1.200.0.0.900")
+  tab = Link { ..cone, generations: 0 }.open()
   var tips = Set<Text>()
   for _ in 0..40 {
     tab.press("tab")

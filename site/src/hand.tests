@@ -1,10 +1,18 @@
-import test_tabs { BrowserTab, css, open_tab }
+import test_tabs { BrowserTab, css }
+import ./links { Link }
+import ./rules/samples { Places }
 import ./steps { begin_drawing, draw, open_two_steps, profile_on, two_steps_path }
 
 with test_tabs
 
 fn open_corners() -> BrowserTab {
   tab = open_two_steps()
+  tab.click("Corners")
+  tab
+}
+
+fn open_corners_of(corners: Places) -> BrowserTab {
+  tab = Link { corners, generations: 0 }.open()
   tab.click("Corners")
   tab
 }
@@ -20,8 +28,7 @@ test "a corner follows a drag on either half, and its ledge's bud grows" {
 }
 
 test "a corner on the center line can be pulled out by the left side of its handle" {
-  tab = open_tab("/?tower=1.0.10.40.30.1.1.200.0.0.500.0.900")
-  tab.click("Corners")
+  tab = open_corners_of([(200, 0), (0, 500), (0, 900)])
   draw(tab, [(-3, 500), (97, 500)])
   expect profile_on(tab) == "M200 0L100 500L0 900"
 }
@@ -29,8 +36,7 @@ test "a corner on the center line can be pulled out by the left side of its hand
 test "whatever is held by the center line follows the pointer, from either half to either half" {
   set_time_limit(120s)
   corner = each(0, 4, 10)
-  tab = open_tab("/?tower=1.0.10.40.30.1.1.200.0.{corner}.300.0.500.0.900")
-  tab.click("Corners")
+  tab = open_corners_of([(200, 0), (corner, 300), (0, 500), (0, 900)])
   for from in [-1, 1] {
     for to in [-100, 100] {
       draw(tab, [(from * (corner + 2), 300), (to + from * 2, 300)])
@@ -79,8 +85,7 @@ test "the keys pick, move, add and remove corners, but can't remove the foot" {
 }
 
 test "the keys can put a corner wherever a mouse can, down to one unit each way" {
-  tab = open_tab("/?tower=1.0.10.40.30.1.1.200.0.100.300.0.900")
-  tab.click("Corners")
+  tab = open_corners_of([(200, 0), (100, 300), (0, 900)])
   for _ in 0..2 { tab.press_in(css("#pad"), "pageup") }
 
   for (key, x, y) in [("left", 99, 300), ("up", 99, 301), ("right", 100, 301), ("down", 100, 300)] {

@@ -1,27 +1,16 @@
 // What the page tests do, and read, again and again.
 import test_tabs { BrowserTab, css, open_tab }
+import ./rules/samples { two_steps_corners }
 
-// The tower of samples.two_steps, as it's drawn and as the pad then shows it.
-pub const two_steps: List<(Int, Int)> = [
-  (200, 0), (200, 200), (80, 200), (80, 500), (40, 500), (0, 1000),
-]
-
-pub const two_steps_path = "M200 0L200 200L80 200L80 500L40 500L0 1000"
-
-// The tower of samples.three_steps, in a link from before there was a Lean.
-pub const three_steps_link = "/?tower=1.3.10.40.30.1.1.240.0.240.160.200.160.200.330.160.330.160.500.120.500.100.680.60.830.0.960"
-
-// The same with a Lean of 75%, for `open_stretched`.
-pub const leaning_three_steps =
-  "75.3.10.40.30.1.1.240.0.240.160.200.160.200.330.160.330.160.500.120.500.100.680.60.830.0.960"
-
-// For `open_stretched`, a tower that's 1,000 tall, with buds of 60% at 200 and of 30% at 500.
-pub const large_buds = "0.2.10.60.30.0.0.100.0.200.200.80.200.80.500.20.500.0.1000"
-
-// A tower with this Bud height, given its Lean and all that follows that in its code.
-pub fn open_stretched(bud_height: Int, rest: Str) -> BrowserTab {
-  open_tab("/?tower=3.{bud_height}.{rest}")
+// How the pad shows an outline with these corners.
+pub fn path_through(corners: [(Int, Int)]) -> Text {
+  "M{corners.map(((x, y)) => "{x} {y}").join("L")}"
 }
+
+pub const two_steps_path = path_through(two_steps_corners)
+
+// That and its mirror image, closed along the ground.
+pub const two_steps_outline = "{two_steps_path}L-40 500L-80 500L-80 200L-200 200L-200 0L200 0"
 
 pub fn point_on_pad(tab: BrowserTab, x: Int, y: Int) { tab.point_at(css("#pad"), F64(x), F64(-y)) }
 
@@ -42,7 +31,7 @@ pub fn open_two_steps() -> BrowserTab {
   tab = open_tab("/")
   tab.click("Bare")
   tab.type("Lean", "0")
-  draw(tab, two_steps)
+  draw(tab, two_steps_corners)
   tab
 }
 
@@ -51,6 +40,10 @@ pub fn path_of(tab: BrowserTab, selector: Str) -> Text {
 }
 
 pub fn profile_on(tab: BrowserTab) -> Text { path_of(tab, "#profile") }
+
+pub fn angle_shown(tab: BrowserTab) -> Int {
+  tab.value("Steepest ledge").to_int() else panic("a slider holds a number")
+}
 
 // A straight piece of a path, in hundredths. Its ends are in order, whichever way it was drawn.
 pub type Edge = ((Int, Int), (Int, Int))

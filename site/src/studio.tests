@@ -1,9 +1,11 @@
 import test_tabs { css, open_blank_tab, open_tab }
-import ./steps { begin_drawing, draw, open_two_steps, point_on_pad, profile_on, two_steps_path }
+import ./links { cone, saved_cone }
+import ./steps {
+  angle_shown, begin_drawing, draw, open_two_steps, point_on_pad, profile_on, two_steps_path,
+}
 
 with test_tabs
 
-const cone_link = "/?tower=1.3.10.40.30.1.1.200.0.0.900"
 const cone_path = "M200 0L0 900"
 
 test "the tower and its settings outlast a reload, and so does an Undo" {
@@ -16,7 +18,7 @@ test "the tower and its settings outlast a reload, and so does an Undo" {
 }
 
 test "Lean or Bud height reaches another tab, and outlasts a reload" {
-  (tab, other) = (open_tab(cone_link), open_tab(cone_link))
+  (tab, other) = (cone.open(), cone.open())
   (slider, amount) = each(("Lean", "42"), ("Bud height", "142"))
   tab.type(slider, amount)
   tab.reload()
@@ -34,7 +36,7 @@ test "a copied link shows a friend the same tower" {
 
 test "looking at a link doesn't cost someone their own tower" {
   tab = open_two_steps()
-  tab.visit(cone_link)
+  tab.visit(cone.address())
   expect profile_on(tab) == cone_path
   if each(true, false) { tab.click("Undo") } else { tab.visit("/") }
   expect profile_on(tab) == two_steps_path
@@ -42,7 +44,7 @@ test "looking at a link doesn't cost someone their own tower" {
 
 test "nor does comparing the two by Undo and Redo" {
   tab = open_two_steps()
-  tab.visit(cone_link)
+  tab.visit(cone.address())
   tab.click("Undo")
   tab.click("Redo")
   expect profile_on(tab) == cone_path
@@ -51,7 +53,7 @@ test "nor does comparing the two by Undo and Redo" {
 }
 
 test "changes to a linked tower outlast a reload" {
-  tab = open_tab(cone_link)
+  tab = cone.open()
   draw(tab, [(100, 0), (0, 500)])
   tab.reload()
   expect profile_on(tab) == "M100 0L0 500"
@@ -59,15 +61,13 @@ test "changes to a linked tower outlast a reload" {
 
 type Move = undo | redo | change
 
-fn saved_cone(degrees: Str) -> Text { "\"1.3.10.40.{degrees}.1.1.200.0.0.900\"" }
-
 // The towers are told apart by their steepest ledge, which is 45° in the person's own and 30° in
 // the link's. Each change makes one that there hasn't been before.
 test "their own tower is kept until they make a change, and a reload shows what was shown" {
   set_time_limit(120s)
   tab = open_blank_tab()
-  tab.store(:local, "tower", saved_cone("45"))
-  tab.visit(cone_link)
+  tab.store(:local, "tower", saved_cone(45))
+  tab.visit(cone.address())
 
   var moves = List<Move>()
   for _ in 0..3 { moves.push(Move.all[each(0..Move.all.size)]) }
@@ -80,10 +80,10 @@ test "their own tower is kept until they make a change, and a reload shows what 
     }
   }
 
-  shown = tab.value("Steepest ledge")
-  expect tab.stored(:local, "tower") == saved_cone(if moves.has(:change) { shown } else { "45" })
+  shown = angle_shown(tab)
+  expect tab.stored(:local, "tower") == saved_cone(if moves.has(:change) { shown } else { 45 })
   tab.reload()
-  expect tab.value("Steepest ledge") == shown
+  expect angle_shown(tab) == shown
 }
 
 test "a broken link is explained, and a damaged save gives the first tower" {
@@ -98,9 +98,9 @@ test "a save that can't be read is set aside, and not written over" {
   tab = open_blank_tab()
   unreadable = each(`"2.3.10.40.30.1.1.200.0.0.900"`, `"1.3.10.40.30.1.1.200.0.0"`, `"1.3.10`)
   tab.store(:local, "tower", unreadable)
-  tab.visit(cone_link)
+  tab.visit(cone.address())
   tab.type("Steepest ledge", "45")
-  expect tab.stored(:local, "tower") == saved_cone("45")
+  expect tab.stored(:local, "tower") == saved_cone(45)
   expect tab.stored(:local, "tower.unread") == unreadable
 }
 

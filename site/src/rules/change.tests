@@ -4,9 +4,7 @@ import ./code { decode }
 import ./ledges { find_ledges }
 import ./model { plain_ledges }
 import ./presets { Preset }
-import ./samples { corners_at, profile_of }
-
-type Places = List<(Int, Int)>
+import ./samples { Places, corners_at, profile_of }
 
 fn linked(code: Str) -> Design { decode(code) else panic("that isn't a tower") }
 

@@ -2,6 +2,9 @@ import ./cluster { Growth }
 import ./profile { Corner, Profile }
 import ./seats { Sizes }
 
+// Positions on the pad, as (x, y).
+pub type Places = List<(Int, Int)>
+
 pub const sides_only = Growth {
   generations: 2,
   grade: 0,
@@ -18,17 +21,19 @@ pub fn corners_at(positions: [(Int, Int)]) -> List<Corner> {
 pub fn profile_of(positions: [(Int, Int)]) -> Profile { Profile(corners_at(positions)) }
 
 // Its base is 400 wide. It has a ledge of 120 at a height of 200, and one of 40 at 500.
-pub fn two_steps() -> Profile {
-  profile_of([(200, 0), (200, 200), (80, 200), (80, 500), (40, 500), (0, 1000)])
-}
+pub const two_steps_corners: Places = [
+  (200, 0), (200, 200), (80, 200), (80, 500), (40, 500), (0, 1000),
+]
+
+pub fn two_steps() -> Profile { profile_of(two_steps_corners) }
 
 // Its base is 480 wide. Its ledges are each 40 wide, and end 240, 200 and 160 out.
-pub fn three_steps() -> Profile {
-  profile_of([
-    (240, 0), (240, 160), (200, 160), (200, 330), (160, 330), (160, 500), (120, 500), (100, 680),
-    (60, 830), (0, 960),
-  ])
-}
+pub const three_steps_corners: Places = [
+  (240, 0), (240, 160), (200, 160), (200, 330), (160, 330), (160, 500), (120, 500), (100, 680),
+  (60, 830), (0, 960),
+]
+
+pub fn three_steps() -> Profile { profile_of(three_steps_corners) }
 
 // Its seats are 150 and 60 out, so a bud of 40% on the upper one has a seat on the center line.
 pub fn meeting_cousins() -> Profile {

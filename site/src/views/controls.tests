@@ -1,5 +1,6 @@
-import test_tabs { BrowserTab, css, open_tab }
-import ../steps { draw, open_two_steps, path_of, three_steps_link }
+import test_tabs { BrowserTab, css }
+import ../links { Link, cone, three_steps, two_steps }
+import ../steps { draw, open_two_steps, path_of }
 
 with test_tabs
 
@@ -53,7 +54,7 @@ test "a cluster that's cut short by the buds' sizes says why, and Undo puts the 
 }
 
 test "the note advises leaning only while that's offered" {
-  tab = open_tab(three_steps_link)
+  tab = three_steps.open()
   expect tab.is_visible("Let buds lean")
   expect tab.texts(css(".ending"))
     == ["No ledge is wide enough for a bud. Let buds lean, widen a ledge, or narrow the foot."]
@@ -69,9 +70,12 @@ test "the note advises leaning only while that's offered" {
 
 // The lower ledge is a slit, and the upper one is too narrow unless its bud leans.
 test "the note on headroom is the same while leaning is offered" {
-  tab = open_tab(
-    "/?tower=1.3.10.40.30.1.1.200.0.200.200.50.200.50.205.200.205.200.400.170.400.0.900"
-  )
+  tab = Link {
+    corners: [
+      (200, 0), (200, 200), (50, 200), (50, 205), (200, 205), (200, 400), (170, 400), (0, 900),
+    ],
+  }.open()
+
   expect tab.is_visible("Let buds lean")
   expect tab.texts(css(".ending"))
     == ["No ledge has room for a bud. Open up one that has no headroom, or draw another."]
@@ -99,7 +103,7 @@ test "a slope of 37° buds once it's allowed to, and Undo puts the slider back" 
 }
 
 test "three narrow steps bud once Lean is 17%, and Undo puts the slider back" {
-  tab = open_tab(three_steps_link)
+  tab = three_steps.open()
   expect tab.value("Lean") == "0"
   tab.type("Lean", "16")
   expect tab.texts(css(".census h2")) == ["1 spire"] and tab.count(css(".ledge.bare")) == 3
@@ -112,7 +116,7 @@ test "three narrow steps bud once Lean is 17%, and Undo puts the slider back" {
 
 test "a fourth generation of leaning buds may be too small, or too many" {
   set_time_limit(120s)
-  tab = open_tab(three_steps_link)
+  tab = three_steps.open()
   tab.type("Generations", "4")
   tab.type("Lean", "75")
   expect tab.texts(css(".census h2")) == ["532 spires"]
@@ -125,7 +129,7 @@ test "a fourth generation of leaning buds may be too small, or too many" {
 }
 
 test "one tower can have a bud that leans, behind it, and one that stands free, in front" {
-  tab = open_tab("/?tower=1.2.10.30.30.1.1.200.0.200.200.80.200.80.500.40.500.0.1000")
+  tab = Link { ..two_steps, generations: 2, largest_bud: 30 }.open()
   expect tab.texts(css(".census h2")) == ["34 spires"]
   tab.type("Lean", each("50", "80"))
   expect tab.texts(css(".census h2")) == ["39 spires"] and rows(tab)[2] == "2 14 4 14"
@@ -143,7 +147,7 @@ test "one tower can have a bud that leans, behind it, and one that stands free, 
 }
 
 test "dragging Bud height stretches the buds as it goes, changes no count, and is undone as one step" {
-  tab = open_tab("/?tower=1.2.10.30.30.1.1.200.0.200.200.80.200.80.500.40.500.0.1000")
+  tab = Link { ..two_steps, generations: 2, largest_bud: 30 }.open()
   counts = rows(tab)
   expect tab.texts(css(".amount")) == ["2", "10–30%", "100%", "0%", "30°"]
 
@@ -166,7 +170,7 @@ test "dragging Bud height stretches the buds as it goes, changes no count, and i
 
 test "stretched buds whose widths are under 1.5% are still too small" {
   set_time_limit(120s)
-  tab = open_tab(three_steps_link)
+  tab = three_steps.open()
   tab.click("Let buds lean")
   tab.type("Bud height", "200")
   expect tab.texts(css(".census h2")) == ["532 spires"]
@@ -209,7 +213,7 @@ type Parting = lifted | interrupted | escaped
 
 test "however a drag of any slider ends, what's shown is what's kept" {
   sliders = ["Generations", "Smallest bud", "Largest bud", "Bud height", "Lean", "Steepest ledge"]
-  tab = open_tab("/?tower=1.3.10.40.30.1.1.200.0.0.900")
+  tab = cone.open()
   expect tab.count(css("input[type=range]")) == sliders.size
   before = tab.texts(css(".amount"))
 

@@ -1,13 +1,12 @@
 import random
 import test_tabs { BrowserTab, css, open_blank_tab, open_tab }
+import ../links { Link, cone, cone_at, saved_cone, three_steps }
 import ../rules/code { decode }
-import ../steps { open_two_steps, profile_on, three_steps_link, two_steps_path }
+import ../steps { angle_shown, open_two_steps, profile_on, two_steps_outline, two_steps_path }
 
 with test_tabs
 
-const cone_link = "/?tower=1.3.10.40.30.1.1.200.0.0.900"
 const cone_outline = "M200 0L0 900L-200 0L200 0"
-const two_steps_outline = "{two_steps_path}L-40 500L-80 500L-80 200L-200 200L-200 0L200 0"
 
 fn earlier(index: Int) -> Text { css(".earlier button:nth-child({index + 1})") }
 
@@ -24,12 +23,6 @@ fn angles_listed(tab: BrowserTab) -> List<Int> {
   })
 }
 
-fn cone_at(degrees: Int) -> Text { "1.3.10.40.{degrees}.1.1.200.0.0.900" }
-
-fn angle_shown(tab: BrowserTab) -> Int {
-  tab.value("Steepest ledge").to_int() else panic("a slider holds a number")
-}
-
 fn angle_kept(tab: BrowserTab) -> Int {
   code = tab.stored(:local, "tower") else panic("no tower is kept")
   decode(code.replace("\"", ""))?.settings.steepest_slope else panic("that isn't a tower")
@@ -38,7 +31,7 @@ fn angle_kept(tab: BrowserTab) -> Int {
 // This is all that the page saved before it had a list.
 fn open_own_cone(degrees: Int) -> BrowserTab {
   tab = open_blank_tab()
-  tab.store(:local, "tower", "\"{cone_at(degrees)}\"")
+  tab.store(:local, "tower", saved_cone(degrees))
   tab.visit("/")
   tab
 }
@@ -61,7 +54,7 @@ test "a tower outlasts picking others and a reload, and comes back as one step" 
 
 test "changing a link's tower lists the kept one, in every tab" {
   tab = open_two_steps()
-  other = open_tab(cone_link)
+  other = cone.open()
   expect not tab.is_visible("Earlier towers") and not other.is_visible("Earlier towers")
 
   other.type("Steepest ledge", "45")
@@ -78,14 +71,14 @@ test "changing a link's tower lists the kept one, in every tab" {
 
 test "picking a tower while looking at a link lists the kept one, and not the link's" {
   tab = open_two_steps()
-  tab.visit(cone_link)
+  tab.visit(cone.address())
   tab.click("Dravida")
   expect outlines_listed(tab) == [two_steps_outline]
 }
 
 test "towers that differ only in Lean are listed apart, and a link carries it" {
   set_time_limit(120s)
-  tab = open_tab(three_steps_link)
+  tab = three_steps.open()
   tab.type("Lean", "70")
   tab.click("Lotus")
   tab.click(earlier(0))
@@ -106,7 +99,7 @@ test "towers that differ only in Lean are listed apart, and a link carries it" {
 
 test "a save and a list from before there was a Lean open with 0" {
   tab = open_own_cone(45)
-  tab.store(:local, "earlier-towers", "\{\"codes\":[\"{cone_at(7)}\"]}")
+  tab.store(:local, "earlier-towers", "\{\"codes\":[{saved_cone(7)}]}")
   expect tab.value("Lean") == "0"
   tab.type("Lean", "60")
   tab.click(earlier(0))
@@ -120,7 +113,7 @@ fn copy_link(tab: BrowserTab) -> Text {
 
 test "towers that differ only in Bud height are listed apart, and a link carries it" {
   set_time_limit(120s)
-  tab = open_tab(three_steps_link)
+  tab = three_steps.open()
   tab.type("Bud height", "120")
   tab.click("Lotus")
   expect tab.value("Bud height") == "100"
@@ -138,12 +131,13 @@ test "towers that differ only in Bud height are listed apart, and a link carries
   friend = open_tab(copy_link(tab), browser: "friend")
   expect friend.value("Bud height") == "140" and friend.value("Lean") == "0"
   friend.type("Bud height", "100")
-  expect copy_link(friend) == three_steps_link
+  expect copy_link(friend) == three_steps.address()
 }
 
 test "a save and a list from before there was a Bud height open with 100%" {
   tab = open_own_cone(45)
-  tab.store(:local, "earlier-towers", "\{\"codes\":[\"2.60.3.10.40.7.1.1.200.0.0.900\"]}")
+  leaning = Link { ..cone_at(7), lean: 60 }
+  tab.store(:local, "earlier-towers", "\{\"codes\":[\"{leaning.code()}\"]}")
   expect tab.value("Bud height") == "100"
   tab.type("Bud height", "160")
   tab.click(earlier(0))
@@ -184,7 +178,7 @@ test "the last tower is spared if it's the one that was picked, and keeps the fo
 
 test "the kept tower is listed even if a link's is changed into it on the way" {
   tab = open_own_cone(31)
-  tab.visit(cone_link)
+  tab.visit(cone.address())
   tab.type("Steepest ledge", "31")
   tab.type("Steepest ledge", "32")
   expect angles_listed(tab) == [31]
@@ -194,7 +188,7 @@ test "picking the tower that a link shows keeps it, and picking the kept one doe
   tab = open_own_cone(30)
   tab.click("Bare")
   tab.type("Steepest ledge", "5")
-  tab.visit(cone_link)
+  tab.visit(cone.address())
   tab.click(earlier(0))
   expect angle_kept(tab) == 30 and angles_listed(tab) == [5, 30]
 
@@ -206,7 +200,7 @@ test "picking the tower that a link shows keeps it, and picking the kept one doe
 
 test "a list that can't be read is set aside, and not written over" {
   tab = open_own_cone(45)
-  codes = each(`"1.3.10"`, `"1.3`, "\"{cone_at(1)}\",\"{cone_at(1)}\"")
+  codes = each(`"1.3.10"`, `"1.3`, "{saved_cone(1)},{saved_cone(1)}")
   unreadable = "\{\"codes\":[{codes}]}"
   tab.store(:local, "earlier-towers", unreadable)
   tab.click("Bare")
@@ -220,7 +214,7 @@ type Move = pick_bare | pick_earlier | open_link | slide | undo | redo | reload
 test "whatever is done in two tabs, the list has just the towers that were replaced" {
   set_time_limit(120s)
   var dice = random.new(each(0..8))
-  tabs = [open_own_cone(45), open_tab("/?tower={cone_at(50)}")]
+  tabs = [open_own_cone(45), cone_at(50).open()]
   var expected = List<Int>()
   for turn in 0..30 {
     (tab, move) = (tabs[dice.below(2)], Move.all[dice.below(Move.all.size)])
@@ -234,7 +228,7 @@ test "whatever is done in two tabs, the list has just the towers that were repla
         tab.click(earlier(place))
         expect angle_shown(tab) == expected[place]
       }
-      :open_link => tab.visit("/?tower={cone_at(turn)}")
+      :open_link => tab.visit(cone_at(turn).address())
       :slide => tab.type("Steepest ledge", "{turn}")
       :undo => tab.press("ctrl+z")
       :redo => tab.press("ctrl+y")
@@ -255,16 +249,16 @@ test "whatever is done in two tabs, the list has just the towers that were repla
 test "a tab that slept through another's changes lists the tower that's kept now" {
   tab = open_own_cone(45)
   is_on_link = each(true, false)
-  if is_on_link { tab.visit(cone_link) }
-  tab.store(:local, "tower", "\"{cone_at(46)}\"", is_heard: false)
-  tab.store(:local, "earlier-towers", "\{\"codes\":[\"{cone_at(7)}\"]}", is_heard: false)
+  if is_on_link { tab.visit(cone.address()) }
+  tab.store(:local, "tower", saved_cone(46), is_heard: false)
+  tab.store(:local, "earlier-towers", "\{\"codes\":[{saved_cone(7)}]}", is_heard: false)
   if is_on_link { tab.type("Generations", "2") } else { tab.click("Bare") }
   expect angles_listed(tab) == [46, 7] and angle_shown(tab) == 30 and angle_kept(tab) == 30
 }
 
 test "the kept tower isn't saved over until there's room to list it" {
   tab = open_own_cone(45)
-  tab.visit(cone_link)
+  tab.visit(cone.address())
   tab.set_storage_full(true)
 
   // These are shorter than the kept tower's code, so either would fit in its place.
@@ -292,7 +286,7 @@ test "a tower that there was no room to save is still listed until the tab is cl
 }
 
 test "an earlier tower's name gives its Bud height" {
-  tab = open_tab("/?tower=3.120.0.3.10.40.30.1.1.200.0.0.900")
+  tab = Link { ..cone, bud_height: 120 }.open()
   tab.type("Lean", "5")
   tab.click("Bare")
   expect tab.name_of(earlier(0))

@@ -1,7 +1,8 @@
 import test_tabs { css, open_tab }
+import ../links { Link, large_buds, three_steps, two_steps }
 import ../steps {
-  begin_drawing, draw, large_buds, open_stretched, open_two_steps, path_of, point_on_pad,
-  profile_on, three_steps_link, two_steps_path,
+  begin_drawing, draw, open_two_steps, path_of, point_on_pad, profile_on, two_steps_outline,
+  two_steps_path,
 }
 
 with test_tabs
@@ -11,8 +12,7 @@ const wider_wall: List<(Int, Int)> = [(120, 312), (120, 488)]
 test "one stroke from the ground to the axis draws a whole tower, which is mirrored" {
   tab = open_two_steps()
   expect profile_on(tab) == two_steps_path
-  expect path_of(tab, "#outline")
-    == "{two_steps_path}L-40 500L-80 500L-80 200L-200 200L-200 0L200 0"
+  expect path_of(tab, "#outline") == two_steps_outline
   expect tab.texts(css("#pad .size")) == ["30%", "10%"]
   expect (tab.count(css(".ledge")), tab.count(css(".ledge.bare"))) == (2, 0)
 }
@@ -36,7 +36,7 @@ test "a correction reaches the buds while it's still being drawn" {
 }
 
 test "a wall that's redrawn from one ledge to the next keeps both, and is one step for Undo" {
-  tab = open_tab("/?tower=1.3.10.40.30.1.1.200.0.200.200.80.200.80.500.40.500.0.1000")
+  tab = two_steps.open()
   draw(tab, [(83, 196), (60, 350), (77, 505)])
   expect profile_on(tab) == "M200 0L200 200L80 200L60 350L80 500L40 500L0 1000"
   expect tab.texts(css(".census h2")) == ["61 spires"]
@@ -158,12 +158,22 @@ test "a ledge that's gone over twice with an unsteady hand gets one bud, on top"
 }
 
 // The middle of the ledge is 125 out and 200 up.
-fn slit_link(reach: Int, height: Int) -> Text {
-  "/?tower=1.3.10.40.30.1.1.200.0.200.200.50.200.50.{height}.{reach}.{height}.{reach}.400.0.900"
+fn slit(reach: Int, height: Int) -> Link {
+  Link {
+    corners: [
+      (200, 0),
+      (200, 200),
+      (50, 200),
+      (50, height),
+      (reach, height),
+      (reach, 400),
+      (0, 900),
+    ],
+  }
 }
 
 test "a ledge with stone 9 above its middle has no headroom, and isn't called too narrow" {
-  tab = open_tab(slit_link(125, 209))
+  tab = slit(125, 209).open()
   tab.type("Smallest bud", each("10", "40"))
   expect tab.texts(css(".census h2")) == ["1 spire"]
   expect tab.texts(css("#pad text.cramped")) == ["no headroom"]
@@ -173,12 +183,12 @@ test "a ledge with stone 9 above its middle has no headroom, and isn't called to
 }
 
 test "it buds if the stone is 10 above, or stops short of its middle" {
-  tab = open_tab(each(slit_link(125, 210), slit_link(124, 209)))
+  tab = each(slit(125, 210), slit(124, 209)).open()
   expect tab.texts(css(".census h2")) == ["40 spires"] and tab.count(css("#pad .cramped")) == 0
 }
 
 test "a leaning bud's ledge says so" {
-  tab = open_tab(three_steps_link)
+  tab = three_steps.open()
   tab.type("Lean", "17")
   expect tab.texts(css("#pad .size")) == ["10%, leans", "10%, leans", "10%, leans"]
   tab.type("Lean", "80")
@@ -186,7 +196,7 @@ test "a leaning bud's ledge says so" {
 }
 
 test "the wall cuts off a bud that leans, and not one that stands free" {
-  tab = open_tab("/?tower=2.50.2.10.30.30.1.1.200.0.200.200.80.200.80.500.40.500.0.1000")
+  tab = Link { ..two_steps, generations: 2, largest_bud: 30, lean: 50 }.open()
   expect tab.texts(css("#pad .size")) == ["30%", "20%, leans"] and tab.count(css(".bud")) == 2
   expect tab.attribute(css(`[clip-path="url(#outside-wall)"] > .bud`), "transform")
     == "scale(0.01) translate(4000 50000) scale(20)"
@@ -195,7 +205,7 @@ test "the wall cuts off a bud that leans, and not one that stands free" {
 
 // At 30%, the lower bud's base runs from 80 to 200, and its tip is 450 above that.
 test "the pad's buds are stretched, but not its tower or its labels" {
-  tab = open_stretched(150, "0.2.10.30.30.1.1.200.0.200.200.80.200.80.500.40.500.0.1000")
+  tab = Link { ..two_steps, generations: 2, largest_bud: 30, bud_height: 150 }.open()
   expect profile_on(tab) == two_steps_path and tab.texts(css("#pad .size")) == ["30%", "10%"]
   expect path_of(tab, "#pad .mirror").starts_with(two_steps_path)
 
@@ -206,18 +216,24 @@ test "the pad's buds are stretched, but not its tower or its labels" {
 
 // At 60% and 30%, these tips are 1,196 and 1,100 above the ground.
 test "a bud on the pad stops short of the tower's height too" {
-  tab = open_stretched(200, large_buds)
+  tab = large_buds.open()
   lower = `.bud[transform="scale(0.01) translate(14000 20000) scale(60)"]`
   upper = `.bud[transform="scale(0.01) translate(5000 50000) scale(30)"]`
   expect path_of(tab, lower).contains("L0 1660L") and path_of(tab, upper).contains("L0 2000L")
 }
 
 // Four steps are 12 apart at the pad's edge, and just above them is a slit.
-const crowded_link = "/?tower=2.80.1.10.40.30.1.1.100.0.360.100.340.100.340.112.320.112.320.124"
-  + ".300.124.300.136.280.136.280.150.200.150.200.155.270.155.0.900"
+const crowded = Link {
+  corners: [
+    (100, 0), (360, 100), (340, 100), (340, 112), (320, 112), (320, 124), (300, 124), (300, 136),
+    (280, 136), (280, 150), (200, 150), (200, 155), (270, 155), (0, 900),
+  ],
+  generations: 1,
+  lean: 80,
+}
 
 test "labels are large enough to read, apart and on the pad, on a phone too" {
-  tab = open_tab(crowded_link)
+  tab = crowded.open()
   tab.resize(each(320, 390, 620, 1280), 800)
   expect tab.count(css("#pad .leans")) == 4 and tab.count(css("#pad text.cramped")) == 1
 
@@ -232,7 +248,7 @@ test "labels are large enough to read, apart and on the pad, on a phone too" {
 }
 
 test "three steps are offered a Lean of 75%, which is one step for Undo" {
-  tab = open_tab(three_steps_link)
+  tab = three_steps.open()
   expect tab.value("Lean") == "0" and tab.texts(css(".census h2")) == ["1 spire"]
   tab.click("Let buds lean")
   expect tab.value("Lean") == "75" and not tab.is_visible("Let buds lean")
@@ -248,7 +264,7 @@ test "three steps are offered a Lean of 75%, which is one step for Undo" {
 
 // At 66% the buds are 24%, and a third generation would be under 1.5%. At 67% they're 25%.
 test "the offer stands only while 75% would give more generations" {
-  tab = open_tab(three_steps_link)
+  tab = three_steps.open()
   for (lean, is_offered) in [(17, true), (67, false), (66, true)] {
     tab.type("Lean", "{lean}")
     expect tab.is_visible("Let buds lean") == is_offered
@@ -260,16 +276,22 @@ test "the offer stands only while 75% would give more generations" {
 
 // At 80% a fourth generation would be too many. At 75% much of it is too small to be grown.
 test "it isn't made above 75%, even where 75% would give more" {
-  tab = open_tab(
-    "/?tower=2.80.4.10.50.30.1.1.240.0.240.160.190.160.190.330.150.330.150.500.110.500.0.960"
-  )
+  tab = Link {
+    corners: [
+      (240, 0), (240, 160), (190, 160), (190, 330), (150, 330), (150, 500), (110, 500), (0, 960),
+    ],
+    generations: 4,
+    largest_bud: 50,
+    lean: 80,
+  }.open()
+
   expect tab.count(css(".census tbody tr")) == 4 and not tab.is_visible("Let buds lean")
   tab.type("Lean", "75")
   expect tab.count(css(".census tbody tr")) == 5
 }
 
 test "a ledge with no headroom gets no bud at any Lean, and no offer" {
-  tab = open_tab(slit_link(125, 209))
+  tab = slit(125, 209).open()
   for lean in 0..=80 {
     tab.type("Lean", "{lean}")
     expect tab.texts(css(".census h2")) == ["1 spire"] and not tab.is_visible("Let buds lean")
@@ -277,7 +299,7 @@ test "a ledge with no headroom gets no bud at any Lean, and no offer" {
 }
 
 test "the pad stays put as the offer comes and goes" {
-  tab = open_tab(three_steps_link)
+  tab = three_steps.open()
   tab.resize(each(320, 390, 820, 1280, 2400), 1000)  // It's tall, so that the click needn't scroll.
   (pad, button) = (tab.bounding_box(css("#pad")), tab.bounding_box("Let buds lean"))
   expect 0.0 < button.y - (pad.y + pad.height) < 16.0

@@ -1,9 +1,8 @@
 import test_tabs { BrowserTab, css, open_tab }
 import ../drawing/lines { Point }
-import ../steps {
-  Edge, draw, edges_of, large_buds, leaning_three_steps, open_stretched, open_two_steps, path_of,
-  unmatched_edges,
-}
+import ../links { Link, large_buds, tall_leaning_buds }
+import ../rules/samples { Places }
+import ../steps { Edge, draw, edges_of, open_two_steps, path_of, unmatched_edges }
 
 with test_tabs
 
@@ -60,16 +59,16 @@ test "the paper and the colors reach the file, and are kept when the dialog is c
 // Four wide, jagged tiers on a tiny foot make 1 + 12 + 144 + 1,728 spires that nearly all overlap.
 test "a crowded cluster with nearly the most corners is plotted within the margins" {
   set_time_limit(120s)
-  var code = "1.3.10.60.30.1.1.10.0"
+  var corners: Places = [(10, 0)]
   for tier in 0..4 {
     for i in 0..72 {
-      code.add(".{20 + i * 4 + i % 2 * 6}.{tier * 240 + 3 * i + 3}")
+      corners.push((20 + i * 4 + i % 2 * 6, tier * 240 + 3 * i + 3))
     }
 
-    code.add(".10.{tier * 240 + 220}")
+    corners.push((10, tier * 240 + 220))
   }
 
-  tab = open_tab("/?tower={code}.0.1000")
+  tab = Link { corners: corners + [(0, 1000)], largest_bud: 60 }.open()
   expect tab.texts(css(".census h2")) == ["1,885 spires"]
   tab.click("Plot")
   tab.click("Download SVG")
@@ -99,9 +98,16 @@ test "each layer of the file is its own mirror image, though buds cross the cent
   expect layers.all(layer => not layer.is_empty())
 }
 
+const narrow_step = Link {
+  corners: [(200, 0), (200, 200), (160, 200), (160, 600), (0, 1000)],
+  generations: 1,
+  has_front_buds: false,
+  is_carved: false,
+}
+
 // The tower is 1,000 tall, so on A4 a unit is 0.267 mm, and its foot is at (105, 282).
 test "a leaning bud is plotted only outside the tower, which keeps its whole outline" {
-  tab = open_tab("/?tower=1.1.10.40.30.0.0.200.0.200.200.160.200.160.600.0.1000")
+  tab = narrow_step.open()
   tab.type("Lean", "75")
   expect tab.texts(css(".census h2")) == ["3 spires"]
   tab.click("Ink")
@@ -137,25 +143,25 @@ fn both_on_a4(line: [(Int, Int)]) -> List<Edge> {
 }
 
 test "a stretched bud is plotted where it clears the wall, and the tower is as it was" {
-  rest = "75.1.10.40.30.0.0.200.0.200.200.160.200.160.600.0.1000"
-  tower = plotted_layers(open_tab("/?tower=2.{rest}"))[0]
-  expect plotted_layers(open_stretched(150, rest))
+  leaning = Link { ..narrow_step, lean: 75 }
+  tower = plotted_layers(leaning.open())[0]
+  expect plotted_layers(Link { ..leaning, bud_height: 150 }.open())
     == [tower, both_on_a4([(200, 200), (200, 320), (184, 320), (184, 560), (120, 800), (104, 740)])]
-  expect plotted_layers(open_stretched(200, rest))
+  expect plotted_layers(Link { ..leaning, bud_height: 200 }.open())
     == [tower, both_on_a4([(200, 200), (200, 360), (184, 360), (184, 680), (120, 1000), (80, 800)])]
 }
 
 // The top buds' tips are 80.8 out and 1,133.6 up, and that height fills the 267 mm of A4.
 test "buds that are stretched above the tower are plotted within the margins" {
   set_time_limit(120s)
-  ends = plotted_layers(open_stretched(200, leaning_three_steps))
-    .flat_map(edges => edges.flat_map(((a, b)) => [a, b]))
+  ends =
+    plotted_layers(tall_leaning_buds.open()).flat_map(edges => edges.flat_map(((a, b)) => [a, b]))
   expect ends.all(((x, y)) => 1500 <= x <= 19500 and 1500 <= y <= 28200)
   expect ends.has((12403, 1500))
 }
 
 // The lower buds' tips, 140 out and 1,196 up, are the highest, and that fills the 267 mm of A4.
 test "a bud that stops short of its parent's height is plotted so" {
-  buds = plotted_layers(open_stretched(200, large_buds))[1]
+  buds = plotted_layers(large_buds.open())[1]
   expect buds.any(((a, b)) => a == (13625, 1500) or b == (13625, 1500))
 }

@@ -2,12 +2,10 @@ import test_tabs { BrowserTab, css, open_tab, wait }
 import ../drawing/hidden_lines { visible_lines }
 import ../drawing/layers { back_to_front }
 import ../drawing/lines { Point, path_data }
+import ../links { Link, large_buds, tall_leaning_buds, two_steps }
 import ../rules/cluster { grow }
 import ../rules/presets { Preset }
-import ../steps {
-  begin_drawing, draw, edges_of, open_stretched, open_two_steps, path_of, large_buds,
-  leaning_three_steps, unmatched_edges,
-}
+import ../steps { begin_drawing, draw, edges_of, open_two_steps, path_of, unmatched_edges }
 
 with test_tabs
 
@@ -50,7 +48,12 @@ test "in ink, the courses and ribs are drawn too" {
 }
 
 test "a fold inside the wall isn't drawn, in stone or in ink" {
-  tab = open_tab("/?tower=1.1.10.40.30.1.0.200.0.200.200.50.200.200.200.0.900")
+  tab = Link {
+    corners: [(200, 0), (200, 200), (50, 200), (200, 200), (0, 900)],
+    generations: 1,
+    is_carved: false,
+  }.open()
+
   outline = "M200 0L200 200L0 900L-200 200L-200 0L200 0"
   expect path_of(tab, "#outline") == outline
   tab.click("Ink")
@@ -78,11 +81,17 @@ test "the frame takes in buds that rise above the tower" {
 }
 
 // Two buds of 60% stand 60 either side of the center line, and each reaches 144 across it.
-const overlapping_link =
-  "/?tower=1.1.10.60.30.0.1.100.0.100.100.340.200.340.220.200.500.120.600.0.600.0.700"
+const overlapping = Link {
+  corners: [
+    (100, 0), (100, 100), (340, 200), (340, 220), (200, 500), (120, 600), (0, 600), (0, 700),
+  ],
+  generations: 1,
+  largest_bud: 60,
+  has_front_buds: false,
+}
 
 test "in ink, buds that overlap stop at the center line, and where their feet touch is one line" {
-  tab = open_tab(overlapping_link)
+  tab = overlapping.open()
   expect tab.texts(css(".census tbody tr")) == ["Tower 0 1 0", "1 1 0 1"]
   tab.click("Ink")
   buds = path_of(tab, ".penwork path:last-child")
@@ -99,7 +108,7 @@ test "in ink, buds that overlap stop at the center line, and where their feet to
 
 // A printout of Stone is painted in the same way, and so is Ink while a change is under way.
 test "in stone, the right bud stops at the center line" {
-  tab = open_tab(overlapping_link)
+  tab = overlapping.open()
   expect tab.count(css(".spire")) == 3 and tab.count(css("[clip-path]")) == 1
   expect tab.attribute(css(".stonework > :last-child"), "clip-path") == "url(#right-half)"
   expect tab.attribute(css("[clip-path] > .spire"), "transform") == "translate(60 600) scale(0.6)"
@@ -107,7 +116,12 @@ test "in stone, the right bud stops at the center line" {
 }
 
 test "in ink, a slope hides a leaning bud's base, but the front bud shows whole" {
-  tab = open_tab("/?tower=1.1.10.40.30.1.0.200.0.200.200.160.220.160.600.0.1000")
+  tab = Link {
+    corners: [(200, 0), (200, 200), (160, 220), (160, 600), (0, 1000)],
+    generations: 1,
+    is_carved: false,
+  }.open()
+
   tab.type("Lean", "75")
   expect tab.texts(css(".census h2")) == ["4 spires"]
   tab.click("Ink")
@@ -139,7 +153,7 @@ fn upright(x: F64, base: F64, tip: F64) -> (Point, Point) {
 }
 
 test "in stone, buds are stretched from their bases, and carry their own buds up" {
-  tab = open_stretched(150, "0.2.10.30.30.1.1.200.0.200.200.80.200.80.500.40.500.0.1000")
+  tab = Link { ..two_steps, generations: 2, largest_bud: 30, bud_height: 150 }.open()
   spires = spires_in_stone(tab)
   expect spires.size == 34 and spires[0] == upright(0.0, 0.0, 1000.0)
   expect spires.has(upright(140.0, 200.0, 650.0)) and spires.has(upright(182.0, 290.0, 425.0))
@@ -150,18 +164,18 @@ test "in stone, buds are stretched from their bases, and carry their own buds up
 }
 
 test "a bud stops short of its parent's height, and the others get the full Bud height" {
-  tab = open_stretched(200, large_buds)
+  tab = large_buds.open()
   expect tab.value("Bud height") == "200" and tab.texts(css("#pad .size")) == ["60%", "30%"]
   spires = spires_in_stone(tab)
   expect tab.texts(css(".census h2")) == ["21 spires"] and spires.has(upright(140.0, 200.0, 1196.0))
   expect spires.has(upright(224.0, 399.2, 1119.2)) and spires.has(upright(50.0, 500.0, 1100.0))
 
   tab.click("Copy link")
-  expect tab.copied()?.ends_with("?tower=3.200.{large_buds}") == true
+  expect tab.copied()?.ends_with("?tower={large_buds.code()}") == true
 }
 
 test "ink has those tips too, and so does a printout" {
-  tab = open_stretched(200, large_buds)
+  tab = large_buds.open()
   tab.click("Ink")
   tab.set_printing(each(false, true))
   expect tab.attribute(css("#elevation"), "viewBox")?.contains(" -1236 ") == true
@@ -170,7 +184,7 @@ test "ink has those tips too, and so does a printout" {
 }
 
 test "it stops at the highest whole percent that leaves it shorter" {
-  tab = open_stretched(200, large_buds)
+  tab = large_buds.open()
   (slider, amount, tip) = each(
     ("Bud height", 167, 1196.0),
     ("Bud height", 166, 1196.0),
@@ -183,14 +197,20 @@ test "it stops at the highest whole percent that leaves it shorter" {
 }
 
 test "a stretched bud's slope still buds, though it's now steeper than is allowed" {
-  tab = open_stretched(200, "0.2.10.30.30.1.1.200.0.200.200.80.260.80.500.0.1000")
+  tab = Link {
+    corners: [(200, 0), (200, 200), (80, 260), (80, 500), (0, 1000)],
+    generations: 2,
+    largest_bud: 30,
+    bud_height: 200,
+  }.open()
+
   spires = spires_in_stone(tab)
   expect spires.size == 13 and tab.texts(css(".census h2")) == ["13 spires"]
   expect spires.has(upright(140.0, 200.0, 800.0)) and spires.has(upright(182.0, 320.0, 500.0))
 }
 
 test "a correction is pointed out where it is on the stretched buds" {
-  tab = open_stretched(150, "0.1.10.30.30.1.1.200.0.200.200.80.200.80.500.40.500.0.1000")
+  tab = Link { ..two_steps, generations: 1, largest_bud: 30, bud_height: 150 }.open()
   begin_drawing(tab, [(120, 312), (120, 488)])
   expect path_of(tab, "#fresh") == "M120 312L120 488M-120 312L-120 488"
   expect path_of(tab, "#bud-fresh") == "M120 468L120 732M-120 468L-120 732"
@@ -199,7 +219,7 @@ test "a correction is pointed out where it is on the stretched buds" {
 
 test "the frame takes in the tip of a stretched bud, in stone and in ink" {
   set_time_limit(120s)
-  tab = open_stretched(200, leaning_three_steps)
+  tab = tall_leaning_buds.open()
   spires = spires_in_stone(tab)
   expect spires.size == 532 and spires.has(upright(80.8, 500.0, 1133.6))
   expect spires.all(((_, tip)) => tip.y <= 1133.6)
@@ -211,7 +231,7 @@ test "the frame takes in the tip of a stretched bud, in stone and in ink" {
 
 test "so does a printout of either" {
   set_time_limit(120s)
-  tab = open_stretched(200, leaning_three_steps)
+  tab = tall_leaning_buds.open()
   (button, work) = each(("Stone", ".stonework"), ("Ink", ".penwork"))
   tab.click(button)
   tab.set_printing(true)
