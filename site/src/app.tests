@@ -1,6 +1,7 @@
 import test_tabs { css, open_tab, role, wait }
 import ./links { Link, cone }
 import ./rules/presets { Preset }
+import ./steps { bud_labels, census_rows, spire_count }
 
 with test_tabs
 
@@ -34,8 +35,8 @@ test "only Kandariya and Bare have any Lean, and none has stretched buds" {
 test "Kandariya has three generations of leaning buds, and nothing juts out under its crown" {
   tab = open_tab("/")
   tab.click("Kandariya")
-  expect tab.texts(css("#pad .size")) == ["33%, leans", "30%, leans", "30%, leans"]
-  expect tab.texts(css(".census tbody tr")).last() == "3 216 27 216"
+  expect bud_labels(tab) == ["33%, leans", "30%, leans", "30%, leans"]
+  expect census_rows(tab).last() == "3 216 27 216"
 
   reaches = Preset.kandariya.profile().corners.filter(it => it.y <= 868).map(it => it.x)
   expect reaches == reaches.sorted().reversed()
@@ -67,7 +68,7 @@ test "the page goes on working when nothing can be saved" {
   tab = open_tab("/")
   tab.set_storage_full(true)
   tab.click("Bare")
-  expect tab.texts(css(".census h2")) == ["1 spire"]
+  expect spire_count(tab) == "1 spire"
 }
 
 test "nothing that someone clicks or types breaks the page" {

@@ -1,7 +1,7 @@
 import test_tabs { BrowserTab, css }
 import ./links { Link }
 import ./rules/samples { Places }
-import ./steps { begin_drawing, draw, open_two_steps, profile_on, two_steps_path }
+import ./steps { begin_drawing, bud_labels, draw, open_two_steps, profile_on, two_steps_path }
 
 with test_tabs
 
@@ -22,7 +22,7 @@ test "a corner follows a drag on either half, and its ledge's bud grows" {
   side = each(1, -1)
   draw(tab, [(205 * side, 195), (245 * side, 195)])
   expect profile_on(tab) == "M200 0L240 200L80 200L80 500L40 500L0 1000"
-  expect tab.texts(css("#pad .size")) == ["40%", "10%"]
+  expect bud_labels(tab) == ["40%", "10%"]
   expect tab.attribute(css(".picked"), "cx") == "240"
     and tab.attribute(css(".picked"), "cy") == "200"
 }
@@ -68,10 +68,10 @@ test "dragging an edge adds a corner, which the button removes" {
 test "a corner that's dragged to the ground is part of the base that has to fit" {
   tab = open_corners()
   draw(tab, [(200, 0), (10, 0)])
-  expect tab.texts(css("#pad .size")) == ["40%", "40%"]
+  expect bud_labels(tab) == ["40%", "40%"]
   draw(tab, [(105, 100), (200, 0)])
   expect profile_on(tab) == "M10 0L200 1L200 200L80 200L80 500L40 500L0 1000"
-  expect tab.texts(css("#pad .size")) == ["30%", "10%"]
+  expect bud_labels(tab) == ["30%", "10%"]
 }
 
 test "the keys pick, move, add and remove corners, but can't remove the foot" {

@@ -41,6 +41,17 @@ pub fn path_of(tab: BrowserTab, selector: Str) -> Text {
 
 pub fn profile_on(tab: BrowserTab) -> Text { path_of(tab, "#profile") }
 
+// The heading over the table of counts, such as "61 spires".
+pub fn spire_count(tab: BrowserTab) -> Text {
+  [heading] = tab.texts(css(".census h2")) else panic("the census has one heading")
+  heading
+}
+
+pub fn census_rows(tab: BrowserTab) -> List<Text> { tab.texts(css(".census tbody tr")) }
+
+// What the pad says by each ledge that has a bud, from the ground up.
+pub fn bud_labels(tab: BrowserTab) -> List<Text> { tab.texts(css("#pad .size")) }
+
 pub fn angle_shown(tab: BrowserTab) -> Int {
   tab.value("Steepest ledge").to_int() else panic("a slider holds a number")
 }
@@ -71,9 +82,8 @@ pub fn edges_of(path: Str) -> List<Edge> {
   edges.sorted()
 }
 
-// The path's edges that have no mirror image across the upright line at `axis`.
-pub fn unmatched_edges(path: Str, axis: Int) -> List<Edge> {
-  edges = edges_of(path)
+// The edges that have no mirror image across the upright line at `axis`.
+pub fn unmatched_edges(edges: [Edge], axis: Int) -> List<Edge> {
   images =
     Set.of(edges.map(((a, b)) => edge_between((200 * axis - a.0, a.1), (200 * axis - b.0, b.1))))
   edges.filter(edge => not images.has(edge))

@@ -2,7 +2,7 @@ import ../rules/cluster { Growth, grow }
 import ../rules/presets { Preset }
 import ../rules/profile { Corner }
 import ../rules/samples {
-  meeting_cousins, profile_of, sides_only, small_towers, three_steps, tower_through,
+  meeting_cousins, profile_of, sides_only, small_towers, three_steps, tower_through, usual_grade,
 }
 import ../rules/seats { Sizes }
 import ./ink_model { expect_right_ink }
@@ -92,7 +92,12 @@ test "the same holds where two dots touch, with the pen lifted between them" {
 test "the same holds where four generations of large buds reach across the center line" {
   set_time_limit(120s)
   sizes = Sizes { smallest: 10, largest: 60 }
-  check_ink(Preset.lotus.profile(), Growth { ..sides_only, generations: 4, grade: 58, sizes })
+  check_ink(Preset.lotus.profile(), Growth {
+    ..sides_only,
+    generations: 4,
+    grade: usual_grade,
+    sizes,
+  })
 }
 
 test "the same holds where the point of a very flat eave only just misses a line" {
@@ -108,7 +113,7 @@ test "the same holds where a line goes behind an edge that's almost parallel to 
 const leaning_sides = Growth {
   ..sides_only,
   generations: 3,
-  grade: 58,
+  grade: usual_grade,
   sizes: Sizes { smallest: 10, largest: 40 },
   lean: 70,
 }

@@ -1,4 +1,4 @@
-import ../steps { unmatched_edges }
+import ../steps { edges_of, unmatched_edges }
 
 // A sheet with one line, from the right end of the ground to the tip.
 fn slope_on(paper: Paper, reach: F64, height: F64) -> Sheet {
@@ -23,6 +23,6 @@ test "a point and its mirror image are rounded alike" {
   for hundredths in 1..2000 {
     point = Point { x: F64(hundredths) / 100.0, y: 0.0 }
     sheet = lay_out([[[point.mirrored(), point]]], Point { x: 100.0, y: 534.0 }, :a4)
-    expect unmatched_edges(path_data(sheet.generations[0]), axis: 105) == []
+    expect unmatched_edges(edges_of(path_data(sheet.generations[0])), axis: 105) == []
   }
 }

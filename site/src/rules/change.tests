@@ -4,7 +4,7 @@ import ./code { decode }
 import ./ledges { find_ledges }
 import ./model { plain_ledges }
 import ./presets { Preset }
-import ./samples { Places, corners_at, profile_of }
+import ./samples { Places, corners_at, profile_of, usual_grade }
 
 fn linked(code: Str) -> Design { decode(code) else panic("that isn't a tower") }
 
@@ -73,7 +73,7 @@ test "redrawing any wall from one ledge to the next leaves every ledge as it was
   bulge: Miss,
 ) {
   design = storeyed([seeds.0, seeds.1, seeds.2])
-  ledges = plain_ledges(design.profile, 58)
+  ledges = plain_ledges(design.profile, usual_grade)
   expect ledges.size == 3
   for i in 1..3 {
     (inner, outer) = (ledges[i - 1][1], ledges[i][0])
@@ -82,7 +82,7 @@ test "redrawing any wall from one ledge to the next leaves every ledge as it was
     // The hand may waver at either end.
     trail = [start.0.from(inner), start.1.from(inner), middle, end.0.from(outer), end.1.from(outer)]
     for way in [trail.list(), trail.reversed()] {
-      expect plain_ledges(drawn_on(design, way).profile, 58) == ledges
+      expect plain_ledges(drawn_on(design, way).profile, usual_grade) == ledges
     }
   }
 }
@@ -335,12 +335,12 @@ test "a mast between the two halves is kept, though it's a little off the axis" 
 }
 
 fn expect_ledges_to_outlast_tracing(design: Design, manner: Manner) {
-  ledges = find_ledges(design.profile, 58)
+  ledges = find_ledges(design.profile, usual_grade)
   for i in 1..ledges.size {
     wall = design.profile.corners[ledges[i - 1].last..=ledges[i].first]
     traced = drawn_on(design, manner.draw(wall.map(corner => (Int(corner.x), Int(corner.y)))))
-    after = plain_ledges(traced.profile, 58)
-    expect plain_ledges(design.profile, 58).all(ledge => after.has(ledge))
+    after = plain_ledges(traced.profile, usual_grade)
+    expect plain_ledges(design.profile, usual_grade).all(ledge => after.has(ledge))
   }
 }
 

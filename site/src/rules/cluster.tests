@@ -1,6 +1,8 @@
 import ./model { plain_foot, plain_seats }
 import ./profile { Corner }
-import ./samples { meeting_cousins, profile_of, sides_only, three_steps, tower_through, two_steps }
+import ./samples {
+  meeting_cousins, profile_of, sides_only, three_steps, tower_through, two_steps, usual_grade,
+}
 import ./spire { Face, per_unit, per_unit_up }
 
 // The x, y and scale of each spire, from left to right.
@@ -75,7 +77,7 @@ fn on_three_steps(lean: Lean, generations: GenerationCount) -> Cluster {
   sizes = Sizes { smallest: 10, largest: 40 }
   grow(three_steps(), Growth {
     generations,
-    grade: 58,
+    grade: usual_grade,
     sizes,
     lean,
     bud_height: 100,

@@ -1,10 +1,11 @@
 import ./profile { Flaw }
-import ./samples { corners_at, profile_of, tower_through }
+import ./samples { corners_at, profile_of, tower_through, usual_grade }
 import ./stroke { tidy }
 
 fn cone_with(stroke: [(Int, Int)]) -> List<(Int, Int)> {
   cone = profile_of([(250, 0), (0, 500)])
-  redraw(cone, corners_at(stroke), 58).corners.map(corner => (Int(corner.x), Int(corner.y)))
+  redraw(cone, corners_at(stroke), usual_grade).corners
+    .map(corner => (Int(corner.x), Int(corner.y)))
 }
 
 test "a stroke replaces the heights that it covers, and is joined to the rest" {
@@ -42,13 +43,13 @@ test "any scribble joins up with any tower, unless it leaves no foot or no heigh
   trail: List<Corner>,
 ) {
   stroke = tidy([start].list() + trail)
-  patch = fitted(stroke, tower_through(seeds), 58)
+  patch = fitted(stroke, tower_through(seeds), usual_grade)
   (first, last) = (patch[0], patch[patch.size - 1])
   if last.x <= 10 and last.y < 100 {
-    expect redraw(tower_through(seeds), stroke, 58) fails Flaw.too_short
+    expect redraw(tower_through(seeds), stroke, usual_grade) fails Flaw.too_short
   } else if first.x < 10 and first.y <= 12 {
-    expect redraw(tower_through(seeds), stroke, 58) fails Flaw.no_foot
+    expect redraw(tower_through(seeds), stroke, usual_grade) fails Flaw.no_foot
   } else {
-    expect redraw(tower_through(seeds), stroke, 58) succeeds
+    expect redraw(tower_through(seeds), stroke, usual_grade) succeeds
   }
 }

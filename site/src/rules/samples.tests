@@ -5,6 +5,9 @@ import ./seats { Sizes }
 // Positions on the pad, as (x, y).
 pub type Places = List<(Int, Int)>
 
+// The grade of 30°, which is the steepest ledge unless that's been changed.
+pub const usual_grade = 58
+
 pub const sides_only = Growth {
   generations: 2,
   grade: 0,

@@ -1,6 +1,8 @@
 import ./model { PlainSeat, plain_seats }
 import ./profile { Corner }
-import ./samples { profile_of, slit_tower, small_towers, three_steps, tower_through, two_steps }
+import ./samples {
+  profile_of, slit_tower, small_towers, three_steps, tower_through, two_steps, usual_grade,
+}
 
 fn sizes_seated(smallest: BudSize, largest: BudSize) -> List<Int> {
   find_seats(two_steps(), 0, Sizes { smallest, largest }, 0).map(seat => Int(seat.size))
@@ -38,7 +40,7 @@ test "a bud stands on the slope that shows, and not on a level edge that's burie
 const usual_sizes = Sizes { smallest: 10, largest: 40 }
 
 fn sizes_on_three_steps(lean: Lean) -> List<Int> {
-  find_seats(three_steps(), 58, usual_sizes, lean).map(seat => Int(seat.size))
+  find_seats(three_steps(), usual_grade, usual_sizes, lean).map(seat => Int(seat.size))
 }
 
 test "the more a bud may lean, the larger it is, until it would cross the center line" {
@@ -49,18 +51,18 @@ test "the more a bud may lean, the larger it is, until it would cross the center
 }
 
 test "a ledge stays bare if the smallest bud would cross the center line" {
-  expect find_seats(three_steps(), 58, Sizes { smallest: 34, largest: 40 }, 80).size == 2
+  expect find_seats(three_steps(), usual_grade, Sizes { smallest: 34, largest: 40 }, 80).size == 2
 }
 
 test "a bud whose whole base fits stands free, however far it may lean" {
-  seats = find_seats(two_steps(), 58, Sizes { smallest: 10, largest: 30 }, each(50, 80))
+  seats = find_seats(two_steps(), usual_grade, Sizes { smallest: 10, largest: 30 }, each(50, 80))
   expect seats.map(seat => (Int(seat.size), seat.x, seat.leans))
     == [(30, 14_000, false), (20, 4_000, true)]
 }
 
 test "a bud that leans on a slope rises from its outer end" {
   sloped = profile_of([(200, 0), (200, 200), (160, 220), (160, 600), (0, 1000)])
-  seats = find_seats(sloped, 58, usual_sizes, 75)
+  seats = find_seats(sloped, usual_grade, usual_sizes, 75)
   expect seats.map(seat => (Int(seat.size), seat.x, seat.y)) == [(40, 12_000, 20_000)]
 }
 

@@ -1,10 +1,8 @@
 import test_tabs { BrowserTab, css }
 import ../links { Link, cone, three_steps, two_steps }
-import ../steps { draw, open_two_steps, path_of }
+import ../steps { bud_labels, census_rows, draw, open_two_steps, path_of, spire_count }
 
 with test_tabs
-
-fn rows(tab: BrowserTab) -> List<Text> { tab.texts(css(".census tbody tr")) }
 
 fn spires_drawn(tab: BrowserTab) -> List<Text> {
   List.filled_by(tab.count(css(".spire")), i => {
@@ -16,12 +14,12 @@ fn spires_drawn(tab: BrowserTab) -> List<Text> {
 // generation lacks 10% of 10%, and the third has only 30% of 30% of 30%.
 test "the census counts each generation's spires, which are the ones that are drawn" {
   tab = open_two_steps()
-  expect rows(tab) == ["Tower 0 1 0", "1 2 2 2", "2 12 3 12", "3 13 1 13"]
-  expect tab.texts(css(".census h2")) == ["61 spires"] and tab.count(css(".spire")) == 61
+  expect census_rows(tab) == ["Tower 0 1 0", "1 2 2 2", "2 12 3 12", "3 13 1 13"]
+  expect spire_count(tab) == "61 spires" and tab.count(css(".spire")) == 61
 
   tab.click("Buds on the front too")
-  expect rows(tab) == ["Tower 0 1 0", "1 2 0 2", "2 6 0 6", "3 4 0 4"]
-  expect tab.texts(css(".census h2")) == ["25 spires"] and tab.count(css(".spire")) == 25
+  expect census_rows(tab) == ["Tower 0 1 0", "1 2 0 2", "2 6 0 6", "3 4 0 4"]
+  expect spire_count(tab) == "25 spires" and tab.count(css(".spire")) == 25
 }
 
 test "each bud is drawn at its seat and its size" {
@@ -85,9 +83,9 @@ test "the note on headroom is the same while leaning is offered" {
 test "a cluster that's cut short by the number of spires says so, but only then" {
   tab = open_two_steps()
   draw(tab, [(50, 0), (200, 200), (50, 200), (200, 400), (50, 400), (200, 600), (0, 600)])
-  expect tab.texts(css(".census h2")) == ["820 spires"] and not tab.screen().contains("would be")
+  expect spire_count(tab) == "820 spires" and not tab.screen().contains("would be")
   tab.type("Generations", "4")
-  expect tab.texts(css(".census h2")) == ["820 spires"]
+  expect spire_count(tab) == "820 spires"
   expect tab.is_visible("The next generation would be too many to draw.")
 }
 
@@ -95,9 +93,9 @@ test "a slope of 37° buds once it's allowed to, and Undo puts the slider back" 
   tab = open_two_steps()
   draw(tab, [(200, 0), (200, 200), (80, 290), (0, 900)])
   tab.type("Steepest ledge", "36")
-  expect tab.texts(css("#pad .size")) == []
+  expect bud_labels(tab) == []
   tab.type("Steepest ledge", "37")
-  expect tab.texts(css("#pad .size")) == ["30%"]
+  expect bud_labels(tab) == ["30%"]
   tab.click("Undo")
   expect tab.value("Steepest ledge") == "36"
 }
@@ -106,9 +104,9 @@ test "three narrow steps bud once Lean is 17%, and Undo puts the slider back" {
   tab = three_steps.open()
   expect tab.value("Lean") == "0"
   tab.type("Lean", "16")
-  expect tab.texts(css(".census h2")) == ["1 spire"] and tab.count(css(".ledge.bare")) == 3
+  expect spire_count(tab) == "1 spire" and tab.count(css(".ledge.bare")) == 3
   tab.type("Lean", "17")
-  expect tab.texts(css(".census h2")) == ["10 spires"] and tab.count(css(".ledge.bare")) == 0
+  expect spire_count(tab) == "10 spires" and tab.count(css(".ledge.bare")) == 0
   tab.click("Undo")
   expect tab.texts(css(".amount")) == ["3", "10–40%", "100%", "16%", "30°"]
     and tab.value("Lean") == "16"
@@ -119,20 +117,20 @@ test "a fourth generation of leaning buds may be too small, or too many" {
   tab = three_steps.open()
   tab.type("Generations", "4")
   tab.type("Lean", "75")
-  expect tab.texts(css(".census h2")) == ["532 spires"]
+  expect spire_count(tab) == "532 spires"
   expect tab.texts(css(".ending")) == ["The next generation would be too small to draw."]
   tab.type("Lean", "77")
-  expect tab.texts(css(".census h2")) == ["2,500 spires"] and rows(tab)[4] == "4 960 48 960"
+  expect spire_count(tab) == "2,500 spires" and census_rows(tab)[4] == "4 960 48 960"
   tab.type("Lean", "80")
-  expect tab.texts(css(".census h2")) == ["532 spires"]
+  expect spire_count(tab) == "532 spires"
   expect tab.texts(css(".ending")) == ["The next generation would be too many to draw."]
 }
 
 test "one tower can have a bud that leans, behind it, and one that stands free, in front" {
   tab = Link { ..two_steps, generations: 2, largest_bud: 30 }.open()
-  expect tab.texts(css(".census h2")) == ["34 spires"]
+  expect spire_count(tab) == "34 spires"
   tab.type("Lean", each("50", "80"))
-  expect tab.texts(css(".census h2")) == ["39 spires"] and rows(tab)[2] == "2 14 4 14"
+  expect spire_count(tab) == "39 spires" and census_rows(tab)[2] == "2 14 4 14"
 
   tab.type("Generations", "1")
   expect spires_drawn(tab) == [
@@ -148,7 +146,7 @@ test "one tower can have a bud that leans, behind it, and one that stands free, 
 
 test "dragging Bud height stretches the buds as it goes, changes no count, and is undone as one step" {
   tab = Link { ..two_steps, generations: 2, largest_bud: 30 }.open()
-  counts = rows(tab)
+  counts = census_rows(tab)
   expect tab.texts(css(".amount")) == ["2", "10–30%", "100%", "0%", "30°"]
 
   slider = tab.bounding_box("Bud height")
@@ -159,8 +157,8 @@ test "dragging Bud height stretches the buds as it goes, changes no count, and i
   tab.pointer_up()
   expect tab.texts(css(".amount")) == ["2", "10–30%", "150%", "0%", "30°"]
   expect spires_drawn(tab).has("translate(182 290) scale(0.09)")
-  expect tab.texts(css(".census h2")) == ["34 spires"] and rows(tab) == counts
-  expect tab.texts(css("#pad .size")) == ["30%", "10%"] and tab.count(css(".carving")) == 1 + 6 + 9
+  expect spire_count(tab) == "34 spires" and census_rows(tab) == counts
+  expect bud_labels(tab) == ["30%", "10%"] and tab.count(css(".carving")) == 1 + 6 + 9
 
   tab.click("Undo")
   expect tab.value("Bud height") == "100"
@@ -173,9 +171,9 @@ test "stretched buds whose widths are under 1.5% are still too small" {
   tab = three_steps.open()
   tab.click("Let buds lean")
   tab.type("Bud height", "200")
-  expect tab.texts(css(".census h2")) == ["532 spires"]
+  expect spire_count(tab) == "532 spires"
   tab.type("Generations", "4")
-  expect tab.texts(css(".census h2")) == ["532 spires"] and tab.value("Bud height") == "200"
+  expect spire_count(tab) == "532 spires" and tab.value("Bud height") == "200"
   expect tab.texts(css(".ending")) == ["The next generation would be too small to draw."]
 }
 
@@ -191,12 +189,12 @@ test "a slider's whole drag is shown as it goes, and undone as one step" {
   slider = tab.bounding_box("Generations")
   tab.point_at("Generations", slider.width / 2.0, slider.height / 2.0)
   tab.pointer_down()
-  expect rows(tab).size == 3
+  expect census_rows(tab).size == 3
   tab.point_at("Generations", 0.0, slider.height / 2.0)
-  expect rows(tab).size == 1
+  expect census_rows(tab).size == 1
   tab.pointer_up()
   tab.click("Undo")
-  expect tab.value("Generations") == "3" and rows(tab).size == 4
+  expect tab.value("Generations") == "3" and census_rows(tab).size == 4
 }
 
 test "a slider goes back if the touch is interrupted" {
@@ -204,9 +202,9 @@ test "a slider goes back if the touch is interrupted" {
   slider = tab.bounding_box("Generations")
   tab.finger_down("Generations", slider.width * 0.72, slider.height / 2.0)
   tab.finger_move("Generations", slider.width * 0.25, slider.height / 2.0)
-  expect rows(tab).size == 2
+  expect census_rows(tab).size == 2
   tab.cancel_touch()
-  expect tab.value("Generations") == "3" and rows(tab).size == 4
+  expect tab.value("Generations") == "3" and census_rows(tab).size == 4
 }
 
 type Parting = lifted | interrupted | escaped

@@ -2,7 +2,9 @@ import random
 import test_tabs { BrowserTab, css, open_blank_tab, open_tab }
 import ../links { Link, cone, cone_at, saved_cone, three_steps }
 import ../rules/code { decode }
-import ../steps { angle_shown, open_two_steps, profile_on, two_steps_outline, two_steps_path }
+import ../steps {
+  angle_shown, open_two_steps, profile_on, spire_count, two_steps_outline, two_steps_path,
+}
 
 with test_tabs
 
@@ -94,7 +96,7 @@ test "towers that differ only in Lean are listed apart, and a link carries it" {
 
   tab.click(earlier(0))
   friend = open_tab(copy_link(tab), browser: "friend")
-  expect friend.value("Lean") == "80" and friend.texts(css(".census h2")) == ["532 spires"]
+  expect friend.value("Lean") == "80" and spire_count(friend) == "532 spires"
 }
 
 test "a save and a list from before there was a Lean open with 0" {

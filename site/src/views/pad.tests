@@ -1,8 +1,8 @@
 import test_tabs { css, open_tab }
 import ../links { Link, large_buds, three_steps, two_steps }
 import ../steps {
-  begin_drawing, draw, open_two_steps, path_of, point_on_pad, profile_on, two_steps_outline,
-  two_steps_path,
+  begin_drawing, bud_labels, census_rows, draw, open_two_steps, path_of, point_on_pad, profile_on,
+  spire_count, two_steps_outline, two_steps_path,
 }
 
 with test_tabs
@@ -13,14 +13,14 @@ test "one stroke from the ground to the axis draws a whole tower, which is mirro
   tab = open_two_steps()
   expect profile_on(tab) == two_steps_path
   expect path_of(tab, "#outline") == two_steps_outline
-  expect tab.texts(css("#pad .size")) == ["30%", "10%"]
+  expect bud_labels(tab) == ["30%", "10%"]
   expect (tab.count(css(".ledge")), tab.count(css(".ledge.bare"))) == (2, 0)
 }
 
 test "a wider foot makes the buds' bases too wide for the upper ledge" {
   tab = open_two_steps()
   draw(tab, [(240, 0), (200, 100)])
-  expect tab.texts(css("#pad .size")) == ["25%"]
+  expect bud_labels(tab) == ["25%"]
   expect tab.attribute(css(".bud"), "transform") == "scale(0.01) translate(14000 20000) scale(25)"
   expect path_of(tab, ".ledge.bare") == "M80 500L40 500"
 }
@@ -39,7 +39,7 @@ test "a wall that's redrawn from one ledge to the next keeps both, and is one st
   tab = two_steps.open()
   draw(tab, [(83, 196), (60, 350), (77, 505)])
   expect profile_on(tab) == "M200 0L200 200L80 200L60 350L80 500L40 500L0 1000"
-  expect tab.texts(css(".census h2")) == ["61 spires"]
+  expect spire_count(tab) == "61 spires"
   tab.click("Undo")
   expect profile_on(tab) == two_steps_path
 }
@@ -89,7 +89,7 @@ test "a stroke that first runs out along the ground makes a foot of that whole w
   tab = open_two_steps()
   draw(tab, [(each(0, 40), 3), (240, 6), (240, 200), (120, 200), (0, 900)])
   expect profile_on(tab) == "M240 0L240 200L120 200L0 900"
-  expect tab.texts(css("#pad .size")) == ["25%"]
+  expect bud_labels(tab) == ["25%"]
 }
 
 test "someone who draws both halves gets one of them, mirrored" {
@@ -116,34 +116,34 @@ test "a sagging roof, a closed triangle and a low dome each leave nothing of the
   wall = "M190 0L186 155L174 302L155 439"
   draw(tab, [(145, 500), (0, 492)])
   expect profile_on(tab) == "{wall}L145 488L145 500L0 500"
-  expect tab.texts(css(".census h2")) == ["40 spires"]
+  expect spire_count(tab) == "40 spires"
 
   tab.click("Undo")
   draw(tab, [(-200, 0), (0, 900), (200, 0), (-200, 0)])
-  expect profile_on(tab) == "M200 0L0 900" and tab.texts(css(".census h2")) == ["1 spire"]
+  expect profile_on(tab) == "M200 0L0 900" and spire_count(tab) == "1 spire"
 
   tab.click("Undo")
   draw(tab, [(-150, 540), (-80, 585), (0, 600), (100, 585), (170, 570)])
   expect profile_on(tab) == "{wall}L130 558L170 570L0 600"
-  expect tab.texts(css(".census h2")) == ["40 spires"]
+  expect spire_count(tab) == "40 spires"
 }
 
 test "only the part of a ledge that shows is marked, and gets a bud" {
   tab = open_two_steps()
   draw(tab, [(200, 0), (200, 200), (50, 200), (120, 200), (120, 400), (0, 900)])
   expect profile_on(tab) == "M200 0L200 200L50 200L120 200L120 400L0 900"
-  expect path_of(tab, ".ledge") == "M200 200L120 200" and tab.texts(css("#pad .size")) == ["20%"]
+  expect path_of(tab, ".ledge") == "M200 200L120 200" and bud_labels(tab) == ["20%"]
 
   draw(tab, [(200, 0), (200, 200), (50, 200), (200, 200), (200, 400), (0, 900)])
-  expect tab.count(css(".ledge")) == 0 and tab.texts(css(".census h2")) == ["1 spire"]
+  expect tab.count(css(".ledge")) == 0 and spire_count(tab) == "1 spire"
 }
 
 test "a ledge that's drawn twice gets one seat, which is counted once" {
   tab = open_two_steps()
   draw(tab, [(200, 0), (200, 200), (50, 200), (200, 200), (50, 200), (0, 900)])
   expect profile_on(tab) == "M200 0L200 200L50 200L200 200L50 200L0 900"
-  expect tab.texts(css("#pad .size")) == ["37%"]
-  expect tab.texts(css(".census tbody tr")) == ["Tower 0 1 0", "1 1 1 1", "2 4 1 4", "3 13 1 13"]
+  expect bud_labels(tab) == ["37%"]
+  expect census_rows(tab) == ["Tower 0 1 0", "1 1 1 1", "2 4 1 4", "3 13 1 13"]
 }
 
 test "a ledge that's gone over twice with an unsteady hand gets one bud, on top" {
@@ -151,9 +151,9 @@ test "a ledge that's gone over twice with an unsteady hand gets one bud, on top"
   tab.click("Bare")
   tab.type("Lean", "0")
   draw(tab, [(200, 0), (200, 200), (50, 200), (200, 203), (50, 206), (0, 900)])
-  expect tab.texts(css(".census h2")) == ["40 spires"]
-  expect tab.texts(css(".census tbody tr")) == ["Tower 0 1 0", "1 1 1 1", "2 4 1 4", "3 13 1 13"]
-  expect tab.texts(css("#pad .size")) == ["37%"] and tab.count(css(".ledge.bare")) == 0
+  expect spire_count(tab) == "40 spires"
+  expect census_rows(tab) == ["Tower 0 1 0", "1 1 1 1", "2 4 1 4", "3 13 1 13"]
+  expect bud_labels(tab) == ["37%"] and tab.count(css(".ledge.bare")) == 0
   expect path_of(tab, ".ledge.cramped") == "M200 200L50 200"
 }
 
@@ -175,7 +175,7 @@ fn slit(reach: Int, height: Int) -> Link {
 test "a ledge with stone 9 above its middle has no headroom, and isn't called too narrow" {
   tab = slit(125, 209).open()
   tab.type("Smallest bud", each("10", "40"))
-  expect tab.texts(css(".census h2")) == ["1 spire"]
+  expect spire_count(tab) == "1 spire"
   expect tab.texts(css("#pad text.cramped")) == ["no headroom"]
   expect (tab.count(css(".ledge.cramped")), tab.count(css(".ledge.bare"))) == (1, 0)
   expect tab.texts(css(".ending"))
@@ -184,20 +184,20 @@ test "a ledge with stone 9 above its middle has no headroom, and isn't called to
 
 test "it buds if the stone is 10 above, or stops short of its middle" {
   tab = each(slit(125, 210), slit(124, 209)).open()
-  expect tab.texts(css(".census h2")) == ["40 spires"] and tab.count(css("#pad .cramped")) == 0
+  expect spire_count(tab) == "40 spires" and tab.count(css("#pad .cramped")) == 0
 }
 
 test "a leaning bud's ledge says so" {
   tab = three_steps.open()
   tab.type("Lean", "17")
-  expect tab.texts(css("#pad .size")) == ["10%, leans", "10%, leans", "10%, leans"]
+  expect bud_labels(tab) == ["10%, leans", "10%, leans", "10%, leans"]
   tab.type("Lean", "80")
-  expect tab.texts(css("#pad .size")) == ["40%, leans", "40%, leans", "33%, leans"]
+  expect bud_labels(tab) == ["40%, leans", "40%, leans", "33%, leans"]
 }
 
 test "the wall cuts off a bud that leans, and not one that stands free" {
   tab = Link { ..two_steps, generations: 2, largest_bud: 30, lean: 50 }.open()
-  expect tab.texts(css("#pad .size")) == ["30%", "20%, leans"] and tab.count(css(".bud")) == 2
+  expect bud_labels(tab) == ["30%", "20%, leans"] and tab.count(css(".bud")) == 2
   expect tab.attribute(css(`[clip-path="url(#outside-wall)"] > .bud`), "transform")
     == "scale(0.01) translate(4000 50000) scale(20)"
   expect path_of(tab, "#outside-wall path").ends_with("Z{path_of(tab, "#outline")}")
@@ -206,7 +206,7 @@ test "the wall cuts off a bud that leans, and not one that stands free" {
 // At 30%, the lower bud's base runs from 80 to 200, and its tip is 450 above that.
 test "the pad's buds are stretched, but not its tower or its labels" {
   tab = Link { ..two_steps, generations: 2, largest_bud: 30, bud_height: 150 }.open()
-  expect profile_on(tab) == two_steps_path and tab.texts(css("#pad .size")) == ["30%", "10%"]
+  expect profile_on(tab) == two_steps_path and bud_labels(tab) == ["30%", "10%"]
   expect path_of(tab, "#pad .mirror").starts_with(two_steps_path)
 
   lower = `.bud[transform="scale(0.01) translate(14000 20000) scale(30)"]`
@@ -249,17 +249,16 @@ test "labels are large enough to read, apart and on the pad, on a phone too" {
 
 test "three steps are offered a Lean of 75%, which is one step for Undo" {
   tab = three_steps.open()
-  expect tab.value("Lean") == "0" and tab.texts(css(".census h2")) == ["1 spire"]
+  expect tab.value("Lean") == "0" and spire_count(tab) == "1 spire"
   tab.click("Let buds lean")
   expect tab.value("Lean") == "75" and not tab.is_visible("Let buds lean")
   expect tab.is_focused(css(".drawing-board footer"))
-  expect tab.texts(css("#pad .size")) == ["33%, leans", "33%, leans", "33%, leans"]
-  expect tab.texts(css(".census h2")) == ["532 spires"]
-  expect tab.texts(css(".census tbody tr"))
-    == ["Tower 0 1 0", "1 3 3 3", "2 27 9 27", "3 216 27 216"]
+  expect bud_labels(tab) == ["33%, leans", "33%, leans", "33%, leans"]
+  expect spire_count(tab) == "532 spires"
+  expect census_rows(tab) == ["Tower 0 1 0", "1 3 3 3", "2 27 9 27", "3 216 27 216"]
 
   tab.click("Undo")
-  expect tab.texts(css(".census h2")) == ["1 spire"] and tab.is_visible("Let buds lean")
+  expect spire_count(tab) == "1 spire" and tab.is_visible("Let buds lean")
 }
 
 // At 66% the buds are 24%, and a third generation would be under 1.5%. At 67% they're 25%.
@@ -285,16 +284,16 @@ test "it isn't made above 75%, even where 75% would give more" {
     lean: 80,
   }.open()
 
-  expect tab.count(css(".census tbody tr")) == 4 and not tab.is_visible("Let buds lean")
+  expect census_rows(tab).size == 4 and not tab.is_visible("Let buds lean")
   tab.type("Lean", "75")
-  expect tab.count(css(".census tbody tr")) == 5
+  expect census_rows(tab).size == 5
 }
 
 test "a ledge with no headroom gets no bud at any Lean, and no offer" {
   tab = slit(125, 209).open()
   for lean in 0..=80 {
     tab.type("Lean", "{lean}")
-    expect tab.texts(css(".census h2")) == ["1 spire"] and not tab.is_visible("Let buds lean")
+    expect spire_count(tab) == "1 spire" and not tab.is_visible("Let buds lean")
   }
 }
 
@@ -313,5 +312,5 @@ test "a first drawing over Bare buds, though its steps are modest" {
   draw(tab, [
     (240, 0), (240, 160), (200, 160), (200, 330), (160, 330), (160, 500), (120, 500), (0, 960),
   ])
-  expect tab.value("Lean") == "75" and tab.texts(css(".census h2")) == ["532 spires"]
+  expect tab.value("Lean") == "75" and spire_count(tab) == "532 spires"
 }

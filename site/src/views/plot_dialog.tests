@@ -2,7 +2,7 @@ import test_tabs { BrowserTab, css, open_tab }
 import ../drawing/lines { Point }
 import ../links { Link, large_buds, tall_leaning_buds }
 import ../rules/samples { Places }
-import ../steps { Edge, draw, edges_of, open_two_steps, path_of, unmatched_edges }
+import ../steps { Edge, draw, edges_of, open_two_steps, path_of, spire_count, unmatched_edges }
 
 with test_tabs
 
@@ -23,13 +23,26 @@ fn values_of(attribute: Str, svg: Str) -> List<Text> {
   svg.split_text(" {attribute}=\"").list()[1..].map(rest => "{rest.cut('"').0}")
 }
 
+// The file from the dialog that's open.
+fn downloaded(tab: BrowserTab) -> Text {
+  tab.click("Download SVG")
+  tab.downloads().last()?.text() else panic("nothing was downloaded")
+}
+
+fn plotted_layers(tab: BrowserTab) -> List<List<Edge>> {
+  tab.click("Plot")
+  downloaded(tab)
+    .split_text("<g ")
+    .list()[1..]
+    .map(layer => edges_of(values_of("d", layer).join("")))
+}
+
 test "the file has each line that can be seen, in millimeters, and none under the buds" {
   tab = open_block()
   expect tab.texts(css("#plot-totals")) == ["4 strokes, 1.0 m of line"]
   previewed = path_of(tab, "dialog path:first-child") + path_of(tab, "dialog path:last-child")
-  tab.click("Download SVG")
 
-  svg = tab.downloads()[0].text()
+  svg = downloaded(tab)
   expect values_of("d", svg) == [
     "M52.5 59.5L30 59.5L30 282L180 282L180 59.5L157.5 59.5",
     "M127.5 59.5L105 59.5L82.5 59.5",
@@ -51,8 +64,7 @@ test "the paper and the colors reach the file, and are kept when the dialog is c
 
   tab.click("Plot")
   expect tab.texts(css("#plot-totals")) == ["4 strokes, 1.4 m of line"]
-  tab.click("Download SVG")
-  svg = tab.downloads()[0].text()
+  svg = downloaded(tab)
   expect values_of("width", svg) == ["297mm"] and values_of("stroke", svg) == ["#1f1a17", "#b4381f"]
 }
 
@@ -69,10 +81,9 @@ test "a crowded cluster with nearly the most corners is plotted within the margi
   }
 
   tab = Link { corners: corners + [(0, 1000)], largest_bud: 60 }.open()
-  expect tab.texts(css(".census h2")) == ["1,885 spires"]
+  expect spire_count(tab) == "1,885 spires"
   tab.click("Plot")
-  tab.click("Download SVG")
-  svg = tab.downloads()[0].text()
+  svg = downloaded(tab)
   expect values_of("viewBox", svg) == ["0 0 210 297"]
   for path in values_of("d", svg) {
     for point in path[1..].split('L') {
@@ -88,12 +99,9 @@ test "each layer of the file is its own mirror image, though buds cross the cent
   tab.click("Lotus")
   tab.type("Largest bud", "60")
   tab.type("Generations", "4")
-  expect tab.texts(css(".census h2")) == ["763 spires"]
-  tab.click("Plot")
-  tab.click("Download SVG")
+  expect spire_count(tab) == "763 spires"
 
-  svg = tab.downloads()[0].text()
-  layers = svg.split_text("<g ").list()[1..].map(layer => values_of("d", layer).join(""))
+  layers = plotted_layers(tab)
   expect layers.map(layer => Int(unmatched_edges(layer, axis: 105).size)) == [0, 0, 0, 0, 0]
   expect layers.all(layer => not layer.is_empty())
 }
@@ -109,28 +117,17 @@ const narrow_step = Link {
 test "a leaning bud is plotted only outside the tower, which keeps its whole outline" {
   tab = narrow_step.open()
   tab.type("Lean", "75")
-  expect tab.texts(css(".census h2")) == ["3 spires"]
+  expect spire_count(tab) == "3 spires"
   tab.click("Ink")
   expect edges_of(path_of(tab, ".penwork path:last-child")) == edges_of(
     "M200 200L200 280L184 280L184 440L160 500M-200 200L-200 280L-184 280L-184 440L-160 500"
   )
 
-  tab.click("Plot")
-  tab.click("Download SVG")
-  svg = tab.downloads()[0].text()
-  layers = svg.split_text("<g ").list()[1..].map(layer => edges_of(values_of("d", layer).join("")))
   tower = "M158.4 282L158.4 228.6L147.72 228.6L147.72 121.8L105 15"
     + "L62.28 121.8L62.28 228.6L51.6 228.6L51.6 282L158.4 282"
   buds = "M158.4 228.6L158.4 207.24L154.13 207.24L154.13 164.52L147.72 148.5"
     + "M51.6 228.6L51.6 207.24L55.87 207.24L55.87 164.52L62.28 148.5"
-  expect layers == [edges_of(tower), edges_of(buds)]
-}
-
-fn plotted_layers(tab: BrowserTab) -> List<List<Edge>> {
-  tab.click("Plot")
-  tab.click("Download SVG")
-  svg = tab.downloads().last()?.text() else panic("nothing was downloaded")
-  svg.split_text("<g ").list()[1..].map(layer => edges_of(values_of("d", layer).join("")))
+  expect plotted_layers(tab) == [edges_of(tower), edges_of(buds)]
 }
 
 // The line and its mirror image, where they'd be on A4 in a drawing that's 1,000 tall.

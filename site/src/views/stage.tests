@@ -5,7 +5,10 @@ import ../drawing/lines { Point, path_data }
 import ../links { Link, large_buds, tall_leaning_buds, two_steps }
 import ../rules/cluster { grow }
 import ../rules/presets { Preset }
-import ../steps { begin_drawing, draw, edges_of, open_two_steps, path_of, unmatched_edges }
+import ../steps {
+  begin_drawing, bud_labels, census_rows, draw, edges_of, open_two_steps, path_of, spire_count,
+  unmatched_edges,
+}
 
 with test_tabs
 
@@ -92,9 +95,9 @@ const overlapping = Link {
 
 test "in ink, buds that overlap stop at the center line, and where their feet touch is one line" {
   tab = overlapping.open()
-  expect tab.texts(css(".census tbody tr")) == ["Tower 0 1 0", "1 1 0 1"]
+  expect census_rows(tab) == ["Tower 0 1 0", "1 1 0 1"]
   tab.click("Ink")
-  buds = path_of(tab, ".penwork path:last-child")
+  buds = edges_of(path_of(tab, ".penwork path:last-child"))
   expect unmatched_edges(buds, axis: 0) == []
 
   outline = "M0 600L120 600L120 660L264 720L264 732L180 900L132 960L60 960L60 1020M60 960L0 960"
@@ -102,7 +105,7 @@ test "in ink, buds that overlap stop at the center line, and where their feet to
   courses = "M-120 660L120 660M-264 720L264 720"
   outer_rib = "M87 600L87 660L151.8 720L151.8 732L114 900L92.4 960"
   inner_rib = "M33 600L33 660L0 690.56M0 873.33L6 900L27.6 960"
-  expect edges_of(buds).filter(((from, to)) => from.0 >= 0 or to.0 > 0)
+  expect buds.filter(((from, to)) => from.0 >= 0 or to.0 > 0)
     == edges_of(outline + feet + courses + outer_rib + inner_rib)
 }
 
@@ -123,7 +126,7 @@ test "in ink, a slope hides a leaning bud's base, but the front bud shows whole"
   }.open()
 
   tab.type("Lean", "75")
-  expect tab.texts(css(".census h2")) == ["4 spires"]
+  expect spire_count(tab) == "4 spires"
   tab.click("Ink")
 
   right = "M200 200L200 280L184 288L184 440L160 500"
@@ -165,9 +168,9 @@ test "in stone, buds are stretched from their bases, and carry their own buds up
 
 test "a bud stops short of its parent's height, and the others get the full Bud height" {
   tab = large_buds.open()
-  expect tab.value("Bud height") == "200" and tab.texts(css("#pad .size")) == ["60%", "30%"]
+  expect tab.value("Bud height") == "200" and bud_labels(tab) == ["60%", "30%"]
   spires = spires_in_stone(tab)
-  expect tab.texts(css(".census h2")) == ["21 spires"] and spires.has(upright(140.0, 200.0, 1196.0))
+  expect spire_count(tab) == "21 spires" and spires.has(upright(140.0, 200.0, 1196.0))
   expect spires.has(upright(224.0, 399.2, 1119.2)) and spires.has(upright(50.0, 500.0, 1100.0))
 
   tab.click("Copy link")
@@ -205,7 +208,7 @@ test "a stretched bud's slope still buds, though it's now steeper than is allowe
   }.open()
 
   spires = spires_in_stone(tab)
-  expect spires.size == 13 and tab.texts(css(".census h2")) == ["13 spires"]
+  expect spires.size == 13 and spire_count(tab) == "13 spires"
   expect spires.has(upright(140.0, 200.0, 800.0)) and spires.has(upright(182.0, 320.0, 500.0))
 }
 
