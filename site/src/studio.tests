@@ -42,7 +42,7 @@ test "looking at a link doesn't cost someone their own tower" {
   expect profile_on(tab) == two_steps_path
 }
 
-test "nor does comparing the two by Undo and Redo" {
+test "comparing a link's tower with their own, by Undo and Redo, doesn't cost someone their own" {
   tab = open_two_steps()
   tab.visit(cone.address())
   tab.click("Undo")
@@ -63,7 +63,7 @@ type Move = undo | redo | change
 
 // The towers are told apart by their steepest ledge, which is 45° in the person's own and 30° in
 // the link's. Each change makes one that there hasn't been before.
-test "their own tower is kept until they make a change, and a reload shows what was shown" {
+test "someone's own tower is kept until they make a change, and a reload shows what was shown" {
   set_time_limit(120s)
   tab = open_blank_tab()
   tab.store(:local, "tower", saved_cone(45))

@@ -38,7 +38,7 @@ test "the nearest spire shows on the right, and its twin on the left" (
   check_coats(tower_through(seeds), growth)
 }
 
-test "the same holds where a right bud's own bud stands left of the axis, and reaches back" {
+test "the nearest spire shows where a right bud's bud stands left of the axis, and reaches back" {
   eaved = profile_of([(50, 0), (340, 200), (120, 200), (120, 600), (0, 600)])
   expect coats_of(back_to_front(grow(eaved, sides_only)), eaved).any(coat => coat.half == :left)
   check_coats(eaved, Growth { ..sides_only, bud_height: each(100, 200) })

@@ -53,18 +53,22 @@ test "ink is on just what can be seen, and only once" (seeds: List<Corner>, has_
   check_ink(tower_through(seeds.first_items(6)), Growth { ..sides_only, grade: 60, has_front_buds })
 }
 
-test "the same holds for any settings" (seeds: List<Corner>, growth: Growth, is_carved: Bool) {
+test "ink is on just what can be seen, at any settings" (
+  seeds: List<Corner>,
+  growth: Growth,
+  is_carved: Bool,
+) {
   set_time_limit(120s)
   check_ink(tower_through(seeds), growth, is_carved)
 }
 
-test "the same holds for the towers to start from, as the page shows them" {
+test "ink is on just what can be seen of the towers to start from, as the page shows them" {
   set_time_limit(120s)
   design = Preset.all[each(0..Preset.all.size)].design()
   check_ink(design.profile, design.settings.growth())
 }
 
-test "the same holds for every way that a few corners can double back" {
+test "ink is on just what can be seen, however a few corners double back" {
   set_time_limit(120s)
   growth = Growth {
     ..sides_only,
@@ -78,18 +82,18 @@ test "the same holds for every way that a few corners can double back" {
   for profile in small_towers(3) { check_ink(profile, growth, is_carved) }
 }
 
-test "the same holds where buds of two parents are in one place" {
+test "ink is on just what can be seen, where buds of two parents are in one place" {
   check_ink(meeting_cousins(), Growth { ..sides_only, sizes: Sizes { smallest: 40, largest: 40 } })
 }
 
-test "the same holds where two dots touch, with the pen lifted between them" {
+test "ink is on just what can be seen, where two dots touch, with the pen lifted between them" {
   pinched = profile_of([
     (139, 0), (97, 1), (0, 1), (217, 1), (0, 1), (194, 90), (112, 90), (0, 630), (0, 900),
   ])
   check_ink(pinched, Growth { ..sides_only, sizes: Sizes { smallest: 5, largest: 48 } }, false)
 }
 
-test "the same holds where four generations of large buds reach across the center line" {
+test "ink is on just what can be seen, where four generations of large buds cross the axis" {
   set_time_limit(120s)
   sizes = Sizes { smallest: 10, largest: 60 }
   check_ink(Preset.lotus.profile(), Growth {
@@ -100,12 +104,12 @@ test "the same holds where four generations of large buds reach across the cente
   })
 }
 
-test "the same holds where the point of a very flat eave only just misses a line" {
+test "ink is on just what can be seen, where a very flat eave's point only just misses a line" {
   flared = profile_of([(126, 0), (345, 1), (97, 1), (205, 810), (97, 810), (221, 900), (0, 900)])
   check_ink(flared, Growth { ..sides_only, grade: 60, has_front_buds: true })
 }
 
-test "the same holds where a line goes behind an edge that's almost parallel to it" {
+test "ink is on just what can be seen, where a line goes behind an almost parallel edge" {
   leaning = profile_of([(187, 0), (264, 1), (291, 270), (27, 270), (0, 540), (0, 900)])
   check_ink(leaning, Growth { ..sides_only, grade: 60 })
 }
@@ -119,7 +123,7 @@ const leaning_sides = Growth {
 }
 
 // Generated settings mostly have little Lean.
-test "the same holds for any tower whose buds lean far" (
+test "ink is on just what can be seen of any tower whose buds lean far" (
   seeds: List<Corner>,
   has_front_buds: Bool,
 ) {
@@ -132,7 +136,7 @@ test "the same holds for any tower whose buds lean far" (
   })
 }
 
-test "the same holds on three steps, where leaning buds' walls are in line with each other" {
+test "ink is on just what can be seen, where leaning buds' walls are in line with each other" {
   set_time_limit(120s)
   check_ink(three_steps(), Growth {
     ..leaning_sides,
@@ -173,7 +177,7 @@ test "ink is on just what can be seen of any tower's stretched buds, leaning or 
   }
 }
 
-test "the same holds for stretched buds on every way that a few corners can double back" {
+test "ink is on just what can be seen of stretched buds, however a few corners double back" {
   set_time_limit(120s)
   growth = Growth {
     ..sides_only,
@@ -187,7 +191,7 @@ test "the same holds for stretched buds on every way that a few corners can doub
   for profile in small_towers(3) { check_ink(profile, growth) }
 }
 
-test "the same holds for stretched buds on the towers to start from" {
+test "ink is on just what can be seen of stretched buds on the towers to start from" {
   set_time_limit(120s)
   design = Preset.all[each(0..Preset.all.size)].design()
   check_ink(design.profile, Growth { ..design.settings.growth(), bud_height: 173 })

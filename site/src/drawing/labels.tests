@@ -17,7 +17,7 @@ test "every label is on the pad, and clear of the next" (ledges: List<Height>) {
   check_spread(ledges.map(height => Int(height)).sorted())
 }
 
-test "the same holds for the most ledges that an outline can have" {
+test "labels are on the pad and apart, with the most ledges that an outline can have" {
   first = each(0, 850)
   check_spread(List.filled_by(150, i => first + i))
 }

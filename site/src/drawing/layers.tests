@@ -24,7 +24,7 @@ test "buds that lean on the left or right are behind their parent, with the lowe
 }
 
 // The lower bud stands free, and the upper one leans.
-test "all that grows on such a bud goes behind with it, and no further back than its parent" {
+test "all that grows on a leaning bud goes behind with it, and no further back than its parent" {
   growth = Growth { ..sides_only, sizes: Sizes { smallest: 10, largest: 30 }, lean: 50 }
   on_right = back_to_front(grow(two_steps(), growth)).filter(layer => layer.x >= 0.0)
   expect on_right.map(layer => "{layer.generation}:{layer.x}")

@@ -74,6 +74,6 @@ test "the outline is just where the stone meets the sky" (seeds: List<Corner>) {
   check_outline(tower_through(seeds))
 }
 
-test "the same holds for every way that a few corners can double back" {
+test "the outline is where stone meets sky, however a few corners double back" {
   for profile in small_towers(4) { check_outline(profile) }
 }

@@ -44,7 +44,7 @@ test "tracing a wall changes nothing, though the hand is a little off the ledge'
   expect shape_of(traced) == shape_of(linked(one_step)) and spires_of(traced) == 11
 }
 
-test "a stroke that's further from the corner is joined to the outline 12 units off" {
+test "a stroke that's far from a ledge's corner is joined to the outline 12 units off" {
   expect drawn_on(linked(one_step), [(150, 300), (150, 500)]).profile.corners
     == corners_at([(200, 0), (200, 288), (150, 300), (150, 500), (180, 512), (180, 600), (0, 900)])
 }
@@ -208,11 +208,11 @@ test "any roof that sags by up to 50 is level with its outer end, and is the top
   expect roofed.profile.corners.filter(corner => corner.y >= y) == corners_at([(x, y), (0, y)])
 }
 
-test "a stroke that rises further from the axis is no roof" (manner: Manner) {
+test "a stroke that rises by more than 50 from the axis is no roof" (manner: Manner) {
   expect shape_of(on_bare(manner.draw([(145, 500), (0, 449)]))).last() == (0, 900)
 }
 
-test "nor is a short wall from a ledge by the axis to the next" (manner: Manner) {
+test "a short wall from a ledge by the axis to the next is no roof" (manner: Manner) {
   necked = "1.3.10.40.30.1.1.200.0.100.500.5.500.60.540.20.540.0.700"
   expect shape_after(necked, manner.draw([(5, 500), (60, 540)])) == shape_of(linked(necked))
 }
@@ -301,7 +301,7 @@ test "a low dome that's drawn across both halves has one of them made the top" {
   expect top_after([(-60, 530), (0, 600), (120, 570)]) == ([(130, 558), (120, 570), (0, 600)], 40)
 }
 
-test "so has one whose top is off the axis" {
+test "a dome whose top is off the axis has one of its halves made the top" {
   expect top_after([(-150, 500), (20, 600), (170, 570)]).0 == [(130, 558), (170, 570), (0, 600)]
   expect top_after([(-100, 540), (-40, 615), (0, 600), (170, 570)]).0
     == [(130, 558), (170, 570), (0, 600)]
@@ -348,7 +348,7 @@ test "tracing any wall of the towers to start from keeps their ledges" (manner: 
   for preset in Preset.all { expect_ledges_to_outlast_tracing(preset.design(), manner) }
 }
 
-test "so does tracing an overhang that's all but level" (manner: Manner) {
+test "tracing an overhang that's all but level keeps its ledges" (manner: Manner) {
   slit = "1.3.10.40.30.1.1.200.0.200.200.50.200.150.206.100.206.0.900"
   expect_ledges_to_outlast_tracing(linked(slit), manner)
 }

@@ -72,6 +72,6 @@ test "the ledges are those of the plain model" (seeds: List<Corner>, grade: Grad
   check_ledges(tower_through(seeds), grade)
 }
 
-test "the same holds for every way that a few corners can double back" {
+test "the ledges are those of the plain model, however a few corners double back" {
   for tower in small_towers(4) { check_ledges(tower, 50) }
 }

@@ -82,18 +82,23 @@ test "the seats are those of the plain model" (
   check_seats(tower_through(seeds), grade, sizes, lean)
 }
 
-test "the same holds for every way that a few corners can double back" {
+test "the seats are those of the plain model, however a few corners double back" {
   sizes = each(Sizes { smallest: 5, largest: 10 }, Sizes { smallest: 30, largest: 60 })
   lean = each(0, 75)
   for tower in small_towers(4) { check_seats(tower, 50, sizes, lean) }
 }
 
-test "the same holds among slits" (seeds: List<Corner>, grade: Grade, sizes: Sizes, lean: Lean) {
+test "the seats are those of the plain model among slits" (
+  seeds: List<Corner>,
+  grade: Grade,
+  sizes: Sizes,
+  lean: Lean,
+) {
   check_seats(slit_tower(seeds), grade, sizes)
   check_seats(slit_tower(seeds), grade, sizes, lean)
 }
 
-test "the same holds for each eave that's close to a level or sloping ledge's middle" {
+test "the seats are those of the plain model under each eave that's close to a ledge's middle" {
   (inner, rise) = (each(40, 41), each(0, 1, 7, 20))
   for wall in 0..=11 {
     for eave_rise in 0..=12 {

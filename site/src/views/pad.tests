@@ -98,7 +98,7 @@ test "someone who draws both halves gets one of them, mirrored" {
   expect profile_on(tab) == "M180 0L120 400L0 800"
 }
 
-test "so does someone who ends the second half higher than they began the first" {
+test "one half is kept even if the second ends higher than the first began" {
   tab = open_two_steps()
   draw(tab, [(-150, 20), (-90, 400), (0, 800), (120, 400), (180, 40)])
   expect profile_on(tab) == "M200 0L200 28L180 40L120 400L0 800"
@@ -182,7 +182,7 @@ test "a ledge with stone 9 above its middle has no headroom, and isn't called to
     == ["No ledge has room for a bud. Open up one that has no headroom, or draw another."]
 }
 
-test "it buds if the stone is 10 above, or stops short of its middle" {
+test "a ledge buds if the stone is 10 above its middle, or stops short of that" {
   tab = each(slit(125, 210), slit(124, 209)).open()
   expect spire_count(tab) == "40 spires" and tab.count(css("#pad .cramped")) == 0
 }
@@ -215,7 +215,7 @@ test "the pad's buds are stretched, but not its tower or its labels" {
 }
 
 // At 60% and 30%, these tips are 1,196 and 1,100 above the ground.
-test "a bud on the pad stops short of the tower's height too" {
+test "a bud on the pad stops short of the tower's height" {
   tab = large_buds.open()
   lower = `.bud[transform="scale(0.01) translate(14000 20000) scale(60)"]`
   upper = `.bud[transform="scale(0.01) translate(5000 50000) scale(30)"]`
@@ -262,7 +262,7 @@ test "three steps are offered a Lean of 75%, which is one step for Undo" {
 }
 
 // At 66% the buds are 24%, and a third generation would be under 1.5%. At 67% they're 25%.
-test "the offer stands only while 75% would give more generations" {
+test "leaning is offered only while 75% would give more generations" {
   tab = three_steps.open()
   for (lean, is_offered) in [(17, true), (67, false), (66, true)] {
     tab.type("Lean", "{lean}")
@@ -274,7 +274,7 @@ test "the offer stands only while 75% would give more generations" {
 }
 
 // At 80% a fourth generation would be too many. At 75% much of it is too small to be grown.
-test "it isn't made above 75%, even where 75% would give more" {
+test "leaning isn't offered above 75%, even where 75% would give more" {
   tab = Link {
     corners: [
       (240, 0), (240, 160), (190, 160), (190, 330), (150, 330), (150, 500), (110, 500), (0, 960),
@@ -297,7 +297,7 @@ test "a ledge with no headroom gets no bud at any Lean, and no offer" {
   }
 }
 
-test "the pad stays put as the offer comes and goes" {
+test "the pad stays put as the offer of leaning comes and goes" {
   tab = three_steps.open()
   tab.resize(each(320, 390, 820, 1280, 2400), 1000)  // It's tall, so that the click needn't scroll.
   (pad, button) = (tab.bounding_box(css("#pad")), tab.bounding_box("Let buds lean"))

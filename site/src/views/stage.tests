@@ -43,7 +43,7 @@ test "a printout has only the elevation, and all of it even after zooming in" {
   expect tab.bounding_box(css("#elevation")) == tab.bounding_box(css(".stage"))
 }
 
-test "in ink, the courses and ribs are drawn too" {
+test "in ink, the courses and ribs are drawn" {
   tab = open_two_steps()
   tab.type("Generations", "0")
   tab.click("Ink")
@@ -177,7 +177,7 @@ test "a bud stops short of its parent's height, and the others get the full Bud 
   expect tab.copied()?.ends_with("?tower={large_buds.code()}") == true
 }
 
-test "ink has those tips too, and so does a printout" {
+test "in ink and in a printout, a held-back bud and the buds on it have their tips in place" {
   tab = large_buds.open()
   tab.click("Ink")
   tab.set_printing(each(false, true))
@@ -186,7 +186,7 @@ test "ink has those tips too, and so does a printout" {
   expect path_of(tab, ".penwork path:nth-child(3)").contains("224 1119.2")
 }
 
-test "it stops at the highest whole percent that leaves it shorter" {
+test "a bud stops at the highest whole percent that leaves it shorter than its parent" {
   tab = large_buds.open()
   (slider, amount, tip) = each(
     ("Bud height", 167, 1196.0),
@@ -232,7 +232,7 @@ test "the frame takes in the tip of a stretched bud, in stone and in ink" {
   expect path_of(tab, ".penwork path:nth-child(2)").contains("L80.8 1133.6")
 }
 
-test "so does a printout of either" {
+test "a printout of stone or ink takes in the tip of a stretched bud" {
   set_time_limit(120s)
   tab = tall_leaning_buds.open()
   (button, work) = each(("Stone", ".stonework"), ("Ink", ".penwork"))
