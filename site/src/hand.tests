@@ -84,14 +84,44 @@ test "the keys pick, move, add and remove corners, but can't remove the foot" {
   expect profile_on(tab) == "M180 0L190 104L80 200L80 500L40 500L0 1000"
 }
 
-test "the keys can put a corner wherever a mouse can, down to one unit each way" {
+// A tower of three corners, with the middle one picked.
+fn open_bend() -> BrowserTab {
   tab = open_corners_of([(200, 0), (100, 300), (0, 900)])
   for _ in 0..2 { tab.press_in(css("#pad"), "pageup") }
 
+  tab
+}
+
+test "the keys can put a corner wherever a mouse can, down to one unit each way" {
+  tab = open_bend()
   for (key, x, y) in [("left", 99, 300), ("up", 99, 301), ("right", 100, 301), ("down", 100, 300)] {
     tab.press("alt+{key}")
     expect profile_on(tab) == "M200 0L{x} {y}L0 900"
   }
+}
+
+test "each press of an arrow key is a step for Undo, which holds 200" {
+  set_time_limit(120s)
+  tab = open_bend()
+  for _ in 0..205 { tab.press("alt+up") }
+
+  expect profile_on(tab) == "M200 0L100 505L0 900"
+  for _ in 0..199 { tab.press("ctrl+z") }
+
+  tab.click("Undo")
+  expect profile_on(tab) == "M200 0L100 305L0 900" and tab.is_disabled("Undo")
+}
+
+test "the keys can't remove the tip, and add a corner below it" {
+  tab = open_bend()
+  tab.press("pageup")
+  tab.press("backspace")
+  expect profile_on(tab) == "M200 0L100 300L0 900"
+  tab.press("enter")
+  expect profile_on(tab) == "M200 0L100 300L50 600L0 900"
+  tab.press("pagedown")
+  tab.press("backspace")
+  expect profile_on(tab) == "M200 0L50 600L0 900"
 }
 
 test "keys do nothing in the middle of a drag" {

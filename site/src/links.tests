@@ -58,6 +58,13 @@ pub const large_buds = Link {
   is_carved: false,
 }
 
+// Its buds of 60% and 55% are held back to 166% and 181%.
+pub const two_held_back = Link {
+  ..large_buds,
+  corners: [(100, 0), (200, 200), (80, 200), (130, 500), (20, 500), (0, 1000)],
+  generations: 1,
+}
+
 expect cone.code() == "1.3.10.40.30.1.1.200.0.0.900"
 expect Link { ..cone, lean: 75 }.code() == "2.75.3.10.40.30.1.1.200.0.0.900"
 expect large_buds.code() == "3.200.0.2.10.60.30.0.0.100.0.200.200.80.200.80.500.20.500.0.1000"

@@ -295,6 +295,12 @@ fn top_after(trail: [(Int, Int)]) -> (Places, Int) {
   (shape_of(design)[4..].list(), spires_of(design))
 }
 
+test "a sagging roof is level if it rises by 7 on the way, and keeps a rise of 8" {
+  (waver, roof) = each((507, [(0, 500)].list()), (508, [(70, 508), (0, 508)].list()))
+  trail: Places = [(145, 500), (70, waver), (0, 470)]
+  expect top_after(each(trail, trail.reversed())) == ([(145, 488), (145, 500)].list() + roof, 40)
+}
+
 test "a low dome that's drawn across both halves has one of them made the top" {
   expect top_after([(-150, 540), (-80, 585), (0, 600), (100, 585), (170, 570)])
     == ([(130, 558), (170, 570), (0, 600)], 40)
@@ -327,6 +333,12 @@ test "any low top that's drawn across both halves is just what one half alone wo
 
 test "a stroke that only overshoots the axis has its tip where it ends" (manner: Manner) {
   expect on_bare(manner.draw([(150, 500), (-20, 560)])).profile.height() == 560
+}
+
+test "a stroke that ends 50 past the axis only overshoots, and one that ends 51 past is a half" {
+  (end, tip) = each((-50, 540), (-51, 529))
+  trail: Places = [(150, 500), (end, 540)]
+  expect top_after(each(trail, trail.reversed())) == ([(145, 488), (150, 500), (0, tip)], 40)
 }
 
 test "a mast between the two halves is kept, though it's a little off the axis" (manner: Manner) {

@@ -1,8 +1,8 @@
 import test_tabs { css, open_tab }
-import ../links { Link, large_buds, three_steps, two_steps }
+import ../links { Link, large_buds, three_steps, two_held_back, two_steps }
 import ../steps {
-  begin_drawing, bud_labels, census_rows, draw, open_two_steps, path_of, point_on_pad, profile_on,
-  spire_count, two_steps_outline, two_steps_path,
+  begin_drawing, bud_labels, census_rows, draw, open_two_steps, path_of, path_through, point_on_pad,
+  profile_on, spire_count, two_steps_outline, two_steps_path,
 }
 
 with test_tabs
@@ -83,6 +83,27 @@ test "a stroke that would leave no tower is explained, and changes nothing" {
   draw(tab, [(200, 0), (0, 50)])
   expect tab.is_visible("That would leave almost no tower. End the line higher up.")
   expect profile_on(tab) == two_steps_path
+}
+
+test "a foot that's 9 from the center line is refused and explained, and one that's 10 isn't" {
+  tab = open_tab("/")
+  tab.click("Bare")
+  bare = profile_on(tab)
+  advice = "The tower needs a foot to stand on. Start further from the center line."
+  expect not tab.is_visible(advice)
+  draw(tab, [(9, 0), (100, 200)])
+  expect profile_on(tab) == bare and tab.is_visible(advice)
+
+  draw(tab, [(10, 0), (100, 200)])
+  expect profile_on(tab).starts_with("M10 0L100 200L182 212L174 302L")
+}
+
+test "a stroke that would take the outline past 300 corners is explained, and changes nothing" {
+  corners = List.filled_by(299, i => (100, 3 * i)) + [(0, 1000)]
+  tab = Link { corners }.open()
+  draw(tab, [(150, 920), (150, 960)])
+  expect profile_on(tab) == path_through(corners)
+  expect tab.is_visible("The outline can't hold more corners. Redraw a busy stretch more simply.")
 }
 
 test "a stroke that first runs out along the ground makes a foot of that whole width" {
@@ -220,6 +241,15 @@ test "a bud on the pad stops short of the tower's height" {
   lower = `.bud[transform="scale(0.01) translate(14000 20000) scale(60)"]`
   upper = `.bud[transform="scale(0.01) translate(5000 50000) scale(30)"]`
   expect path_of(tab, lower).contains("L0 1660L") and path_of(tab, upper).contains("L0 2000L")
+}
+
+// At 60% and 55%, these tips are 1,196 and 1,495.5 above the ground.
+test "two buds on the pad are held back by different amounts" {
+  tab = two_held_back.open()
+  expect spire_count(tab) == "5 spires" and bud_labels(tab) == ["60%", "55%"]
+  lower = `.bud[transform="scale(0.01) translate(14000 20000) scale(60)"]`
+  upper = `.bud[transform="scale(0.01) translate(7500 50000) scale(55)"]`
+  expect path_of(tab, lower).contains("L0 1660L") and path_of(tab, upper).contains("L0 1810L")
 }
 
 // Four steps are 12 apart at the pad's edge, and just above them is a slit.

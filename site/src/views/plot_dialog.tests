@@ -29,12 +29,13 @@ fn downloaded(tab: BrowserTab) -> Text {
   tab.downloads().last()?.text() else panic("nothing was downloaded")
 }
 
+fn layers_of(svg: Str) -> List<List<Edge>> {
+  svg.split_text("<g ").list()[1..].map(layer => edges_of(values_of("d", layer).join("")))
+}
+
 fn plotted_layers(tab: BrowserTab) -> List<List<Edge>> {
   tab.click("Plot")
-  downloaded(tab)
-    .split_text("<g ")
-    .list()[1..]
-    .map(layer => edges_of(values_of("d", layer).join("")))
+  layers_of(downloaded(tab))
 }
 
 test "the file has each line that can be seen, in millimeters, and none under the buds" {
@@ -66,6 +67,37 @@ test "the paper and the colors reach the file, and are kept when the dialog is c
   expect tab.texts(css("#plot-totals")) == ["4 strokes, 1.4 m of line"]
   svg = downloaded(tab)
   expect values_of("width", svg) == ["297mm"] and values_of("stroke", svg) == ["#1f1a17", "#b4381f"]
+}
+
+test "on US Letter, the drawing is centered between the top and bottom margins" {
+  tab = open_block()
+  tab.type("Paper", "US Letter")
+  expect tab.texts(css("#plot-totals")) == ["4 strokes, 0.9 m of line"]
+  svg = downloaded(tab)
+  expect svg.contains(`width="215.9mm" height="279.4mm"`)
+
+  [tower, buds] = layers_of(svg) else panic("there are two generations")
+  expect tower.has(((3789, 26440), (17801, 26440)))
+  expect buds.map(((a, b)) => min(a.1, b.1)).min() == 1500
+}
+
+test "each of five generations has a layer with its own name and color" {
+  corners: Places = [(100, 0), (200, 200), (80, 200), (0, 1000)]
+  tab = Link {
+    corners,
+    generations: 4,
+    largest_bud: 60,
+    has_front_buds: false,
+    is_carved: false,
+  }.open()
+
+  expect spire_count(tab) == "31 spires"
+  tab.click("Plot")
+  tab.click("A color for each generation")
+  svg = downloaded(tab)
+  expect values_of("inkscape:label", svg)
+    == ["1 Tower", "2 Generation 1", "3 Generation 2", "4 Generation 3", "5 Generation 4"]
+  expect values_of("stroke", svg) == ["#1f1a17", "#b4381f", "#1f4e9c", "#b97800", "#2c7a3f"]
 }
 
 // Four wide, jagged tiers on a tiny foot make 1 + 12 + 144 + 1,728 spires that nearly all overlap.

@@ -2,7 +2,7 @@ import test_tabs { BrowserTab, css, open_tab, wait }
 import ../drawing/hidden_lines { visible_lines }
 import ../drawing/layers { back_to_front }
 import ../drawing/lines { Point, path_data }
-import ../links { Link, large_buds, tall_leaning_buds, two_steps }
+import ../links { Link, large_buds, tall_leaning_buds, two_held_back, two_steps }
 import ../rules/cluster { grow }
 import ../rules/presets { Preset }
 import ../steps {
@@ -184,6 +184,17 @@ test "in ink and in a printout, a held-back bud and the buds on it have their ti
   expect tab.attribute(css("#elevation"), "viewBox")?.contains(" -1236 ") == true
   expect path_of(tab, ".penwork path:nth-child(2)").contains("140 1196")
   expect path_of(tab, ".penwork path:nth-child(3)").contains("224 1119.2")
+}
+
+test "two buds are held back by different amounts, in stone and in ink" {
+  tab = two_held_back.open()
+  spires = spires_in_stone(tab)
+  expect spires.size == 5
+  expect spires.has(upright(140.0, 200.0, 1196.0)) and spires.has(upright(75.0, 500.0, 1495.5))
+
+  tab.click("Ink")
+  buds = path_of(tab, ".penwork path:last-child")
+  expect buds.contains("L140 1196L") and buds.contains("L75 1495.5L")
 }
 
 test "a bud stops at the highest whole percent that leaves it shorter than its parent" {
