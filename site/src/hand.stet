@@ -2,7 +2,7 @@
 // picked. It turns presses, drags and keys into changes for the studio.
 import ./rules/corner_edits { can_remove_corner, hold_at }
 import ./rules/profile { Corner }
-import ./rules/redraw { snap }
+import ./rules/snapping { axis_snap }
 import ./rules/stroke { Spot }
 import ./studio
 
@@ -75,7 +75,7 @@ pub fn drag(pointer: Int, spot: Spot) {
   x = held.x + outward
 
   // A corner by the axis is on both halves at once, so it can be pulled out into either.
-  has_changed_half = held.x <= snap and x < -snap
+  has_changed_half = held.x <= axis_snap and x < -axis_snap
   to = Corner(if has_changed_half { -x } else { x }, held.y + spot.y - start.y)
   match studio.pending {
     some(:stroke(trail)) => studio.preview(:stroke(trail + [spot]))

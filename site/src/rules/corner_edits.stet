@@ -1,6 +1,6 @@
 // Exact changes to a profile, one corner at a time.
+import ./geometry { distance, distance_to_edge }
 import ./profile { Corner, Profile, max_height, min_foot, min_height }
-import ./stroke { distance, distance_to_edge }
 
 // What a press on the outline has hold of. An edge is known by the corner that it leads up to.
 pub type Hold = corner(Int) | edge(Int)

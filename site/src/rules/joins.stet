@@ -1,7 +1,8 @@
 // A hand is never exact, so a stroke that ends by a ledge's corner is taken to end at that corner.
+import ./geometry { squared_distance }
 import ./ledges { Grade, Ledge, find_ledges, is_gentle, is_ledge_of }
 import ./profile { Corner, Profile, max_height }
-import ./redraw { join_gap, snap }
+import ./snapping { axis_snap, ground_snap }
 
 // How far an end may be from the corner, in a straight line.
 const near = 12
@@ -35,7 +36,7 @@ fn ledge_left(start: Corner, profile: Profile, grade: Grade) -> Ledge? {
     }
   }
 
-  if start.y <= join_gap { return none }
+  if start.y <= ground_snap { return none }
   near_ones = find_ledges(profile, grade).filter(ledge => is_near(start, ledge.inner))
   near_ones.min_by(ledge => (squared_distance(start, ledge.inner), -ledge.last))
 }
@@ -49,7 +50,7 @@ fn ledge_reached(end: Corner, profile: Profile, grade: Grade) -> Ledge? {
     }
   }
 
-  if end.y <= join_gap or end.x <= snap { return none }
+  if end.y <= ground_snap or end.x <= axis_snap { return none }
   near_ones = find_ledges(profile, grade).filter(ledge => is_near(end, ledge.outer))
   near_ones.min_by(ledge => squared_distance(end, ledge.outer))
 }
@@ -98,7 +99,7 @@ pub fn fitted(drawn: [Corner], profile: Profile, grade: Grade) -> List<Corner> {
 
   // A level roof stays level, so all of it goes to the ledge's height.
   floor = lower?.inner.y else 0
-  is_roof = end.x <= snap and end.y == start.y
+  is_roof = end.x <= axis_snap and end.y == start.y
   ceiling = upper?.outer.y else if is_roof { floor } else { max_height }
 
   // A waver by the corner would widen the ledge, or cover some of it.
@@ -125,8 +126,3 @@ fn is_waver(from: Corner, to: Corner, grade: Grade) -> Bool {
 }
 
 fn is_near(a: Corner, b: Corner) -> Bool { squared_distance(a, b) <= near * near }
-
-fn squared_distance(a: Corner, b: Corner) -> Int {
-  (across, up) = (Int(a.x) - b.x, Int(a.y) - b.y)
-  across * across + up * up
-}

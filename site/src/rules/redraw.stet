@@ -2,12 +2,13 @@
 import ./joins { Joins, fitted, joins_of }
 import ./ledges { Grade }
 import ./profile { Corner, Profile }
+import ./snapping { axis_snap, ground_snap }
 
 // Where a stroke doesn't end at a ledge, the old outline is cut this far off, and joined to it.
-pub const join_gap = 12
+const join_gap = 12
 
-// A stroke that ends this near the axis is taken to touch it.
-pub const snap = 10
+// A stroke that's too high to make a new foot has to have some of the old outline under the cut.
+expect join_gap <= ground_snap
 
 // The stroke, which runs upward, becomes the outline at the heights that it covers. If it ends on
 // the axis, that's the tower's new tip. This fails if what's left wouldn't be a tower.
@@ -78,9 +79,9 @@ pub fn redraw(profile: Profile, drawn: [Corner], grade: Grade) -> Profile {
 
 fn part_below(profile: Profile, start: Corner) -> List<Corner> {
   if start.y == 0 { return [] }
-  cut = start.y - join_gap
-  if cut <= 0 { return [Corner(start.x, 0)] }
+  if start.y <= ground_snap { return [Corner(start.x, 0)] }
 
+  cut = start.y - join_gap
   var kept = profile.corners.filter(corner => corner.y < cut)
   if kept.size < profile.corners.size {
     kept.push(crossing(profile.corners[kept.size - 1], profile.corners[kept.size], cut))
@@ -92,7 +93,7 @@ fn part_below(profile: Profile, start: Corner) -> List<Corner> {
 fn part_above(profile: Profile, end: Corner) -> List<Corner> {
   if end.x == 0 { return [] }
   cut = end.y + join_gap
-  if end.x <= snap or cut >= profile.height() { return [Corner(0, end.y)] }
+  if end.x <= axis_snap or cut >= profile.height() { return [Corner(0, end.y)] }
 
   kept = profile.corners.filter(corner => corner.y > cut)
   first = profile.corners.size - kept.size

@@ -1,6 +1,7 @@
 // Turns the shaky trail of a pointer into a few clean corners.
+import ./geometry { distance, distance_to_edge }
 import ./profile { Corner }
-import ./redraw { snap }
+import ./snapping { axis_snap, ground_snap }
 
 // A wobble smaller than this is taken for an unsteady hand, and not for a moulding.
 const wobble = 3.5
@@ -14,8 +15,8 @@ const roof_sag = 50
 // A trail that's still rising this far past the axis has only overshot it.
 const longest_overshoot = 50
 
-// A trail that's this low was meant to be on the ground.
-const ground_snap = 12
+// What's drawn up the axis between two halves is a mast if it's taller than this.
+const mast_height = 10
 
 // A trail that gets no further than this from its start is only a click.
 const shortest_stroke = 12
@@ -40,8 +41,9 @@ pub fn read_trail(trail: [Spot], is_wall: Bool = false) -> List<Corner>? {
 
 // If a trail goes over the top and on to draw the left half, this ends it at the axis.
 fn without_other_half(trail: [Spot]) -> List<Spot> {
-  last_out = trail.find_last_where(spot => spot.x > snap) else return trail.list()
-  over = last_out + (trail[last_out..].find_where(spot => spot.x < -snap) else return trail.list())
+  last_out = trail.find_last_where(spot => spot.x > axis_snap) else return trail.list()
+  over =
+    last_out + (trail[last_out..].find_where(spot => spot.x < -axis_snap) else return trail.list())
   inside = trail[..over].find_last_where(spot => spot.x >= 0) else panic("it was on the right")
   (from, to, end) = (trail[inside], trail[inside + 1], trail[trail.size - 1])
   top = from.y + (to.y - from.y) * from.x / (from.x - to.x)
@@ -50,7 +52,7 @@ fn without_other_half(trail: [Spot]) -> List<Spot> {
   is_half = end.y <= top or (end.x < -longest_overshoot and end.y <= top + roof_sag)
   if not is_half or top < trail[0].y - roof_sag { return trail.list() }
 
-  has_mast = trail[inside + 1..over].any(spot => spot.y > top + snap)
+  has_mast = trail[inside + 1..over].any(spot => spot.y > top + mast_height)
   if has_mast { trail[..over].list() } else { trail[..=inside].list() + [Spot { x: 0, y: top }] }
 }
 
@@ -63,7 +65,7 @@ fn without_base(trail: [Spot]) -> List<Spot> {
   var parts: List<List<Spot>> = [[]]
   for i, run in runs {
     lowest = run.map(spot => spot.y).min() else panic("no run is empty")
-    meets_axis = run.any(spot => spot.x <= snap) and run.any(spot => spot.x >= -snap)
+    meets_axis = run.any(spot => spot.x <= axis_snap) and run.any(spot => spot.x >= -axis_snap)
     if lowest <= ground_snap and (i == 0 or i == runs.size - 1 or meets_axis) {
       parts[parts.size - 1].push(Spot { ..run[0], y: lowest })
       parts.push([Spot { ..run[run.size - 1], y: lowest }])
@@ -88,7 +90,7 @@ fn bulk_of(trail: [Spot]) -> Int {
 
 // How far out a spot is, to the left or right, or 0 if it's taken to be on the axis.
 fn reach_of(spot: Spot) -> Int {
-  if spot.x.abs() > snap { spot.x } else { 0 }
+  if spot.x.abs() > axis_snap { spot.x } else { 0 }
 }
 
 // -1 for a trail that's mostly on the left, or else 1. What's along the axis only breaks a tie.
@@ -116,7 +118,7 @@ pub fn tidy(trail: [Corner], is_wall: Bool = false) -> List<Corner> {
   }
 
   // If it begins by coming down the axis, the outline starts from the bottom of that.
-  on_axis = rising.find_where(corner => corner.x > snap) else 0
+  on_axis = rising.find_where(corner => corner.x > axis_snap) else 0
   if rising[..on_axis].find_min_by(corner => corner.y) is some(bottom) {
     rising.remove_range(0, bottom)
   }
@@ -142,12 +144,12 @@ fn runs_upward(trail: [Corner], is_wall: Bool) -> Bool {
 // Where a trail that starts off the axis gets to it for good, if that's high enough to be the top.
 fn roof_end(trail: [Corner]) -> Int? {
   end = innermost_from(try arrival_of(trail), trail)
-  if trail[0].x > snap and trail[end].y >= trail[0].y - roof_sag { end } else { none }
+  if trail[0].x > axis_snap and trail[end].y >= trail[0].y - roof_sag { end } else { none }
 }
 
 // Where a trail that has been off the axis comes to it for the last time, if it ends there.
 fn arrival_of(trail: [Corner]) -> Int? {
-  arrival = 1 + try trail.find_last_where(corner => corner.x > snap)
+  arrival = 1 + try trail.find_last_where(corner => corner.x > axis_snap)
   if arrival < trail.size { arrival } else { none }
 }
 
@@ -157,7 +159,7 @@ fn innermost_from(index: Int, trail: [Corner]) -> Int {
   var innermost = index
   for i in index + 1..trail.size {
     (inward, rise) = (Int(trail[index].x) - trail[i].x, Int(trail[i].y) - trail[index].y)
-    if rise.abs() >= level_rise + roof_sag * inward / snap { break }
+    if rise.abs() >= level_rise + roof_sag * inward / axis_snap { break }
     if trail[i].x < trail[innermost].x { innermost = i }
   }
 
@@ -169,7 +171,7 @@ fn innermost_from(index: Int, trail: [Corner]) -> Int {
 fn rise_of(trail: [Corner]) -> Int {
   var off_axis = 0
   for i in 1..trail.size {
-    if max(trail[i - 1].x, trail[i].x) > snap { off_axis += Int(trail[i].y) - trail[i - 1].y }
+    if max(trail[i - 1].x, trail[i].x) > axis_snap { off_axis += Int(trail[i].y) - trail[i - 1].y }
   }
 
   overall = Int(trail[trail.size - 1].y) - trail[0].y
@@ -186,15 +188,4 @@ fn simplified(corners: [Corner]) -> List<Corner> {
   if distance_to_edge(corners[furthest], first, last) < wobble { return [first, last] }
 
   simplified(corners[..=furthest]) + simplified(corners[furthest..])[1..]
-}
-
-pub fn distance(from: Corner, to: Corner) -> F64 { F64(to.x - from.x).hypot(F64(to.y - from.y)) }
-
-pub fn distance_to_edge(corner: Corner, from: Corner, to: Corner) -> F64 {
-  (edge_x, edge_y) = (F64(to.x - from.x), F64(to.y - from.y))
-  (x, y) = (F64(corner.x - from.x), F64(corner.y - from.y))
-  if from == to { return x.hypot(y) }
-
-  along = ((x * edge_x + y * edge_y) / (edge_x * edge_x + edge_y * edge_y)).clamp(0.0, 1.0)
-  (x - along * edge_x).hypot(y - along * edge_y)
 }
