@@ -37,7 +37,7 @@ pub fn Change.applied_to(self, design: Design) -> Design {
 pub fn Change.stretch(self, design: Design) -> List<Corner> {
   :stroke(trail) = self else return []
   drawn = stroke_on(design, trail) else return []
-  fitted(drawn, design.profile, design.settings.growth().grade)
+  fitted(drawn, design.profile, design.settings.growth().grade).fresh
 }
 
 // A trail from one ledge to the next is a wall, however little it rises.

@@ -83,19 +83,24 @@ pub fn joins_of(start: Corner, end: Corner, profile: Profile, grade: Grade) -> J
   Joins { lower, upper }
 }
 
+// A stroke's corners as they'll be in the outline, and the ledges that they're joined to. The old
+// outline has to be cut at those very ledges, so the two are handed on together.
+pub data Fitted { fresh: List<Corner>, joins: Joins }
+
 // The stroke, which runs upward, with its ends moved to the ledges that it's joined to. The rest of
 // it is kept between their levels.
-pub fn fitted(drawn: [Corner], profile: Profile, grade: Grade) -> List<Corner> {
+pub fn fitted(drawn: [Corner], profile: Profile, grade: Grade) -> Fitted {
   require drawn.size > 0
-  spec joins = joins_of(drawn[0], drawn[drawn.size - 1], profile, grade)
-  claim result.size > 0
-  claim if joins.lower is some(lower) { result[0] == lower.inner }
-  claim if joins.upper is some(upper) { result[result.size - 1] == upper.outer }
-  claim if joins.lower is none and joins.upper is none { result == drawn }
+  claim result.joins == joins_of(drawn[0], drawn[drawn.size - 1], profile, grade)
+  claim result.fresh.size > 0
+  claim if result.joins.lower is some(lower) { result.fresh[0] == lower.inner }
+  claim if result.joins.upper is some(upper) { result.fresh[result.fresh.size - 1] == upper.outer }
+  claim if result.joins.lower is none and result.joins.upper is none { result.fresh == drawn }
 
   (start, end) = (drawn[0], drawn[drawn.size - 1])
-  Joins { lower, upper } = joins_of(start, end, profile, grade)
-  if lower is none and upper is none { return drawn.list() }
+  joins = joins_of(start, end, profile, grade)
+  Joins { lower, upper } = joins
+  if lower is none and upper is none { return Fitted { fresh: drawn.list(), joins } }
 
   // A level roof stays level, so all of it goes to the ledge's height.
   floor = lower?.inner.y else 0
@@ -113,7 +118,7 @@ pub fn fitted(drawn: [Corner], profile: Profile, grade: Grade) -> List<Corner> {
 
   first = lower?.inner else kept_within(start, floor, ceiling)
   last = upper?.outer else kept_within(end, floor, ceiling)
-  [first].list() + middle + [last]
+  Fitted { fresh: [first].list() + middle + [last], joins }
 }
 
 fn kept_within(corner: Corner, floor: Int, ceiling: Int) -> Corner {

@@ -1,5 +1,5 @@
 // Replaces a stretch of a profile with a new stroke.
-import ./joins { Joins, fitted, joins_of }
+import ./joins { fitted, joins_of }
 import ./ledges { Grade }
 import ./profile { Corner, Profile }
 import ./snapping { axis_snap, ground_snap }
@@ -15,7 +15,7 @@ expect join_gap <= ground_snap
 pub fn redraw(profile: Profile, drawn: [Corner], grade: Grade) -> Profile {
   require drawn.size > 0
   spec joins = joins_of(drawn[0], drawn[drawn.size - 1], profile, grade)
-  spec stroke = fitted(drawn, profile, grade)
+  spec stroke = fitted(drawn, profile, grade).fresh
   spec start = stroke[0]
   spec end = stroke[stroke.size - 1]
 
@@ -62,19 +62,18 @@ pub fn redraw(profile: Profile, drawn: [Corner], grade: Grade) -> Profile {
     }
   }
 
-  Joins { lower, upper } = joins_of(drawn[0], drawn[drawn.size - 1], profile, grade)
-  patch = fitted(drawn, profile, grade)
-  below = match lower {
+  fit = fitted(drawn, profile, grade)
+  below = match fit.joins.lower {
     some(ledge) => profile.corners[..ledge.last].list()
-    none => part_below(profile, patch[0])
+    none => part_below(profile, fit.fresh[0])
   }
 
-  above = match upper {
+  above = match fit.joins.upper {
     some(ledge) => profile.corners[ledge.first + 1..].list()
-    none => part_above(profile, patch[patch.size - 1])
+    none => part_above(profile, fit.fresh[fit.fresh.size - 1])
   }
 
-  Profile(below + patch + above)
+  Profile(below + fit.fresh + above)
 }
 
 fn part_below(profile: Profile, start: Corner) -> List<Corner> {

@@ -43,8 +43,8 @@ test "any scribble joins up with any tower, unless it leaves no foot or no heigh
   trail: List<Corner>,
 ) {
   stroke = tidy([start].list() + trail)
-  patch = fitted(stroke, tower_through(seeds), usual_grade)
-  (first, last) = (patch[0], patch[patch.size - 1])
+  fresh = fitted(stroke, tower_through(seeds), usual_grade).fresh
+  (first, last) = (fresh[0], fresh[fresh.size - 1])
   if last.x <= 10 and last.y < 100 {
     expect redraw(tower_through(seeds), stroke, usual_grade) fails Flaw.too_short
   } else if first.x < 10 and first.y <= 12 {
