@@ -3,7 +3,7 @@
 import ./rules/corner_edits { can_remove_corner, hold_at }
 import ./rules/profile { Corner }
 import ./rules/snapping { axis_snap }
-import ./rules/stroke { Spot }
+import ./rules/stroke/trail { Spot }
 import ./studio
 
 pub table Tool | label: Str {

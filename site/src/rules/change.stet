@@ -5,7 +5,8 @@ import ./design { Design, Settings }
 import ./joins { fitted, joins_of }
 import ./profile { Corner }
 import ./redraw { redraw }
-import ./stroke { Spot, read_trail }
+import ./stroke { read_trail }
+import ./stroke/trail { Spot }
 
 pub type Change =
   | stroke(trail: List<Spot>)

@@ -6,7 +6,7 @@ import ./design { Design, Settings }
 import ./presets { Preset }
 import ./profile { Corner }
 import ./samples { Places, profile_of }
-import ./stroke { Spot }
+import ./stroke/trail { Spot }
 
 pub fn design_of(corners: [(Int, Int)], settings: Settings = Settings {}) -> Design {
   Design { profile: profile_of(corners), settings }
@@ -46,6 +46,11 @@ pub fn Manner.draw(self, corners: [(Int, Int)]) -> Places {
 
   if @is_backward { trail.reverse() }
   trail.map(((x, y)) => (if @is_on_left { -x } else { x }, y))
+}
+
+// A left half to go with a right one, from the tip down, at this percent of its width.
+pub fn left_of(half: [(Int, Int)], percent: Int) -> Places {
+  half.reversed().map(((x, y)) => (-x * percent / 100, y))
 }
 
 pub fn drawn_on(design: Design, trail: [(Int, Int)]) -> Design {

@@ -25,19 +25,6 @@ test "a trail on the left half is mirrored, and stops at the axis" {
     == corners_at([(200, 0), (0, 600)])
 }
 
-test "a mast is kept whichever way it's drawn, even on a roof that sags" {
-  trail = corners_at([(200, 500), (0, each(500, 470)), (0, 900)])
-  clean = corners_at([(200, 500), (0, 500), (0, 900)])
-  expect tidy(trail) == clean and tidy(trail.reversed()) == clean
-  expect tidy(clean[1..].reversed()) == clean[1..]
-}
-
-test "a new top may be closed down the axis to below where it began" {
-  (start, end) = each((870, 855), (600, 0))
-  top = corners_at([(100, start), (0, 900)])
-  expect tidy(top + [Corner(0, end)]) == top
-}
-
 test "a click isn't a stroke" {
   expect read_trail([Spot { x: 200, y: 300 }, Spot { x: 205, y: 305 }]) is none
 }

@@ -2,7 +2,7 @@
 import icons { Icon }
 import ../hand { Tool }
 import ../rules/design { Settings, helpful_lean }
-import ../rules/stroke { Spot }
+import ../rules/stroke/trail { Spot }
 import ../studio
 import ./pad_picture { PadPicture }
 
