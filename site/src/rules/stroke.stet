@@ -3,56 +3,28 @@ import ./geometry { distance, distance_to_edge }
 import ./profile { Corner }
 import ./snapping { axis_snap }
 import ./stroke/closing_lines { from_foot, without_axis_lines, without_ground_lines }
+import ./stroke/halves { half_on, side_of }
 import ./stroke/roofs { is_roof, level_rise, roof_sag, with_level_roof }
 import ./stroke/trail { Spot }
 
 // A wobble smaller than this is taken for an unsteady hand, and not for a moulding.
 const wobble = 3.5
 
-// A trail that's still rising this far past the axis has only overshot it.
-const longest_overshoot = 50
-
-// What's drawn up the axis between two halves is a mast if it's taller than this.
-const mast_height = 10
-
 // A trail that gets no further than this from its start is only a click.
 const shortest_stroke = 12
 
-// A trail may be drawn on either half, or on both. Whatever only strays across stops at the axis.
-// One that's known to be a wall is never taken for a roof or a ledge.
+// A trail that's known to be a wall is never taken for a roof or a ledge.
 pub fn read_trail(trail: [Spot], is_wall: Bool = false) -> List<Corner>? {
   shape = without_ground_lines(trail)
   side = side_of(shape)
+  if is_click(trail, side) { return none }
+  tidy(half_on(side, shape), is_wall)
+}
+
+// A click makes no stroke. What strays across the axis, or off the pad, doesn't count as moving.
+fn is_click(trail: [Spot], side: Int) -> Bool {
   corners = trail.map(spot => Corner(spot.x * side, spot.y))
-  start = try corners.first()
-  if corners.all(corner => distance(corner, start) < F64(shortest_stroke)) { return none }
-
-  // The other half may come first or last.
-  facing = shape.map(spot => Spot { ..spot, x: spot.x * side })
-  half = without_other_half(without_other_half(facing).reversed()).reversed()
-  tidy(half.map(spot => Corner(spot.x, spot.y)), is_wall)
-}
-
-// If a trail goes over the top and on to draw the left half, this ends it at the axis.
-fn without_other_half(trail: [Spot]) -> List<Spot> {
-  last_out = trail.find_last_where(spot => spot.x > axis_snap) else return trail.list()
-  over =
-    last_out + (trail[last_out..].find_where(spot => spot.x < -axis_snap) else return trail.list())
-  inside = trail[..over].find_last_where(spot => spot.x >= 0) else panic("it was on the right")
-  (from, to, end) = (trail[inside], trail[inside + 1], trail[trail.size - 1])
-  top = from.y + (to.y - from.y) * from.x / (from.x - to.x)
-
-  // The other half of a dome comes down, and that of a sagging roof goes far out.
-  is_half = end.y <= top or (end.x < -longest_overshoot and end.y <= top + roof_sag)
-  if not is_half or top < trail[0].y - roof_sag { return trail.list() }
-
-  has_mast = trail[inside + 1..over].any(spot => spot.y > top + mast_height)
-  if has_mast { trail[..over].list() } else { trail[..=inside].list() + [Spot { x: 0, y: top }] }
-}
-
-// -1 for a trail that's mostly on the left, or else 1. What's along the axis only breaks a tie.
-fn side_of(trail: [Spot]) -> Int {
-  if (trail.sum(spot => spot.reach()), trail.sum(spot => spot.x)) < (0, 0) { -1 } else { 1 }
+  corners.all(corner => distance(corner, corners[0]) < F64(shortest_stroke))
 }
 
 // The result runs upward whichever way the trail was drawn.
