@@ -1,6 +1,6 @@
 import ./profile { Flaw }
 import ./samples { corners_at, profile_of, tower_through, usual_grade }
-import ./stroke { tidy }
+import ./sketches { tidied }
 
 fn cone_with(stroke: [(Int, Int)]) -> List<(Int, Int)> {
   cone = profile_of([(250, 0), (0, 500)])
@@ -42,7 +42,7 @@ test "any scribble joins up with any tower, unless it leaves no foot or no heigh
   start: Corner,
   trail: List<Corner>,
 ) {
-  stroke = tidy([start].list() + trail)
+  stroke = tidied([start].list() + trail)
   fresh = fitted(stroke, tower_through(seeds), usual_grade).fresh
   (first, last) = (fresh[0], fresh[fresh.size - 1])
   if last.x <= 10 and last.y < 100 {

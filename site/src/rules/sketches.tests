@@ -5,7 +5,9 @@ import ./cluster { grow }
 import ./design { Design, Settings }
 import ./presets { Preset }
 import ./profile { Corner }
-import ./samples { Places, profile_of }
+import ./samples { Places, profile_of, usual_grade }
+import ./stroke { read_trail, tidy }
+import ./stroke/direction { turned_upward }
 import ./stroke/trail { Spot }
 
 pub fn design_of(corners: [(Int, Int)], settings: Settings = Settings {}) -> Design {
@@ -51,6 +53,14 @@ pub fn Manner.draw(self, corners: [(Int, Int)]) -> Places {
 // A left half to go with a right one, from the tip down, at this percent of its width.
 pub fn left_of(half: [(Int, Int)], percent: Int) -> Places {
   half.reversed().map(((x, y)) => (-x * percent / 100, y))
+}
+
+// The stroke that one half of a trail makes, whichever way it was drawn.
+pub fn tidied(half: [Corner]) -> List<Corner> { tidy(turned_upward(half)) }
+
+// Bare has no ledges to sway how a trail is read.
+pub fn read_on_bare(trail: [Spot]) -> List<Corner>? {
+  read_trail(trail, Preset.bare.profile(), usual_grade)
 }
 
 pub fn drawn_on(design: Design, trail: [(Int, Int)]) -> Design {

@@ -1,10 +1,13 @@
-// Turns the shaky trail of a pointer into a few clean corners.
+// Turns the shaky trail of a pointer into a stroke, which is a few clean corners that run upward.
+// The steps are in stroke/, with a file for each of the README's rules on reading a stroke.
+// joins.stet and redraw.stet then put the stroke into the outline.
 import ./geometry { distance, distance_to_edge }
-import ./profile { Corner }
-import ./snapping { axis_snap }
+import ./ledges { Grade }
+import ./profile { Corner, Profile }
 import ./stroke/closing_lines { from_foot, without_axis_lines, without_ground_lines }
+import ./stroke/direction { from_lower_end, is_between_ledges, turned_upward }
 import ./stroke/halves { half_on, side_of }
-import ./stroke/roofs { is_roof, level_rise, roof_sag, with_level_roof }
+import ./stroke/roofs { with_level_roof }
 import ./stroke/trail { Spot }
 
 // A wobble smaller than this is taken for an unsteady hand, and not for a moulding.
@@ -13,28 +16,30 @@ const wobble = 3.5
 // A trail that gets no further than this from its start is only a click.
 const shortest_stroke = 12
 
-// A trail that's known to be a wall is never taken for a roof or a ledge.
-pub fn read_trail(trail: [Spot], is_wall: Bool = false) -> List<Corner>? {
+// The stroke that this trail makes on this outline, or none if it's only a click.
+pub fn read_trail(trail: [Spot], profile: Profile, grade: Grade) -> List<Corner>? {
   shape = without_ground_lines(trail)
   side = side_of(shape)
   if is_click(trail, side) { return none }
-  tidy(half_on(side, shape), is_wall)
+
+  half = half_on(side, shape)
+  is_wall = is_between_ledges(trail, profile, grade)
+  rising = if is_wall { from_lower_end(half) } else { turned_upward(half) }
+  tidy(rising)
 }
 
-// A click makes no stroke. What strays across the axis, or off the pad, doesn't count as moving.
+// What strays across the axis, or off the pad, doesn't count as moving.
 fn is_click(trail: [Spot], side: Int) -> Bool {
   corners = trail.map(spot => Corner(spot.x * side, spot.y))
   corners.all(corner => distance(corner, corners[0]) < F64(shortest_stroke))
 }
 
-// The result runs upward whichever way the trail was drawn.
-pub fn tidy(trail: [Corner], is_wall: Bool = false) -> List<Corner> {
-  if trail.is_empty() { return [] }
-  rising = if runs_upward(trail, is_wall) { trail.list() } else { trail.reversed() }
-  open = without_axis_lines(rising)
-  roofed = with_level_roof(open)
-  level = without_dips(roofed)
-  footed = from_foot(level)
+// Makes a stroke of one half of a trail, which has been turned to run upward.
+pub fn tidy(rising: [Corner]) -> List<Corner> {
+  unclosed = without_axis_lines(rising)
+  roofed = with_level_roof(unclosed)
+  undipped = without_dips(roofed)
+  footed = from_foot(undipped)
   simplified(footed)
 }
 
@@ -43,28 +48,6 @@ fn without_dips(take rising: List<Corner>) -> List<Corner> {
   for i in 1..rising.size { rising[i].y = max(rising[i].y, rising[i - 1].y) }
 
   rising
-}
-
-// A level trail is read from the outside in, so that it makes a ledge and not an eave.
-fn runs_upward(trail: [Corner], is_wall: Bool) -> Bool {
-  if is_wall { return trail[0].y <= trail[trail.size - 1].y }
-  if is_roof(trail) { return true }
-  if is_roof(trail.reversed()) { return false }
-
-  rise = rise_of(trail)
-  if rise.abs() < level_rise { trail[0].x >= trail[trail.size - 1].x } else { rise > 0 }
-}
-
-// A trail may go back along the axis to any height. So what's drawn off the axis decides, unless
-// that's only the flat roof under a mast.
-fn rise_of(trail: [Corner]) -> Int {
-  var off_axis = 0
-  for i in 1..trail.size {
-    if max(trail[i - 1].x, trail[i].x) > axis_snap { off_axis += Int(trail[i].y) - trail[i - 1].y }
-  }
-
-  overall = Int(trail[trail.size - 1].y) - trail[0].y
-  if off_axis.abs() > min(overall.abs(), roof_sag) { off_axis } else { overall }
 }
 
 // The method of Ramer, Douglas and Peucker: keep the corner that strays furthest from the straight

@@ -1,6 +1,5 @@
 import ../samples { Places, corners_at }
-import ../sketches { Manner, Sag, Slip, left_of, on_bare, shape_of, spires_of }
-import ../stroke { tidy }
+import ../sketches { Manner, Sag, Slip, left_of, on_bare, shape_of, spires_of, tidied }
 
 type Percent = Int where 70 <= it <= 130
 
@@ -42,7 +41,7 @@ test "a roof that's closed down the axis is the same roof" (sag: Sag, manner: Ma
 test "a new top may be closed down the axis to below where it began" {
   (start, end) = each((870, 855), (600, 0))
   top = corners_at([(100, start), (0, 900)])
-  expect tidy(top + [Corner(0, end)]) == top
+  expect tidied(top + [Corner(0, end)]) == top
 }
 
 test "a line that only closes the shape makes no difference, first or last" (

@@ -1,6 +1,5 @@
 import ../samples { Places, corners_at }
-import ../sketches { Manner, Miss, left_of, on_bare, top_after }
-import ../stroke { read_trail }
+import ../sketches { Manner, Miss, left_of, on_bare, read_on_bare, top_after }
 
 // A way back down from the tip: along the axis, just across it, or round the other half.
 type WayDown = axis | across | other_half
@@ -12,7 +11,7 @@ fn low_half(seed: Corner, bulge: Miss, tip: Int) -> Places {
 }
 
 test "a trail on the left half is mirrored, and stops at the axis" {
-  expect read_trail([Spot { x: -200, y: -30 }, Spot { x: 20, y: 600 }])
+  expect read_on_bare([Spot { x: -200, y: -30 }, Spot { x: 20, y: 600 }])
     == corners_at([(200, 0), (0, 600)])
 }
 
@@ -83,5 +82,5 @@ test "a half is read the same, however the pointer gets to it or leaves it" (
 
   if is_backward { trail.reverse() }
   if is_on_left { trail = trail.map(spot => Spot { ..spot, x: -spot.x }) }
-  expect read_trail(trail) == read_trail(half)
+  expect read_on_bare(trail) == read_on_bare(half)
 }

@@ -1,9 +1,8 @@
 import ../samples { Places, corners_at }
 import ../sketches {
-  Manner, Miss, Sag, bare_wall, block, on_bare, one_step, shape_after, shape_of, spires_of,
+  Manner, Miss, Sag, bare_wall, block, on_bare, one_step, shape_after, shape_of, spires_of, tidied,
   top_after,
 }
-import ../stroke { tidy }
 
 test "a roof that sags makes a flat top, with nothing above it" {
   roofed = on_bare(
@@ -49,6 +48,6 @@ test "a sagging roof may be drawn over a flat one, or from a ledge's inner end" 
 test "a mast is kept whichever way it's drawn, even on a roof that sags" {
   trail = corners_at([(200, 500), (0, each(500, 470)), (0, 900)])
   clean = corners_at([(200, 500), (0, 500), (0, 900)])
-  expect tidy(trail) == clean and tidy(trail.reversed()) == clean
-  expect tidy(clean[1..].reversed()) == clean[1..]
+  expect tidied(trail) == clean and tidied(trail.reversed()) == clean
+  expect tidied(clean[1..].reversed()) == clean[1..]
 }
