@@ -34,7 +34,7 @@ pub live design = match @pending {
   none => @settled
 }
 
-pub live fresh = @pending?.stretch(@settled) else []
+pub live fresh = @pending?.fresh(@settled) else []
 pub live cluster = grow(@design.profile, @design.settings.growth())
 pub live cramped = cramped_ledges(@design.profile, @cluster.growth.grade)
 pub live offers_lean = gains_by_leaning(@cluster)

@@ -71,7 +71,7 @@ fn right_of_axis(edge: Segment) -> List<Segment> {
 }
 
 fn expect_inked(line: [Segment], generation: Int, in_front: [Shape], edit marks: [Mark]) {
-  // How long the unbroken stretch without ink is, that ends at `pen`.
+  // How long the unbroken run without ink is, that ends at `pen`.
   var left_out = 0.0, pen = Point { x: 0.0, y: 0.0 }
   for piece in line.flat_map(edge => pieces_seen(edge, in_front)) {
     inked = ink_along(piece, generation, edit marks)
@@ -132,7 +132,7 @@ fn marks_of(ink: [List<Line>]) -> List<Mark> {
 // How far the segment's line passes from a point that's off to one side.
 fn offset_of(segment: Segment) -> F64 { segment.across(Point { x: -1234.5, y: -67.8 }).abs() }
 
-// The lines' edges, less each stretch that an earlier edge has been over. Where the pen has to
+// The lines' edges, less each part that an earlier edge has been over. Where the pen has to
 // jump to the next, that begins another line.
 fn without_repeats(lines: [Line]) -> List<List<Segment>> {
   edges = lines.flat_map(line => segments_of(line))

@@ -26,7 +26,7 @@ fn unfolded(profile: Profile) -> List<Corner> {
   corners
 }
 
-// The outline as a pen should draw it, without going over any stretch twice. It would do that
+// The outline as a pen should draw it, without going over any part twice. It would do that
 // along a shelf with no thickness, and where its two halves meet along the axis.
 pub fn pen_outline(profile: Profile) -> List<Line> {
   points = outline(profile)

@@ -34,8 +34,8 @@ pub fn Change.applied_to(self, design: Design) -> Design {
   Design { ..design, profile }
 }
 
-// The part of the outline that the change is working on, to point out on every spire.
-pub fn Change.stretch(self, design: Design) -> List<Corner> {
+// The corners that a stroke is putting into the outline, to point out on every spire.
+pub fn Change.fresh(self, design: Design) -> List<Corner> {
   :stroke(trail) = self else return []
   grade = design.settings.growth().grade
   drawn = read_trail(trail, design.profile, grade) else return []

@@ -74,7 +74,7 @@ pub fn has_headroom(ledge: Ledge, profile: Profile) -> Bool {
   var tread = ledge.last - 1
   while 2 * corners[tread].x <= middle { tread -= 1 }
 
-  (surface, run) = height_at(middle, corners[tread + 1], corners[tread])
+  (surface, run) = height_as_fraction(middle, corners[tread + 1], corners[tread])
   for edge in ledge.last..corners.size - 1 {
     if comes_under(corners[edge], corners[edge + 1], middle, surface + min_headroom * run, run) {
       return false
@@ -96,14 +96,14 @@ fn comes_under(from: Corner, to: Corner, middle: Int, height: Int, per: Int) -> 
 
   if 2 * to.x < middle { return false }
 
-  (underside, run) = height_at(middle, from, to)
+  (underside, run) = height_as_fraction(middle, from, to)
   prove is_above(from, to, middle - 2 * from.x, 2 * to.x - middle, middle, height, per)
     == (underside * per >= height * run)
   underside * per < height * run
 }
 
 // How high an edge is at `middle / 2`, as the top and bottom of a fraction.
-fn height_at(middle: Int, inner: Corner, outer: Corner) -> (Int, Int) {
+fn height_as_fraction(middle: Int, inner: Corner, outer: Corner) -> (Int, Int) {
   run = 2 * (outer.x - inner.x)
   (inner.y * run + (outer.y - inner.y) * (middle - 2 * inner.x), run)
 }

@@ -4,7 +4,7 @@ import ./profile { Corner, Profile }
 // How far a slope rises for each 100 that it runs inward.
 pub type Grade = Int where 0 <= it <= 1000
 
-// The stretch of a profile from corner number `first` to corner number `last`.
+// The part of a profile from corner number `first` to corner number `last`.
 pub data Ledge { first: Int, last: Int, outer: Corner, inner: Corner }
 
 pub fn Ledge.width(self) -> Int { Int(@outer.x) - @inner.x }

@@ -22,14 +22,14 @@ fn skyline(profile: Profile) -> List<Corner> {
 // Each ledge's corners, from the outside in.
 pub fn plain_ledges(profile: Profile, grade: Int) -> List<List<Corner>> {
   seen = skyline(profile)
-  var stretches: List<List<Corner>> = [[seen[0]]]
+  var runs: List<List<Corner>> = [[seen[0]]]
   for i in 1..seen.size {
     (run, rise) = (F64(seen[i - 1].x - seen[i].x), F64(seen[i].y - seen[i - 1].y))
-    if run <= 0.0 or rise * 100.0 / run > F64(grade) { stretches.push([]) }
-    stretches[stretches.size - 1].push(seen[i])
+    if run <= 0.0 or rise * 100.0 / run > F64(grade) { runs.push([]) }
+    runs[runs.size - 1].push(seen[i])
   }
 
-  stretches.filter(stretch => stretch.size > 1)
+  runs.filter(corners => corners.size > 1)
 }
 
 pub fn plain_foot(profile: Profile) -> Int {

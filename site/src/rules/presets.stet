@@ -13,8 +13,8 @@ pub table Preset | label: Str  | about: Str {
   bare           | "Bare"      | "A plain spire with no ledges, to draw your own over"
 }
 
-// Corners as (x, y), from the ground up.
-type Stretch = List<(Int, Int)>
+// One section of an outline: its corners as (x, y), from the ground up.
+type Section = List<(Int, Int)>
 
 pub fn Preset.design(self) -> Design {
   settings = match self {
@@ -31,7 +31,7 @@ pub fn Preset.design(self) -> Design {
 }
 
 pub fn Preset.profile(self) -> Profile {
-  stretches = match self {
+  sections = match self {
     :sekhari => sekhari()
     :bhumija => bhumija()
     :dravida => dravida()
@@ -42,15 +42,15 @@ pub fn Preset.profile(self) -> Profile {
   }
 
   var corners = List<Corner>()
-  for (x, y) in stretches.flatten() {
-    // One stretch may begin at the corner where the last one ended.
+  for (x, y) in sections.flatten() {
+    // One section may begin at the corner where the last one ended.
     if corners.last() != Corner(x, y) { corners.push(Corner(x, y)) }
   }
 
   Profile(corners) catch flaw { panic("{flaw.advice}") }
 }
 
-fn sekhari() -> List<Stretch> {
+fn sekhari() -> List<Section> {
   [
     [(214, 0), (214, 14), (240, 30), (240, 46), (226, 56)],
     storey(226, 56, 290, 190),
@@ -62,7 +62,7 @@ fn sekhari() -> List<Stretch> {
   ]
 }
 
-fn bhumija() -> List<Stretch> {
+fn bhumija() -> List<Section> {
   [
     [(200, 0), (200, 14), (226, 30), (226, 46), (214, 56)],
     storey(214, 56, 262, 150),
@@ -76,7 +76,7 @@ fn bhumija() -> List<Stretch> {
   ]
 }
 
-fn dravida() -> List<Stretch> {
+fn dravida() -> List<Section> {
   [
     [(250, 0), (250, 14), (280, 28), (280, 48), (268, 56)],
     storey(268, 56, 330, 170),
@@ -88,7 +88,7 @@ fn dravida() -> List<Stretch> {
   ]
 }
 
-fn pidha() -> List<Stretch> {
+fn pidha() -> List<Section> {
   [
     [(200, 0), (200, 30), (184, 42), (184, 150)],
     [(340, 166), (340, 178), (196, 216), (150, 228), (150, 320)],
@@ -100,7 +100,7 @@ fn pidha() -> List<Stretch> {
   ]
 }
 
-fn lotus() -> List<Stretch> {
+fn lotus() -> List<Section> {
   [
     [(130, 0), (130, 20), (104, 36)],
     curve((104, 70), (130, 150), (270, 170)),
@@ -115,7 +115,7 @@ fn lotus() -> List<Stretch> {
 }
 
 // The top step is the widest, or the spire would hide the crowns of the buds that lean on it.
-fn kandariya() -> List<Stretch> {
+fn kandariya() -> List<Section> {
   [
     [(310, 0), (310, 16), (306, 21), (306, 40)],
     step(302, 45, 126),
@@ -127,12 +127,12 @@ fn kandariya() -> List<Stretch> {
 }
 
 // An upright wall, with a band at its top that's set back a little.
-fn step(wall: Int, floor: Int, top: Int) -> Stretch {
+fn step(wall: Int, floor: Int, top: Int) -> Section {
   [(wall, floor), (wall, top - 22), (wall - 4, top - 17), (wall - 4, top)]
 }
 
 // A wall that flares into a cornice. The ledge is the way back in to whatever comes next.
-fn storey(wall: Int, floor: Int, cornice: Int, roof: Int) -> Stretch {
+fn storey(wall: Int, floor: Int, cornice: Int, roof: Int) -> Section {
   [
     (wall, floor),
     (wall, roof - 52),
@@ -144,19 +144,19 @@ fn storey(wall: Int, floor: Int, cornice: Int, roof: Int) -> Stretch {
 }
 
 // The neck, the ribbed disc or amalaka, and the pot that top a northern spire.
-fn crown(shoulder: Int, y: Int) -> Stretch {
+fn crown(shoulder: Int, y: Int) -> Section {
   neck = shoulder - 14
   disc = curve((neck, y + 12), (shoulder + 44, y + 34), (neck, y + 56))
   [(shoulder, y), (neck, y)].list() + disc + pot(y + 60)
 }
 
 // The pot, or kalasha, at the very top.
-fn pot(y: Int) -> Stretch {
+fn pot(y: Int) -> Section {
   [(8, y), (17, y + 10), (19, y + 19), (15, y + 28), (5, y + 35), (9, y + 42), (0, y + 66)]
 }
 
 // A quadratic Bézier curve, which bends toward `pull`.
-fn curve(from: (Int, Int), pull: (Int, Int), to: (Int, Int)) -> Stretch {
+fn curve(from: (Int, Int), pull: (Int, Int), to: (Int, Int)) -> Section {
   steps = 7
   List.filled_by(steps + 1, done => {
     left = steps - done

@@ -1,4 +1,4 @@
-// Replaces a stretch of a profile with a new stroke.
+// Replaces a part of a profile with a new stroke.
 import ./joins { fitted, joins_of }
 import ./ledges { Grade }
 import ./profile { Corner, Profile }
@@ -46,7 +46,7 @@ pub fn redraw(profile: Profile, drawn: [Corner], grade: Grade) -> Profile {
     every corner in stroke { result.corners.has(corner) }
   }
 
-  // Nothing is left of the stretch that was drawn over, nor of what was above a new tip.
+  // Nothing is left of the part that was drawn over, nor of what was above a new tip.
   claim if succeeds {
     every corner in result.corners {
       is_past_start = if joins.lower is none { corner.y >= start.y } else { corner.y > start.y }

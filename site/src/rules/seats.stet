@@ -115,12 +115,12 @@ pub fn seat_on(ledge: Ledge, profile: Profile, sizes: Sizes, lean: Lean) -> Seat
 
   // On a slope the bud is sunk to the level of its outer edge, so that it never hangs in the air.
   x = (Int(ledge.outer.x) + ledge.inner.x) * 50
-  y = height_at(x + foot * size, ledge, profile)
+  y = height_in_hundredths(x + foot * size, ledge, profile)
   Seat { ledge, size, x, y, leans: false }
 }
 
 // How high the ledge is at `x`. Both are in hundredths.
-fn height_at(x: Int, ledge: Ledge, profile: Profile) -> Int {
+fn height_in_hundredths(x: Int, ledge: Ledge, profile: Profile) -> Int {
   proved require lies_on(ledge, profile.corners)
   claim ledge.outer.y * 100 <= result <= ledge.inner.y * 100
 
