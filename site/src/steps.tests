@@ -41,6 +41,14 @@ pub fn path_of(tab: BrowserTab, selector: Str) -> Text {
 
 pub fn profile_on(tab: BrowserTab) -> Text { path_of(tab, "#profile") }
 
+// The path that this `use` element of the elevation draws.
+pub fn shape_used(tab: BrowserTab, selector: Str) -> Text {
+  path_of(tab, tab.attribute(css(selector), "href") else panic("that uses no shape"))
+}
+
+// The main tower's outline, as Stone shows it.
+pub fn tower_outline(tab: BrowserTab) -> Text { shape_used(tab, ".generation-0 > use:first-child") }
+
 // The heading over the table of counts, such as "61 spires".
 pub fn spire_count(tab: BrowserTab) -> Text {
   [heading] = tab.texts(css(".census h2")) else panic("the census has one heading")

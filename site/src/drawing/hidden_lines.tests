@@ -221,7 +221,7 @@ test "at 100%, the towers to start from have the ink that they had" {
 // second turn is too slight to begin a course.
 test "a stretched bud has the same courses and ribs as the tower, higher up" {
   profile = profile_of([(200, 0), (160, 400), (80, 540), (100, 600), (0, 800)])
-  bud = Layer { ..main_layer, scale: 0.5, stretch: 2.0 }
+  bud = Layer { ..main_layer, scale: 0.5, stretch: 200 }
   ink = path_data(visible_lines([bud], profile, true)[0])
   expect ink.contains("M-40 540L40 540") and not ink.contains("M-80 400L80 400")
   expect ink.contains("M45 0L36 400L18 540L22.5 600L0 800")

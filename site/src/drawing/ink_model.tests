@@ -151,7 +151,8 @@ fn without_repeats(lines: [Line]) -> List<List<Segment>> {
 }
 
 fn placed(point: Point, layer: Layer) -> Point {
-  Point { x: layer.x + layer.scale * point.x, y: layer.y + layer.stretch * layer.scale * point.y }
+  taller = F64(layer.stretch) / 100.0
+  Point { x: layer.x + layer.scale * point.x, y: layer.y + taller * layer.scale * point.y }
 }
 
 fn shape_of(outline: [Point]) -> Shape {

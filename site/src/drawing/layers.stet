@@ -1,15 +1,14 @@
 // Puts a cluster's spires in order, from the one at the back to the one in front.
 import ../rules/cluster { Cluster }
 import ../rules/profile { Profile }
-import ../rules/spire { Origin, Spire, Stretch, full_scale, per_unit, per_unit_up }
+import ../rules/spire { Origin, Spire, Stretch, full_scale, per_unit, per_unit_up, unstretched }
 import ./lines { Point }
 
 // Carving on anything smaller would clog into a blot.
 const min_carved_scale = 0.06
 
-// One spire, as it's drawn. The main tower has a scale of 1, and is generation 0. Heights are
-// multiplied by `stretch` as well as by the scale.
-pub data Layer { x: F64, y: F64, scale: F64, stretch: F64 = 1.0, generation: Int }
+// One spire, as it's drawn. The main tower has a scale of 1, and is generation 0.
+pub data Layer { x: F64, y: F64, scale: F64, stretch: Stretch = unstretched, generation: Int }
 
 pub data Bounds { left: F64, right: F64, bottom: F64, top: F64 }
 
@@ -48,23 +47,24 @@ fn layer_for(spire: Spire, generation: Int) -> Layer {
     x: F64(spire.x) / F64(per_unit),
     y: F64(spire.y) / F64(per_unit_up),
     scale: F64(spire.scale) / F64(full_scale),
-    stretch: factor_of(spire.stretch),
+    stretch: spire.stretch,
     generation,
   }
 }
 
-pub fn factor_of(stretch: Stretch) -> F64 { F64(stretch) / 100.0 }
+// What a spire's heights are multiplied by, as well as by its scale.
+pub fn height_factor(stretch: Stretch) -> F64 { F64(stretch) / 100.0 }
 
 pub fn Layer.can_be_carved(self) -> Bool { @scale >= min_carved_scale }
 
 // Where a point of the main tower comes to be on this spire.
 pub fn Layer.place(self, point: Point) -> Point {
-  Point { x: @x + point.x * @scale, y: @y + point.y * @scale * @stretch }
+  Point { x: @x + point.x * @scale, y: @y + point.y * @scale * height_factor(@stretch) }
 }
 
 // The opposite of `place`.
 pub fn Layer.unplace(self, point: Point) -> Point {
-  Point { x: (point.x - @x) / @scale, y: (point.y - @y) / (@scale * @stretch) }
+  Point { x: (point.x - @x) / @scale, y: (point.y - @y) / (@scale * height_factor(@stretch)) }
 }
 
 pub fn Bounds.around(a: Point, b: Point) -> Bounds {
@@ -87,7 +87,7 @@ pub fn bounds_of(layers: [Layer], profile: Profile) -> List<Bounds> {
     left: layer.x - reach * layer.scale,
     right: layer.x + reach * layer.scale,
     bottom: layer.y,
-    top: layer.y + height * layer.scale * layer.stretch,
+    top: layer.y + height * layer.scale * height_factor(layer.stretch),
   })
 }
 

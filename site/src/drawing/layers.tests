@@ -86,7 +86,7 @@ test "every spire is drawn once, and the halves hold as many" (
 fn painted(cluster: Cluster, generation: Int, position: Int) -> List<Layer> {
   spire = cluster.generations[generation][position]
   (x, y, scale) = (F64(spire.x) / 1e6, F64(spire.y) / 1e8, F64(spire.scale) / 1e4)
-  own: List<Layer> = [Layer { x, y, scale, stretch: F64(spire.stretch) / 100.0, generation }]
+  own: List<Layer> = [Layer { x, y, scale, stretch: spire.stretch, generation }]
   buds = cluster.generations.get(generation + 1) else return own
 
   children = List.filled_by(buds.size, i => i).filter(i => buds[i].origin?.parent == position)

@@ -10,10 +10,6 @@ pub fn point_at(corner: Corner) -> Point { Point { x: F64(corner.x), y: F64(corn
 
 pub fn Point.mirrored(self) -> Point { Point { x: 0.0 - @x, y: @y } }
 
-pub fn stretched(line: [Point], stretch: F64) -> Line {
-  line.map(point => Point { ..point, y: point.y * stretch })
-}
-
 // The point that's this share of the way to another.
 pub fn Point.toward(self, other: Point, share: F64) -> Point {
   Point { x: @x + (other.x - @x) * share, y: @y + (other.y - @y) * share }

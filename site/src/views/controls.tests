@@ -1,6 +1,9 @@
 import test_tabs { BrowserTab, css }
 import ../links { Link, cone, three_steps, two_steps }
-import ../steps { bud_labels, census_rows, draw, open_two_steps, path_of, spire_count }
+import ../steps {
+  bud_labels, census_rows, draw, open_two_steps, path_of, spire_count, tower_outline,
+  two_steps_outline,
+}
 
 with test_tabs
 
@@ -144,6 +147,7 @@ test "one tower can have a bud that leans, behind it, and one that stands free, 
   ]
 }
 
+// The outline with the number 0 is the one at the full Bud height.
 test "dragging Bud height stretches the buds as it goes, changes no count, and is undone as one step" {
   tab = Link { ..two_steps, generations: 2, largest_bud: 30 }.open()
   counts = census_rows(tab)
@@ -152,7 +156,7 @@ test "dragging Bud height stretches the buds as it goes, changes no count, and i
   slider = tab.bounding_box("Bud height")
   tab.point_at("Bud height", slider.width - 1.0, slider.height / 2.0)
   tab.pointer_down()
-  expect tab.value("Bud height") == "200" and path_of(tab, "#bud-outline").contains("L0 2000L")
+  expect tab.value("Bud height") == "200" and path_of(tab, "#outline-0").contains("L0 2000L")
   tab.point_at("Bud height", slider.width / 2.0, slider.height / 2.0)
   tab.pointer_up()
   expect tab.texts(css(".amount")) == ["2", "10–30%", "150%", "0%", "30°"]
@@ -162,7 +166,8 @@ test "dragging Bud height stretches the buds as it goes, changes no count, and i
 
   tab.click("Undo")
   expect tab.value("Bud height") == "100"
-    and path_of(tab, "#bud-outline") == path_of(tab, "#outline")
+    and path_of(tab, "#outline-0") == two_steps_outline
+    and tower_outline(tab) == two_steps_outline
   expect spires_drawn(tab).has("translate(182 260) scale(0.09)")
 }
 

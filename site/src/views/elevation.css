@@ -9,8 +9,8 @@ svg {
 .ground { fill: #2a1a1d }
 
 .stonework { stroke: #43200f; stroke-linejoin: round }
-.carving { stroke-opacity: 0.5 }
-.fresh { stroke: #5ff5e6; stroke-linecap: round }
+.carving { fill: none; stroke-opacity: 0.5 }
+.fresh { fill: none; stroke: #5ff5e6; stroke-linecap: round }
 .lit { stop-color: var(--stone) }
 .shaded { stop-color: color-mix(in oklab, var(--stone) 70%, #5a2330) }
 

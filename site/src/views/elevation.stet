@@ -1,8 +1,10 @@
 // The front view of the whole cluster.
-import ../drawing/coats { coats_of }
-import ../drawing/layers { Layer, factor_of }
-import ../drawing/lines { Line, path_data, point_at, stretched }
+import ../drawing/coats { Half, coats_of }
+import ../drawing/layers { Layer }
+import ../drawing/lines { Line, path_data, point_at }
+import ../drawing/shapes { shapes_for }
 import ../drawing/tower
+import ../rules/spire { Stretch }
 import ../studio
 
 const margin = 40.0
@@ -48,19 +50,22 @@ view Penwork() {
 
 // Each spire is painted over those behind it.
 view Stonework(finish: Finish) {
+  live profile = studio.design.profile
   live fresh = studio.fresh.map(point_at)
   live has_fresh = not @fresh.is_empty()
   live is_carved = studio.design.settings.is_carved
-  live bud_stretch = factor_of(studio.design.settings.bud_height)
-  live held_back = Set.of(studio.layers.filter_map(layer => held_back_to(layer, @bud_stretch)))
-  live coats = coats_of(studio.layers, studio.design.profile)
+  live bud_height = studio.design.settings.bud_height
+  live stretches = Set.of(studio.layers.map(layer => layer.stretch))
+  live coats = coats_of(studio.layers, @profile)
 
   <defs>
-    <Shapes prefix="" stretch={1.0} fresh={@fresh}/>
-    <Shapes prefix="bud-" stretch={@bud_stretch} fresh={@fresh}/>
-    for percent in @held_back {
-      <Shapes prefix="bud-{percent}-" stretch={F64(percent) / 100.0} fresh={@fresh}/>
-    }
+    <Shapes name="outline" stretches={@stretches} lines={[tower.outline(@profile)]}/>
+    <Shapes name="carving" stretches={@stretches} lines={tower.carving(@profile)}/>
+    <Shapes
+      name="fresh"
+      stretches={@stretches}
+      lines={[@fresh, @fresh.map(point => point.mirrored())]}
+    />
     for generation in 0..=4 {
       <linearGradient id="stone-{generation}" class="generation-{generation}">
         <stop class="lit" offset="0.2"/>
@@ -72,58 +77,44 @@ view Stonework(finish: Finish) {
   </defs>
   <g class="stonework">
     for i, coat in @coats key i {
-      prefix = prefix_for(coat.layer, @bud_stretch)
-      if coat.half is some(half) {
-        <g clip-path={if half == :left { "url(#left-half)" } else { "url(#right-half)" }}>
-          <Spire
-            layer={coat.layer}
-            prefix={prefix}
-            finish={finish}
-            is_carved={@is_carved}
-            has_fresh={@has_fresh}
-          />
-        </g>
-      } else {
+      <KeptTo half={coat.half}>
         <Spire
           layer={coat.layer}
-          prefix={prefix}
+          shape={shape_number(coat.layer.stretch, @bud_height)}
           finish={finish}
           is_carved={@is_carved}
           has_fresh={@has_fresh}
         />
-      }
+      </KeptTo>
     }
   </g>
 }
 
-// The percent that a bud is stretched by, if its parent keeps it from the full Bud height.
-fn held_back_to(layer: Layer, bud_stretch: F64) -> Int? {
-  if layer.generation == 0 or layer.stretch == bud_stretch { return none }
-  (layer.stretch * 100.0).round().to_int()
+// The lines once for each stretch, with an id such as "outline-0" for the spires to use.
+view Shapes(name: HtmlName, stretches: Set<Stretch>, lines: [Line]) {
+  live bud_height = studio.design.settings.bud_height
+
+  for stretch, shape in shapes_for(stretches, lines) key shape_number(stretch, @bud_height) {
+    <path id="{name}-{shape_number(stretch, @bud_height)}" d={shape}/>
+  }
 }
 
-// What the ids of this spire's shapes begin with.
-fn prefix_for(layer: Layer, bud_stretch: F64) -> HtmlName {
-  if held_back_to(layer, bud_stretch) is some(percent) { return "bud-{percent}-" }
-  if layer.generation == 0 { "" } else { "bud-" }
+// Numbering down from Bud height lets nearly every bud keep its number as that slider moves, which
+// is quicker than pointing thousands of them at other shapes.
+fn shape_number(stretch: Stretch, bud_height: Stretch) -> Int { Int(bud_height) - stretch }
+
+// Few spires are cut, so the thousands of others do without the extra group.
+view KeptTo(half: Half?, children: view()) {
+  if half is some(kept) {
+    <g clip-path={if kept == :left { "url(#left-half)" } else { "url(#right-half)" }}>
+      children()
+    </g>
+  } else {
+    children()
+  }
 }
 
-// Each stretch has shapes of its own, since a transform would stretch the lines' thickness too.
-view Shapes(prefix: HtmlName, stretch: F64, fresh: Line) {
-  live outline = stretched(tower.outline(studio.design.profile), stretch)
-  live carving = tower.carving(studio.design.profile).map(line => stretched(line, stretch))
-  live right = stretched(fresh, stretch)
-
-  <path
-    id="{prefix}fresh"
-    d={path_data([@right, @right.map(point => point.mirrored())])}
-    fill="none"
-  />
-  <path id="{prefix}outline" d={path_data([@outline])}/>
-  <path id="{prefix}carving" d={path_data(@carving)} fill="none"/>
-}
-
-view Spire(layer: Layer, prefix: HtmlName, finish: Finish, is_carved: Bool, has_fresh: Bool) {
+view Spire(layer: Layer, shape: Int, finish: Finish, is_carved: Bool, has_fresh: Bool) {
   line_width = (line_width_for(finish, layer.scale) / layer.scale).round_to(2)
 
   <g
@@ -131,11 +122,11 @@ view Spire(layer: Layer, prefix: HtmlName, finish: Finish, is_carved: Bool, has_
     transform="translate({layer.x} {layer.y}) scale({layer.scale})"
     stroke-width={line_width}
   >
-    <use href="#{prefix}outline"/>
+    <use href="#outline-{shape}"/>
     if layer.can_be_carved() {
-      if is_carved { <use href="#{prefix}carving" class="carving"/> }
+      if is_carved { <use href="#carving-{shape}" class="carving"/> }
       if has_fresh {
-        <use href="#{prefix}fresh" class="fresh" stroke-width={3.0 * line_width}/>
+        <use href="#fresh-{shape}" class="fresh" stroke-width={3.0 * line_width}/>
       }
     }
   </g>

@@ -2,7 +2,7 @@ import test_tabs { css, open_tab }
 import ../links { Link, large_buds, three_steps, two_held_back, two_steps }
 import ../steps {
   begin_drawing, bud_labels, census_rows, draw, open_two_steps, path_of, path_through, point_on_pad,
-  profile_on, spire_count, two_steps_outline, two_steps_path,
+  profile_on, shape_used, spire_count, tower_outline, two_steps_outline, two_steps_path,
 }
 
 with test_tabs
@@ -12,7 +12,7 @@ const wider_wall: List<(Int, Int)> = [(120, 312), (120, 488)]
 test "one stroke from the ground to the axis draws a whole tower, which is mirrored" {
   tab = open_two_steps()
   expect profile_on(tab) == two_steps_path
-  expect path_of(tab, "#outline") == two_steps_outline
+  expect tower_outline(tab) == two_steps_outline
   expect bud_labels(tab) == ["30%", "10%"]
   expect (tab.count(css(".ledge")), tab.count(css(".ledge.bare"))) == (2, 0)
 }
@@ -28,8 +28,8 @@ test "a wider foot makes the buds' bases too wide for the upper ledge" {
 test "a correction reaches the buds while it's still being drawn" {
   tab = open_two_steps()
   begin_drawing(tab, wider_wall)
-  expect path_of(tab, "#outline").contains("L80 300L120 312L120 488")
-  expect path_of(tab, "#fresh") == "M120 312L120 488M-120 312L-120 488"
+  expect tower_outline(tab).contains("L80 300L120 312L120 488")
+  expect shape_used(tab, ".generation-0 > .fresh") == "M120 312L120 488M-120 312L-120 488"
   expect tab.count(css(".generation-1 > .fresh")) == 6
   tab.pointer_up()
   expect tab.count(css(".fresh")) == 0
@@ -221,7 +221,7 @@ test "the wall cuts off a bud that leans, and not one that stands free" {
   expect bud_labels(tab) == ["30%", "20%, leans"] and tab.count(css(".bud")) == 2
   expect tab.attribute(css(`[clip-path="url(#outside-wall)"] > .bud`), "transform")
     == "scale(0.01) translate(4000 50000) scale(20)"
-  expect path_of(tab, "#outside-wall path").ends_with("Z{path_of(tab, "#outline")}")
+  expect path_of(tab, "#outside-wall path").ends_with("Z{tower_outline(tab)}")
 }
 
 // At 30%, the lower bud's base runs from 80 to 200, and its tip is 450 above that.

@@ -1,7 +1,7 @@
 // What the drawing pad shows: the profile, its mirror image, and what becomes of each ledge.
 import ../drawing/labels { room_for, spread }
-import ../drawing/layers { factor_of }
-import ../drawing/lines { Point, path_data, point_at, stretched }
+import ../drawing/lines { Point, path_data, point_at }
+import ../drawing/shapes { shapes_for }
 import ../drawing/tower
 import ../hand
 import ../rules/ledges { find_ledges }
@@ -16,9 +16,7 @@ pub view PadPicture() {
   live outline = path_data([@points])
   live stretches =
     studio.cluster.seats.map(seat => main_tower.stretch_on(seat, studio.design.settings.bud_height))
-  live bud_outlines = Map.of(Set.of(@stretches).keys(), stretch => {
-    (stretch, path_data([stretched(@points, factor_of(stretch))]))
-  })
+  live bud_outlines = shapes_for(Set.of(@stretches), [@points])
 
   <g transform="scale(1 -1)">
     <Grid/>

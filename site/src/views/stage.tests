@@ -6,8 +6,8 @@ import ../links { Link, large_buds, tall_leaning_buds, two_held_back, two_steps 
 import ../rules/cluster { grow }
 import ../rules/presets { Preset }
 import ../steps {
-  begin_drawing, bud_labels, census_rows, draw, edges_of, open_two_steps, path_of, spire_count,
-  unmatched_edges,
+  begin_drawing, bud_labels, census_rows, draw, edges_of, open_two_steps, path_of, shape_used,
+  spire_count, tower_outline, unmatched_edges,
 }
 
 with test_tabs
@@ -24,7 +24,7 @@ test "in ink, the tower's lines stop at the buds' bases, and follow a correction
   )
 
   begin_drawing(tab, [(240, 50), (240, 100)])
-  expect tab.count(css(".penwork")) == 0 and path_of(tab, "#outline").contains("L240 50L240 100")
+  expect tab.count(css(".penwork")) == 0 and tower_outline(tab).contains("L240 50L240 100")
   tab.pointer_up()
   expect tab.count(css(".spire")) == 0
     and path_of(tab, tower)
@@ -58,7 +58,7 @@ test "a fold inside the wall isn't drawn, in stone or in ink" {
   }.open()
 
   outline = "M200 0L200 200L0 900L-200 200L-200 0L200 0"
-  expect path_of(tab, "#outline") == outline
+  expect tower_outline(tab) == outline
   tab.click("Ink")
   expect path_of(tab, ".penwork path") == outline
 }
@@ -145,8 +145,8 @@ fn spires_in_stone(tab: BrowserTab) -> List<(Point, Point)> {
     numbers = transform.replace("translate(", "").replace(") scale(", " ").replace(")", "")
     [x, y, scale] =
       numbers.split(' ').list().filter_map(it => it.to_float()) else panic("{transform}")
-    shape = tab.attribute(css("{spire} > use:first-child"), "href") else ""
-    top = F64(edges_of(path_of(tab, shape)).map(((a, b)) => max(a.1, b.1)).max() else 0) / 100.0
+    shape = shape_used(tab, "{spire} > use:first-child")
+    top = F64(edges_of(shape).map(((a, b)) => max(a.1, b.1)).max() else 0) / 100.0
     (Point { x, y }, Point { x, y: (y + top * scale).round_to(6) })
   })
 }
@@ -155,15 +155,16 @@ fn upright(x: F64, base: F64, tip: F64) -> (Point, Point) {
   (Point { x, y: base }, Point { x, y: tip })
 }
 
+// Shapes with the number 0 are those at the full Bud height.
 test "in stone, buds are stretched from their bases, and carry their own buds up" {
   tab = Link { ..two_steps, generations: 2, largest_bud: 30, bud_height: 150 }.open()
   spires = spires_in_stone(tab)
   expect spires.size == 34 and spires[0] == upright(0.0, 0.0, 1000.0)
   expect spires.has(upright(140.0, 200.0, 650.0)) and spires.has(upright(182.0, 290.0, 425.0))
-  expect path_of(tab, "#bud-outline").starts_with("M200 0L200 300L80 300L80 750L40 750L0 1500")
-  expect path_of(tab, "#bud-carving").starts_with("M-80 300L80 300M-40 750L40 750M90 0L90 300")
-  expect tab.count(css(`.carving[href="#bud-carving"]`)) == 6 + 9
-  expect tab.attribute(css(".generation-0 > .carving"), "href") == "#carving"
+  expect path_of(tab, "#outline-0").starts_with("M200 0L200 300L80 300L80 750L40 750L0 1500")
+  expect path_of(tab, "#carving-0").starts_with("M-80 300L80 300M-40 750L40 750M90 0L90 300")
+  expect tab.count(css(`.carving[href="#carving-0"]`)) == 6 + 9
+  expect shape_used(tab, ".generation-0 > .carving").starts_with("M-80 200L80 200M-40 500L40 500")
 }
 
 test "a bud stops short of its parent's height, and the others get the full Bud height" {
@@ -226,9 +227,9 @@ test "a stretched bud's slope still buds, though it's now steeper than is allowe
 test "a correction is pointed out where it is on the stretched buds" {
   tab = Link { ..two_steps, generations: 1, largest_bud: 30, bud_height: 150 }.open()
   begin_drawing(tab, [(120, 312), (120, 488)])
-  expect path_of(tab, "#fresh") == "M120 312L120 488M-120 312L-120 488"
-  expect path_of(tab, "#bud-fresh") == "M120 468L120 732M-120 468L-120 732"
-  expect tab.count(css(`.generation-1 > [href="#bud-fresh"]`)) == 6
+  expect shape_used(tab, ".generation-0 > .fresh") == "M120 312L120 488M-120 312L-120 488"
+  expect path_of(tab, "#fresh-0") == "M120 468L120 732M-120 468L-120 732"
+  expect tab.count(css(`.generation-1 > [href="#fresh-0"]`)) == 6
 }
 
 test "the frame takes in the tip of a stretched bud, in stone and in ink" {
