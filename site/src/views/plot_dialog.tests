@@ -100,6 +100,16 @@ test "each of five generations has a layer with its own name and color" {
   expect values_of("stroke", svg) == ["#1f1a17", "#b4381f", "#1f4e9c", "#b97800", "#2c7a3f"]
 }
 
+test "the README's example gives 40 spires on four layers, though the hand is a little off" {
+  tab = open_tab("/")
+  tab.click("Bare")
+  expect spire_count(tab) == "1 spire"
+  draw(tab, each([(143, 500), (0, 500)], [(135, 540), (6, 530)], [(160, 450), (-8, 455)]))
+  expect spire_count(tab) == "40 spires"
+  tab.click("Ink")
+  expect plotted_layers(tab).size == 4 and tab.downloads()[0].name == "spires-upon-spires.svg"
+}
+
 // Four wide, jagged tiers on a tiny foot make 1 + 12 + 144 + 1,728 spires that nearly all overlap.
 test "a crowded cluster with nearly the most corners is plotted within the margins" {
   set_time_limit(120s)
